@@ -1,0 +1,85 @@
+// The broker's record of one group: how far it has got, and what's known about its next message.
+// The rules about order and blame are all kept here, where no other module can get around them.
+import ./protocol { Batch, Count, GroupId, LoanId, Policy, WorkerId }
+
+// The two ways for a group to get past a message.
+pub type Fate = completed(by: WorkerId) | released(witnesses: List<WorkerId>)
+pub data Passed { message: Size, fate: Fate }
+
+pub type Group {
+  pub readonly id: GroupId,
+  pub readonly size: Size,
+  pub readonly policy: Policy,
+  pub readonly history: List<Passed> = [],
+  pub readonly lent: Batch? = none,
+
+  // How many messages at the front were in the last batch that failed, and aren't cleared yet.
+  pub readonly suspects: Size = 0,
+
+  // The workers that crashed while they held the next message alone.
+  pub readonly witnesses: List<WorkerId> = [],
+}
+  // Messages are passed in order, once each and with no gaps.
+  claim every position, passed in @history { passed.message == position }
+  claim every method { (old @history).is_prefix_of(@history) }
+  claim @history.size + @suspects <= @size
+
+  // Only the front of the group is ever lent.
+  claim if @lent is some(batch) {
+    batch.group == @id and batch.first == @history.size and batch.first + batch.size <= @size
+  }
+
+pub fn Group.new(id: GroupId, size: Size, policy: Policy) -> Group {
+  claim result.history.is_empty() and result.witnesses.is_empty() and result.lent is none
+  claim result.id == id and result.size == size and result.policy == policy
+
+  Group { id, size, policy }
+}
+
+// The position of the first message that the group hasn't passed.
+pub fn Group.next(self) -> Size { @history.size }
+
+pub fn Group.is_finished(self) -> Bool { @next() == @size }
+
+// Whether the group is waiting for a worker.
+pub fn Group.is_ready(self) -> Bool { @lent is none and not @is_finished() }
+
+// Lends the front of the group: a full batch, or half of the suspects if there are any.
+pub fn Group.lend(edit self, loan: LoanId) -> Batch {
+  require @is_ready()
+  claim @lent == result and result.loan == loan and @history == old @history
+  claim @witnesses == old @witnesses and @suspects == old @suspects
+  claim if @suspects == 0 { result.size == min(@policy.batch_size, @size - @next()) }
+  claim if @suspects > 0 { result.size < @suspects or result.size == 1 }
+
+  wanted = if @suspects == 0 { @size - @next() } else { (@suspects + 1) / 2 }
+  batch = Batch { loan, group: @id, first: @next(), size: min(wanted, @policy.batch_size) }
+  @lent = batch
+  batch
+}
+
+// Completes the batch that's on loan.
+pub fn Group.complete(edit self, batch: Batch, worker: WorkerId) {
+  require @lent == batch
+  claim @next() == batch.first + batch.size and @lent is none
+  claim every passed in @history[batch.first..] { passed.fate == :completed(worker) }
+
+  @history.append(List.filled_by(batch.size, offset => {
+    Passed { message: batch.first + offset, fate: :completed(worker) }
+  }))
+
+  @lent = none
+  @suspects = max(@suspects - batch.size, 0)
+  @witnesses.clear()
+}
+
+// Takes back the batch that's on loan, unfinished. Its messages are now suspects, but this is no
+// evidence against any of them.
+pub fn Group.take_back(edit self, batch: Batch) {
+  require @lent == batch
+  claim @history == old @history and @witnesses == old @witnesses
+  claim @lent is none and @suspects == batch.size
+
+  @lent = none
+  @suspects = batch.size
+}
