@@ -29,6 +29,36 @@ pub type Group {
     batch.group == @id and batch.first == @history.size and batch.first + batch.size <= @size
   }
 
+  // Each witness is a different worker, and only a reported crash adds one.
+  claim are_different(@witnesses)
+  claim every method except [record_crash] { @witnesses == old @witnesses or @witnesses.is_empty() }
+
+  // Nothing but a release passes a set-aside message, or passes a message without completing it.
+  claim every method except [release] {
+    if (old self).is_set_aside() { @is_set_aside() and @history == old @history }
+  }
+
+  claim every method except [release] {
+    every position in (old @history).size..@history.size {
+      @history[position].fate is :completed(_)
+    }
+  }
+
+  // Every message that wasn't completed had crashed enough different workers.
+  claim every passed in @history {
+    if passed.fate is :released(witnesses) {
+      witnesses.size >= @policy.crashes_to_blame and are_different(witnesses)
+    }
+  }
+
+  claim @witnesses.is_empty() or @history.size < @size
+
+spec fn are_different(workers: [WorkerId]) -> Bool {
+  every i in 0..workers.size {
+    every j in 0..i { workers[i] != workers[j] }
+  }
+}
+
 pub fn Group.new(id: GroupId, size: Size, policy: Policy) -> Group {
   claim result.history.is_empty() and result.witnesses.is_empty() and result.lent is none
   claim result.id == id and result.size == size and result.policy == policy
@@ -41,8 +71,18 @@ pub fn Group.next(self) -> Size { @history.size }
 
 pub fn Group.is_finished(self) -> Bool { @next() == @size }
 
+// Whether the next message is set aside. The last witness may report late, when the message is
+// already with another worker. That worker is heard first, since it may show it to be innocent.
+pub fn Group.is_set_aside(self) -> Bool {
+  claim if result {
+    @witnesses.size >= @policy.crashes_to_blame and are_different(@witnesses)
+  }
+
+  @witnesses.size >= @policy.crashes_to_blame and @lent is none
+}
+
 // Whether the group is waiting for a worker.
-pub fn Group.is_ready(self) -> Bool { @lent is none and not @is_finished() }
+pub fn Group.is_ready(self) -> Bool { @lent is none and not @is_finished() and not @is_set_aside() }
 
 // Lends the front of the group: a full batch, or half of the suspects if there are any.
 pub fn Group.lend(edit self, loan: LoanId) -> Batch {
@@ -82,4 +122,39 @@ pub fn Group.take_back(edit self, batch: Batch) {
 
   @lent = none
   @suspects = batch.size
+}
+
+// Notes that a worker crashed while it held a batch, which may have been reclaimed long ago.
+// Returns whether that made it a new witness against the next message.
+pub fn Group.record_crash(edit self, batch: Batch, worker: WorkerId) -> Bool {
+  require batch.group == @id and batch.first + batch.size <= @size
+  claim @history == old @history and @lent == old @lent
+  claim @witnesses == if result { old @witnesses + [worker] } else { old @witnesses }
+  claim result
+    == (batch.size == 1
+      and batch.first == @next()
+      and not (old @witnesses).has(worker)
+      and not (old self).is_set_aside())
+
+  held_next_alone = batch.size == 1 and batch.first == @next()
+  if not held_next_alone or @witnesses.has(worker) or @is_set_aside() { return false }
+  @witnesses.push(worker)
+  true
+}
+
+// Lets the group go on past a message, if that very message is set aside. Returns whether it was.
+pub fn Group.release(edit self, message: Size) -> Bool {
+  claim result == ((old self).is_set_aside() and message == (old self).next())
+  claim if not result { identical(self, old self) }
+  claim if result {
+    @history == old @history + [Passed { message, fate: :released(old @witnesses) }]
+  }
+
+  // The messages behind it start with a clean record.
+  claim if result { @witnesses.is_empty() and @suspects == 0 and @lent is none }
+
+  if not @is_set_aside() or message != @next() { return false }
+  @history.push(Passed { message, fate: :released(replace(edit @witnesses, [])) })
+  @suspects = 0
+  true
 }
