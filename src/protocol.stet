@@ -1,4 +1,8 @@
-// What the broker and the workers have to agree on.
+// What the broker and the workers have to agree on. A worker keeps sending its status, and the
+// broker replies. Any report or reply may be lost, repeated or overtaken, so each is safe to get
+// twice, and a worker recovers from a loss by saying the same thing again.
+//
+// A time is a Duration since the start of the run.
 
 // Workers, groups and a group's messages are each numbered from 0.
 pub type WorkerId = Size
@@ -16,4 +20,15 @@ pub data Batch { loan: LoanId, group: GroupId, first: Size, size: Count }
 pub data Policy {
   batch_size: Count = 4,        // The most messages in one batch.
   crashes_to_blame: Count = 2,  // How many different workers a message has to crash alone.
+  lease: Duration = 3s,         // How long the broker waits for a silent worker.
 }
+
+// How a loan ended for its worker. A batch is all or nothing, so only `finished` completes anything.
+pub type Outcome = finished | crashed | gave_up
+
+pub type Status = idle | working | ended(Batch, Outcome)
+pub data Report { worker: WorkerId, sent_at: Duration, status: Status }
+
+pub type Reply =
+  | lease(Batch, until: Duration)  // Grants or renews a loan, until that time on the worker's clock.
+  | noted(LoanId)                  // The broker knows how this loan ended.

@@ -1,0 +1,113 @@
+// The broker's rules: who gets which group, for how long, and whose word counts.
+import ./events { Event }
+import ./group { Group }
+import ./protocol { Batch, GroupId, LoanId, Policy, Reply, Report, WorkerId }
+
+pub data Lease { batch: Batch, deadline: Duration }
+
+pub type Broker {
+  pub readonly policy: Policy,
+  pub readonly groups: List<Group>,
+  pub readonly leases: Map<WorkerId, Lease> = Map(),
+
+  // The groups that are waiting for a worker, in turn. A group goes to the back after each batch,
+  // so that one that keeps failing can't starve the others. One that's set aside while it waits
+  // stays here until its turn comes.
+  line: Deque<GroupId>,
+  last_loan: LoanId = 0,
+}
+
+// `sizes` has the number of messages in each group.
+pub fn Broker.new(sizes: [Size], policy: Policy) -> Broker {
+  Broker {
+    policy,
+    groups: List.filled_by(sizes.size, id => Group.new(id, sizes[id], policy)),
+    line: Deque.of(List.filled_by(sizes.size, id => id)),
+  }
+}
+
+// Whether every group is finished or waiting for an operator.
+pub fn Broker.is_at_rest(self) -> Bool {
+  @leases.is_empty() and not @line.any(id => @groups[id].is_ready())
+}
+
+// Acts on a worker's report. There's no reply if there's nothing for that worker to do.
+pub fn Broker.receive(edit self, report: Report, now: Duration, edit log: List<Event>) -> Reply? {
+  worker = report.worker
+  match report.status {
+    :ended(batch, outcome) => {
+      // A crash is evidence however late it's reported, but work counts only under a current lease.
+      if outcome is :crashed { @hear_witness(worker, batch, edit log) }
+      if @leases.get(worker)?.batch == batch {
+        if outcome is :finished {
+          log.push(:completed(worker, batch))
+          @groups[batch.group].complete(batch, worker)
+        } else {
+          log.push(:returned(worker, batch))
+          @groups[batch.group].take_back(batch)
+        }
+
+        @end_lease(worker, batch.group, edit log)
+      }
+
+      :noted(batch.loan)
+    }
+    // An idle worker that has a lease hasn't heard of it yet, so it's told again.
+    :idle => {
+      if not @leases.has(worker) { @lend_next(worker, now, edit log) }
+      @renew(report, now)
+    }
+    :working => @renew(report, now)
+  }
+}
+
+// The worker's time is counted from when it sent its report, and the broker's from when that
+// arrived. So the worker always stops before the broker lends its group to another.
+fn Broker.renew(edit self, report: Report, now: Duration) -> Reply? {
+  edit lease = @leases.get(report.worker) else return none
+  lease.deadline = now + @policy.lease
+  :lease(lease.batch, report.sent_at + @policy.lease)
+}
+
+// Lends from the first group in line whose next message hasn't crashed this worker already, since
+// a second crash of the same worker would show nothing.
+fn Broker.lend_next(edit self, worker: WorkerId, now: Duration, edit log: List<Event>) {
+  var place = 0
+  while place < @line.size {
+    edit waiting = @groups[@line[place]]
+    if waiting.is_ready() and waiting.witnesses.has(worker) {
+      place += 1
+      continue
+    }
+
+    @line.remove(place)
+    if not waiting.is_ready() { continue }
+
+    @last_loan += 1
+    batch = waiting.lend(@last_loan)
+    @leases[worker] = Lease { batch, deadline: now + @policy.lease }
+    log.push(:lent(worker, batch))
+    return
+  }
+}
+
+fn Broker.hear_witness(edit self, worker: WorkerId, batch: Batch, edit log: List<Event>) {
+  edit accused = @groups[batch.group]
+  if not accused.record_crash(batch, worker) { return }
+  log.push(:witnessed(worker, batch))
+  if accused.is_set_aside() { log.push(:set_aside(batch.group, batch.first)) }
+}
+
+fn Broker.end_lease(edit self, worker: WorkerId, id: GroupId, edit log: List<Event>) {
+  _ = @leases.swap_remove(worker)
+  if @groups[id].is_ready() { @line.push_back(id) }
+  if @groups[id].is_set_aside() { log.push(:set_aside(id, @groups[id].next())) }
+}
+
+// An operator's release of one message. Returns false, and does nothing, unless it's set aside.
+pub fn Broker.release(edit self, id: GroupId, message: Size, edit log: List<Event>) -> Bool {
+  if not @groups[id].release(message) { return false }
+  log.push(:released(id, message))
+  if @groups[id].is_ready() { @line.push_back(id) }
+  true
+}

@@ -1,0 +1,69 @@
+import ./protocol { Outcome, Status }
+
+fn Broker.hear(edit self, worker: WorkerId, status: Status, now: Duration = 0s) -> Reply? {
+  var log = List<Event>()
+  @receive(Report { worker, sent_at: now, status }, now, edit log)
+}
+
+fn Broker.borrow(edit self, worker: WorkerId, now: Duration = 0s) -> Batch {
+  some(:lease(batch, _)) = @hear(worker, :idle, now) else panic("the broker lent nothing")
+  batch
+}
+
+// Has a worker take a batch, and report how it ended.
+fn Broker.attempt(edit self, worker: WorkerId, outcome: Outcome) -> Batch {
+  batch = @borrow(worker)
+  _ = @hear(worker, :ended(batch, outcome))
+  batch
+}
+
+test "a group goes to one worker at a time, and groups take turns" {
+  var broker = Broker.new([9, 9], Policy {})
+  first = broker.borrow(0)
+  expect first.group == 0 and broker.borrow(1).group == 1
+  expect broker.hear(2, :idle) is none
+  expect broker.hear(0, :ended(first, :finished)) == :noted(first.loan)
+  expect broker.borrow(2) == Batch { loan: 3, group: 0, first: 4, size: 4 }
+}
+
+test "a repeated report changes nothing" {
+  var broker = Broker.new([9, 9], Policy {})
+  batch = broker.borrow(0)
+  expect broker.borrow(0) == batch
+  for _ in 0..2 {
+    expect broker.hear(0, :ended(batch, :finished)) == :noted(batch.loan)
+  }
+
+  expect broker.groups.map(it => it.next()) == [4, 0]
+}
+
+test "a worker's time runs from when it asked, and the broker's from when it heard" {
+  var broker = Broker.new([1], Policy {}), log = List<Event>()
+  reply = broker.receive(Report { worker: 0, sent_at: 1s, status: :idle }, 2s, edit log)
+  expect reply is some(:lease(_, until)) and until == 4s
+  expect broker.leases[0].deadline == 5s
+}
+
+test "a suspect isn't lent again to a worker that it crashed, which gets other work" {
+  var broker = Broker.new([1, 9], Policy {})
+  expect broker.attempt(0, :crashed).group == 0
+  for _ in 0..3 { expect broker.attempt(0, :finished).group == 1 }
+  expect broker.hear(0, :idle) is none and not broker.is_at_rest()
+  expect broker.attempt(1, :crashed).group == 0
+  expect broker.is_at_rest() and broker.groups[0].is_set_aside()
+}
+
+test "giving up is no evidence against a message" {
+  var broker = Broker.new([1], Policy {})
+  for worker in 0..5 { _ = broker.attempt(worker, :gave_up) }
+  expect broker.groups[0].witnesses.is_empty()
+}
+
+test "a set-aside message holds its group until it's released" {
+  var broker = Broker.new([2], Policy { batch_size: 1 }), log = List<Event>()
+  expect not broker.release(0, 0, edit log)
+  for worker in 0..2 { _ = broker.attempt(worker, :crashed) }
+  expect broker.hear(2, :idle) is none
+  expect broker.release(0, 0, edit log) and log == [:released(0, 0)]
+  expect broker.attempt(0, :finished).first == 1 and broker.is_at_rest()
+}
