@@ -104,6 +104,25 @@ fn Broker.end_lease(edit self, worker: WorkerId, id: GroupId, edit log: List<Eve
   if @groups[id].is_set_aside() { log.push(:set_aside(id, @groups[id].next())) }
 }
 
+// When `reclaim` next has something to do, unless that lease is renewed first.
+pub fn Broker.next_deadline(self) -> Duration? { @leases.map((_, lease) => lease.deadline).min() }
+
+// Takes back the batches of the workers that have been silent for a whole lease.
+pub fn Broker.reclaim(edit self, now: Duration, edit log: List<Event>) {
+  for worker, lease in @leases.filter((_, held) => held.deadline <= now) {
+    log.push(:reclaimed(worker, lease.batch))
+    @groups[lease.batch.group].take_back(lease.batch)
+    @end_lease(worker, lease.batch.group, edit log)
+  }
+}
+
+// Starts again after a crash. The broker saves everything but the deadlines before it replies. It
+// gives each lease a whole new term, which covers any renewal that it has forgotten, and doesn't
+// take its own absence for a worker's silence.
+pub fn Broker.restart(edit self, now: Duration) {
+  for _, edit lease in @leases { lease.deadline = now + @policy.lease }
+}
+
 // An operator's release of one message. Returns false, and does nothing, unless it's set aside.
 pub fn Broker.release(edit self, id: GroupId, message: Size, edit log: List<Event>) -> Bool {
   if not @groups[id].release(message) { return false }

@@ -67,3 +67,52 @@ test "a set-aside message holds its group until it's released" {
   expect broker.release(0, 0, edit log) and log == [:released(0, 0)]
   expect broker.attempt(0, :finished).first == 1 and broker.is_at_rest()
 }
+
+fn Broker.reclaimed_at(edit self, now: Duration) -> List<Event> {
+  var log = List<Event>()
+  @reclaim(now, edit log)
+  log
+}
+
+test "a silent worker loses its batch, and one that reports keeps it" {
+  var broker = Broker.new([9, 9], Policy {})
+  silent = broker.borrow(0)
+  kept = broker.borrow(1)
+  expect broker.hear(1, :working, 2s) == :lease(kept, 5s)
+  expect broker.next_deadline() == 3s and broker.reclaimed_at(2999ms).is_empty()
+  expect broker.reclaimed_at(3s) == [:reclaimed(0, silent)]
+  expect broker.hear(0, :working, 3s) is none
+  expect broker.borrow(2, 3s) == Batch { loan: 3, group: 0, first: 0, size: 2 }
+}
+
+test "work that's reported after its lease was reclaimed doesn't count" {
+  var broker = Broker.new([1], Policy {})
+  late = broker.borrow(0)
+  _ = broker.reclaimed_at(3s)
+  current = broker.borrow(each(0, 1), 3s)
+  expect broker.hear(0, :ended(late, :finished), 4s) == :noted(late.loan)
+  expect broker.groups[0].history.is_empty() and broker.groups[0].lent == current
+}
+
+test "silence blames nothing, but crashes that are reported afterward do" {
+  var broker = Broker.new([1], Policy {}), batches = List<Batch>()
+  for worker in 0..4 {
+    batches.push(broker.borrow(worker, worker * 3s))
+    _ = broker.reclaimed_at((worker + 1) * 3s)
+  }
+
+  expect broker.groups[0].witnesses.is_empty()
+  for worker in 0..2 {
+    _ = broker.hear(worker, :ended(batches[worker], :crashed), 20s)
+  }
+
+  expect broker.groups[0].is_set_aside() and broker.is_at_rest()
+  expect broker.hear(3, :idle, 21s) is none
+}
+
+test "a restart gives every lease a new term" {
+  var broker = Broker.new([1], Policy {})
+  _ = broker.borrow(0)
+  broker.restart(1m)
+  expect broker.reclaimed_at(1m).is_empty() and broker.next_deadline() == 63s
+}
