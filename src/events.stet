@@ -2,6 +2,7 @@
 import ./protocol { Batch, GroupId, WorkerId }
 
 pub type Event =
+  // The broker's.
   | lent(WorkerId, Batch)
   | completed(WorkerId, Batch)
   | returned(WorkerId, Batch)   // The worker said that it didn't finish.
@@ -9,3 +10,7 @@ pub type Event =
   | witnessed(WorkerId, Batch)
   | set_aside(GroupId, message: Size)
   | released(GroupId, message: Size)
+  // A worker's.
+  | started(WorkerId, Batch)
+  | finished(WorkerId, Batch)
+  | gave_up(WorkerId, Batch)

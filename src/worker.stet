@@ -1,0 +1,107 @@
+// A worker's rules: when it may work, and what it tells the broker. It knows nothing of what's in a
+// message. Whoever runs it does the work while its task is `running`, and then calls `finish`.
+import ./events { Event }
+import ./protocol { Batch, LoanId, Outcome, Reply, Report, Status, WorkerId }
+
+pub type Task = idle | running(Batch, until: Duration) | reporting(Batch, Outcome)
+
+// A worker saves its task and its last loan before it acts on them, so they survive a crash.
+pub type Worker {
+  pub readonly id: WorkerId,
+  pub readonly task: Task = :idle,
+  pub readonly last_loan: LoanId = 0,
+  heartbeat: Duration,
+  next_report: Duration = 0s,
+}
+  // A loan is never started twice, however late a copy of its lease arrives.
+  claim every method { @last_loan >= old @last_loan }
+  claim every method {
+    if @task is :running(batch, _) {
+      (old @task is :running(same, _) and same == batch)
+        or (batch.loan > old @last_loan and batch.loan == @last_loan)
+    }
+  }
+
+  // A crash is only reported after a restart.
+  claim every method except [restart] {
+    if @task is :reporting(_, :crashed) { @task == old @task }
+  }
+
+pub fn Worker.new(id: WorkerId, heartbeat: Duration) -> Worker { Worker { id, heartbeat } }
+
+// The batch that the worker is working on.
+pub fn Worker.batch(self) -> Batch? {
+  if @task is :running(batch, _) { batch } else { none }
+}
+
+// When `tick` next has something to do. Any other method may change it.
+pub fn Worker.wake_time(self) -> Duration {
+  claim if @task is :running(_, until) { result <= until }
+
+  if @task is :running(_, until) { min(until, @next_report) } else { @next_report }
+}
+
+// Stops work whose lease has run out, and returns a report if one is due.
+pub fn Worker.tick(edit self, now: Duration, edit log: List<Event>) -> Report? {
+  claim if @task is :running(_, until) { now < until }
+  claim if result is some(report) {
+    report.worker == @id
+      and report.sent_at == now
+      and if report.status is :ended(batch, outcome) { @task == :reporting(batch, outcome) }
+  }
+
+  if @task is :running(batch, until) and until <= now {
+    log.push(:gave_up(@id, batch))
+    @task = :reporting(batch, :gave_up)
+    @next_report = now
+  }
+
+  if now < @next_report { return none }
+  @next_report = now + @heartbeat
+  status: Status = match @task {
+    :idle => :idle
+    :running(_, _) => :working
+    :reporting(batch, outcome) => :ended(batch, outcome)
+  }
+
+  Report { worker: @id, sent_at: now, status }
+}
+
+pub fn Worker.receive(edit self, reply: Reply, now: Duration, edit log: List<Event>) {
+  match (@task, reply) {
+    (:idle, :lease(batch, until)) if batch.loan > @last_loan and now < until => {
+      log.push(:started(@id, batch))
+      @last_loan = batch.loan
+      @task = :running(batch, until)
+      @next_report = now
+    }
+    (:running(batch, until), :lease(renewed, later)) if renewed == batch => {
+      @task = :running(batch, max(until, later))
+    }
+    (:reporting(batch, _), :noted(loan)) if loan == batch.loan => {
+      @task = :idle
+      @next_report = now
+    }
+    else => {}  // It's a copy or a latecomer.
+  }
+}
+
+// Notes that the work on the current batch is done.
+pub fn Worker.finish(edit self, batch: Batch, now: Duration, edit log: List<Event>) {
+  require @batch() == batch
+
+  log.push(:finished(@id, batch))
+  @task = :reporting(batch, :finished)
+  @next_report = now
+}
+
+// Starts again after a crash. The saved task shows what the worker held, but not why it crashed.
+pub fn Worker.restart(edit self, now: Duration) {
+  claim match old @task {
+    :running(batch, _) => @task == :reporting(batch, :crashed)
+    else => @task == old @task
+  }
+
+  if @task is :running(batch, _) { @task = :reporting(batch, :crashed) }
+  @next_report = now
+}
