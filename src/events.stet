@@ -1,5 +1,7 @@
 // What happens in a run. The nodes only write these, and never act on them.
+import ./network { Node }
 import ./protocol { Batch, GroupId, WorkerId }
+import ./scenario { Release }
 
 pub type Event =
   // The broker's.
@@ -14,3 +16,12 @@ pub type Event =
   | started(WorkerId, Batch)
   | finished(WorkerId, Batch)
   | gave_up(WorkerId, Batch)
+  // The simulation's.
+  | poisoned(WorkerId, Batch, message: Size)  // The worker reached a fatal message.
+  | crashed(Node)                             // This crash is in the script.
+  | restarted(Node)
+  | refused(Refusal)
+
+// A release that did nothing.
+pub data Refusal { release: Release, reason: RefusalReason }
+pub type RefusalReason = not_set_aside | broker_down

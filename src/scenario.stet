@@ -1,0 +1,40 @@
+// Everything that the user supplies for a run.
+import ./network { Fault, Node, Span }
+import ./protocol { GroupId, Policy }
+
+// Only the simulation knows which messages are fatal. The broker and the workers aren't told.
+pub data Message { name: Text, is_fatal: Bool = false }
+pub data Customer { name: Text, messages: List<Message> }
+
+pub data Crash { node: Node, at: Span, downtime: Span }
+pub data Release { group: GroupId, message: Size, at: Span }
+
+pub data Scenario {
+  workers: List<Text> = ["w1", "w2", "w3"],
+  customers: List<Customer> = [],  // Each customer's messages are one group.
+  policy: Policy = Policy {},
+  work: Span = 100ms,              // How long a worker takes over each message.
+  restart: Span = 5s,              // How long a worker is down after a fatal message.
+  latency: Span = 10ms,            // How long a packet takes on a healthy network.
+  crashes: List<Crash> = [],
+  faults: List<Fault> = [],
+  releases: List<Release> = [],
+}
+
+pub fn Scenario.heartbeat(self) -> Duration { @policy.lease / 3 }
+
+// Settings under which a healthy system couldn't finish its work.
+pub table Flaw | message: Str {
+  too_few_workers | "there are fewer workers than `blame`, so no message could be set aside"
+  no_latency      | "`latency` has to be more than 0s"
+  short_lease     | "`lease` has to be more than four times `latency`, or it can't be renewed in time"
+}
+
+pub fn Scenario.flaw(self) -> Flaw? {
+  if @workers.size < @policy.crashes_to_blame { return :too_few_workers }
+  if @latency == 0s { return :no_latency }
+
+  // It takes one round trip to get a lease, and another to renew it.
+  if @policy.lease <= @latency * 4 { return :short_lease }
+  none
+}

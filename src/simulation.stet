@@ -1,0 +1,198 @@
+// Runs the broker and the workers on a simulated clock and network. The nodes share nothing but
+// their packets, and the same scenario and seed always give the same run.
+import ./broker { Broker }
+import ./events { Event }
+import ./network { Network, Node }
+import ./protocol { Batch, Reply, Report, WorkerId }
+import ./scenario { Crash, Release, Scenario }
+import ./worker { Worker }
+
+type Step =
+  | restart(Node)
+  | crash(Crash)
+  | release(Release)
+  | deliver_report(Report)
+  | deliver_reply(WorkerId, Reply)
+  | wake_broker
+  | wake_worker(WorkerId)
+  | end_work(WorkerId, Batch, fatal_message: Size?)
+
+data Planned { at: Duration, rank: Int, step: Step }
+
+fn is_earlier(a: Planned, b: Planned) -> Bool { (a.at, a.rank) < (b.at, b.rank) }
+
+type Simulation {
+  scenario: read Scenario,
+  broker: Broker,
+  workers: List<Worker>,
+  network: Network,
+  now: Duration = 0s,
+  agenda: Heap<Planned> = Heap.of([], is_earlier),
+  steps_planned: Int = 0,
+  alarms: Map<Node, Duration> = Map(),      // When each node was last set to wake.
+  down_until: Map<Node, Duration> = Map(),  // It only has the nodes that are down.
+  releases_left: Int,
+  log: List<Event> = [],  // The events of the current step.
+}
+
+// How a run ended. The broker's records say what became of each message.
+pub data Ending { at: Duration, broker: Broker }
+
+// Runs until every group is finished or held up by a set-aside message, and no release is still to
+// come, or else until `stop`. `observe` gets each event with its time.
+pub fn run<E>(
+  scenario: Scenario,
+  seed: Int,
+  stop: Duration,
+  observe: fn(Duration, Event) fails E,
+) -> Ending {
+  require scenario.flaw() is none
+
+  var world = Simulation {
+    scenario,
+    broker: Broker.new(scenario.customers.map(it => it.messages.size), scenario.policy),
+    workers: List.filled_by(scenario.workers.size, id => Worker.new(id, scenario.heartbeat())),
+    network: Network.new(scenario.latency, scenario.faults, seed),
+    releases_left: scenario.releases.size,
+  }
+
+  for crash in scenario.crashes { world.plan(crash.at, :crash(crash)) }
+  for release in scenario.releases { world.plan(release.at, :release(release)) }
+  for id in 0..scenario.workers.size { world.plan(0s, :wake_worker(id)) }
+
+  while world.releases_left > 0 or not world.broker.is_at_rest() {
+    next = world.agenda.pop(is_earlier) else panic("each worker is due to wake or to restart")
+    if next.at > stop { return Ending { at: stop, broker: take world.broker } }
+    world.now = next.at
+    world.perform(next.step)
+    for event in world.log { observe(world.now, event) }
+    world.log.clear()
+  }
+
+  Ending { at: world.now, broker: take world.broker }
+}
+
+// Steps at the same time happen in the order they were planned, except that restarts come first, so
+// that a node is already up at the moment when its downtime ends.
+fn Simulation.plan(edit self, at: Duration, step: Step) {
+  @steps_planned += 1
+  rank = if step is :restart(_) { @steps_planned + Int.min_value() } else { @steps_planned }
+  @agenda.push(Planned { at, rank, step }, is_earlier)
+}
+
+fn Simulation.is_up(self, node: Node) -> Bool { not @down_until.has(node) }
+
+fn Simulation.perform(edit self, step: Step) {
+  match step {
+    :restart(node) => if @down_until.get(node) == @now { @restart(node) }
+    :crash(crash) => {
+      @log.push(:crashed(crash.node))
+      @take_down(crash.node, crash.downtime)
+    }
+    :release(release) => @release(release)
+    :deliver_report(report) => if @is_up(:broker) { @deliver_report(report) }
+    :deliver_reply(id, reply) => if @is_up(:worker(id)) { @deliver_reply(id, reply) }
+    :wake_broker => if @is_up(:broker) and @alarms.get(:broker) == @now { @wake_broker() }
+    :wake_worker(id) => if @is_up(:worker(id)) { @wake_worker(id) }
+    :end_work(id, batch, fatal_message) => {
+      // The worker may have crashed or given up since it started.
+      if @is_up(:worker(id)) and @workers[id].batch() == batch {
+        @end_work(id, batch, fatal_message)
+      }
+    }
+  }
+}
+
+fn Simulation.take_down(edit self, node: Node, downtime: Duration) {
+  back_at = @now + downtime
+  if @down_until.get(node) is some(later) and later >= back_at { return }
+  @down_until[node] = back_at
+  @plan(back_at, :restart(node))
+}
+
+fn Simulation.restart(edit self, node: Node) {
+  _ = @down_until.swap_remove(node)
+  @log.push(:restarted(node))
+  match node {
+    :broker => {
+      @broker.restart(@now)
+      @set_broker_alarm()
+    }
+    :worker(id) => {
+      @workers[id].restart(@now)
+      @wake_worker(id)
+    }
+  }
+}
+
+// The operator is at the broker's own console, so no network fault affects a release.
+fn Simulation.release(edit self, release: Release) {
+  @releases_left -= 1
+  if not @is_up(:broker) {
+    @log.push(:refused(events.Refusal { release, reason: :broker_down }))
+  } else if not @broker.release(release.group, release.message, edit @log) {
+    @log.push(:refused(events.Refusal { release, reason: :not_set_aside }))
+  }
+}
+
+fn Simulation.deliver_report(edit self, report: Report) {
+  reply = @broker.receive(report, @now, edit @log) else return
+  for at in @network.arrivals(:broker, :worker(report.worker), @now) {
+    @plan(at, :deliver_reply(report.worker, reply))
+  }
+
+  // A new or renewed lease runs out after all the others, so an alarm that's set is early enough.
+  if not @alarms.has(:broker) { @set_broker_alarm() }
+}
+
+fn Simulation.wake_broker(edit self) {
+  @broker.reclaim(@now, edit @log)
+  @set_broker_alarm()
+}
+
+fn Simulation.set_broker_alarm(edit self) {
+  _ = @alarms.swap_remove(:broker)
+  deadline = @broker.next_deadline() else return
+  @alarms[:broker] = deadline
+  @plan(deadline, :wake_broker)
+}
+
+fn Simulation.deliver_reply(edit self, id: WorkerId, reply: Reply) {
+  was_working = @workers[id].batch() is not none
+  @workers[id].receive(reply, @now, edit @log)
+  if not was_working and @workers[id].batch() is some(batch) { @start_work(id, batch) }
+  @wake_worker(id)
+}
+
+// The worker goes through its batch in order, as far as the end or the first fatal message.
+fn Simulation.start_work(edit self, id: WorkerId, batch: Batch) {
+  messages = @scenario.customers[batch.group].messages[batch.first..batch.first + batch.size]
+  match messages.find_where(message => message.is_fatal) {
+    some(offset) =>
+      @plan(@now + @scenario.work * (offset + 1), :end_work(id, batch, batch.first + offset))
+    none => @plan(@now + @scenario.work * batch.size, :end_work(id, batch, none))
+  }
+}
+
+fn Simulation.end_work(edit self, id: WorkerId, batch: Batch, fatal_message: Size?) {
+  if fatal_message is some(message) {
+    @log.push(:poisoned(id, batch, message))
+    @take_down(:worker(id), @scenario.restart)
+  } else {
+    @workers[id].finish(batch, @now, edit @log)
+    @wake_worker(id)
+  }
+}
+
+// Waking a worker early does no harm, so an alarm that's been replaced isn't canceled.
+fn Simulation.wake_worker(edit self, id: WorkerId) {
+  if @workers[id].tick(@now, edit @log) is some(report) {
+    for at in @network.arrivals(:worker(id), :broker, @now) { @plan(at, :deliver_report(report)) }
+  }
+
+  wake_time = @workers[id].wake_time()
+  if @alarms.get(:worker(id)) != wake_time {
+    @alarms[:worker(id)] = wake_time
+    @plan(wake_time, :wake_worker(id))
+  }
+}

@@ -1,0 +1,103 @@
+import ./network { Fault, Link }
+import ./protocol { Policy }
+import ./scenario { Customer, Message }
+
+// Each group is drawn with a character for each message, and an x is a fatal one.
+fn with_groups(groups: [Str]) -> Scenario {
+  customers = groups.map(drawing => {
+    messages = drawing.char_list().map(char => Message { name: "{char}", is_fatal: char == 'x' })
+    Customer { name: drawing, messages }
+  })
+
+  Scenario { customers }
+}
+
+fn cut(link: Link, start: Duration, length: Duration) -> Fault {
+  Fault { trouble: :drop(100), link, start, length }
+}
+
+// Draws each group at the end: c is completed, r is released, ! is set aside and . is waiting.
+fn outcome(scenario: Scenario, stop: Duration = 1h) -> List<Text> {
+  run(scenario, 1, stop, (_, _) => {}).broker.groups.map(group => {
+    var drawing = ""
+    for passed in group.history {
+      drawing.add(if passed.fate is :released(_) { "r" } else { "c" })
+    }
+
+    if group.is_set_aside() { drawing.add("!") }
+    drawing.pad_end(group.size, '.')
+  })
+}
+
+fn events_of(scenario: Scenario) -> List<(Duration, Event)> {
+  var seen = List<(Duration, Event)>()
+  _ = run(scenario, 1, 1h, (at, event) => seen.push((at, event)))
+  seen
+}
+
+test "a fatal message holds up only what's behind it" {
+  expect outcome(with_groups(["..x....", ".....", "x", ""])) == ["cc!....", "ccccc", "!", ""]
+  expect outcome(with_groups([])).is_empty()
+}
+
+test "a run can be stopped early" { expect outcome(with_groups(["......"]), 500ms) == ["cccc.."] }
+
+test "a release passes one message, and only once it's set aside" {
+  scenario = Scenario {
+    ..with_groups([".x.x."]),
+    releases: [
+      Release { group: 0, message: 1, at: 1s },
+      Release { group: 0, message: 3, at: 1m },
+      Release { group: 0, message: 1, at: 2m },
+    ],
+  }
+
+  expect outcome(scenario, 119s) == ["c!..."]
+  expect outcome(scenario) == ["crc!."]
+}
+
+test "a release is refused while the broker is down, but not as it comes back" {
+  at = each(60s, 69s, 70s)
+  scenario = Scenario {
+    ..with_groups(["x."]),
+    crashes: [Crash { node: :broker, at: 60s, downtime: 10s }],
+    releases: [Release { group: 0, message: 0, at }],
+  }
+
+  expect outcome(scenario) == [if at == 70s { "rc" } else { "!." }]
+}
+
+test "a network that swallows every lease sets nothing aside" {
+  scenario = Scenario { ..with_groups(["."]), faults: [cut(:from(:broker), 0s, 5m)] }
+  expect outcome(scenario, 4m) == ["."]
+  expect outcome(scenario) == ["c"]
+}
+
+test "a worker that's cut off stops before its batch is reclaimed" {
+  faults = [cut(:both_ways(:worker(0)), 25ms, 1m)]
+  seen = events_of(Scenario { ..with_groups(["."]), work: 10s, faults })
+  batch = Batch { loan: 1, group: 0, first: 0, size: 1 }
+  expect seen.has((3s, :gave_up(0, batch))) and seen.has((3030ms, :reclaimed(0, batch)))
+}
+
+test "slow work is kept under the shortest lease that's allowed" {
+  scenario = Scenario { ..with_groups(["..."]), work: 1s, policy: Policy { lease: 40001us } }
+  expect events_of(scenario).count(((_, event)) => event is :lent(_, _)) == 1
+  expect outcome(scenario) == ["ccc"]
+}
+
+test "unrelated crashes can frame a lone message, which is then kept" {
+  crashes = [0, 1].map(id => Crash { node: :worker(id), at: 2s + id * 5s, downtime: 500ms })
+  scenario = Scenario { ..with_groups(["."]), workers: ["a", "b"], work: 10s, crashes }
+  expect outcome(scenario) == ["!"]
+  expect outcome(Scenario { ..scenario, crashes: [crashes[0]] }) == ["c"]
+}
+
+test "a node with overlapping crashes is down until the last of them ends" {
+  crashes = [(0s, 10s), (1s, 1s), (5s, 15s)].map(((at, downtime)) => {
+    Crash { node: :broker, at, downtime }
+  })
+
+  seen = events_of(Scenario { ..with_groups(["."]), crashes })
+  expect seen.filter(((_, event)) => event is :restarted(_)) == [(20s, :restarted(:broker))]
+}
