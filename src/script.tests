@@ -1,0 +1,88 @@
+import ./protocol { Policy }
+
+const everything: Str = """
+  # Timed lines may come first.
+  at 1m release ann #2
+  at 2s crash bo for 500ms  # This is a comment.
+  at 3s cut al for 1s
+  at 4s drop 30% from broker for 2s
+  at 5s duplicate 100% to bo for 3s
+  at 0s delay 250ms broker for 1h
+
+  workers al bo
+  batch 8
+  blame 1
+  lease 2s
+  work 0s
+  restart 1m30s
+  latency 5ms
+  group ann #1 #2!
+  group zoë
+  group ann #3
+  """
+
+test "every kind of line is read" {
+  expect parse(everything) == Scenario {
+    workers: ["al", "bo"],
+    customers: [
+      Customer {
+        name: "ann",
+        messages: [
+          Message { name: "#1" },
+          Message { name: "#2", is_fatal: true },
+          Message { name: "#3" },
+        ],
+      },
+      Customer { name: "zoë", messages: [] },
+    ],
+    policy: Policy { batch_size: 8, crashes_to_blame: 1, lease: 2s },
+    work: 0s,
+    restart: 90s,
+    latency: 5ms,
+    crashes: [Crash { node: :worker(1), at: 2s, downtime: 500ms }],
+    faults: [
+      Fault { trouble: :drop(100), link: :both_ways(:worker(0)), start: 3s, length: 1s },
+      Fault { trouble: :drop(30), link: :from(:broker), start: 4s, length: 2s },
+      Fault { trouble: :duplicate(100), link: :to(:worker(1)), start: 5s, length: 3s },
+      Fault { trouble: :delay(250ms), link: :both_ways(:broker), start: 0s, length: 1h },
+    ],
+    releases: [Release { group: 0, message: 1, at: 1m }],
+  }
+}
+
+test "an empty script has the defaults" { expect parse(each("", "\u{feff}\r\n")) == Scenario {} }
+
+fn problem_with(text: Str) -> Text {
+  _ = parse(text) catch e { return "{e.line else 0}: {e.problem}" }
+  "none"
+}
+
+test problem_with {
+  "\nbatches 4"                  => "2: `batches` isn't `group`, `at` or a setting"
+  "batch 0"                      => "1: `0` isn't a number from 1 to 4294967296"
+  "blame"                        => "1: expected `blame NUMBER`"
+  "work 1s\nwork 2s"             => "2: `work` is set twice"
+  "workers a b a"                => "1: two workers have the same name"
+  "workers a broker"             => "1: a worker can't be named broker"
+  "group a m\ngroup a m!"        => "2: a has two messages named m"
+  "group a m !"                  => "1: a ! can only follow a message's name"
+  "group a m\u{1b}"              => "1: a name can't hold a control character"
+  "at 1s"                        => "1: expected `at TIME ACTION...`"
+  "at 1s release a m"            => "1: there's no group named a"
+  "group a m\nat 1s release a n" => "2: a has no message n"
+  "at 1s crash w4 for 1s"        => "1: there's no worker named w4"
+  "at 1s drop 101% w1 for 1s"    => "1: `101%` isn't a whole percentage from 0% to 100%"
+  "at 1s cut w1"                 => "1: expected the fault to end with `[from|to] NODE for TIME`"
+  "work 1000y\nlease 40001us"    => "none"
+}
+
+test "a time has to be in range" {
+  word = each("-1s", "1001y", "soon", "5")
+  expect problem_with("work {word}").starts_with("1: `{word}` isn't a time from 0s to 1000y")
+}
+
+test "settings that couldn't work are refused" {
+  expect problem_with("blame 4").starts_with("0: there are fewer workers")
+  expect problem_with("latency 0s").starts_with("0: `latency` has to be more")
+  expect problem_with("lease 40ms").starts_with("0: `lease` has to be more")
+}
