@@ -24,4 +24,8 @@ pub type Event =
 
 // A release that did nothing.
 pub data Refusal { release: Release, reason: RefusalReason }
-pub type RefusalReason = not_set_aside | broker_down
+
+pub table RefusalReason | message: Str {
+  not_set_aside         | "it wasn't set aside"
+  broker_down           | "the broker was down"
+}

@@ -23,12 +23,14 @@ pub data Policy {
   lease: Duration = 3s,         // How long the broker waits for a silent worker.
 }
 
-// How a loan ended for its worker. A batch is all or nothing, so only `finished` completes anything.
+// How a loan ended for its worker. A batch is all or nothing, so only `finished` completes
+// anything.
 pub type Outcome = finished | crashed | gave_up
 
 pub type Status = idle | working | ended(Batch, Outcome)
 pub data Report { worker: WorkerId, sent_at: Duration, status: Status }
 
 pub type Reply =
-  | lease(Batch, until: Duration)  // Grants or renews a loan, until that time on the worker's clock.
-  | noted(LoanId)                  // The broker knows how this loan ended.
+  // Grants or renews a loan, until that time on the worker's clock.
+  | lease(Batch, until: Duration)
+  | noted(LoanId)  // The broker knows how this loan ended.

@@ -13,9 +13,9 @@ pub data Scenario {
   workers: List<Text> = ["w1", "w2", "w3"],
   customers: List<Customer> = [],  // Each customer's messages are one group.
   policy: Policy = Policy {},
-  work: Span = 100ms,              // How long a worker takes over each message.
-  restart: Span = 5s,              // How long a worker is down after a fatal message.
-  latency: Span = 10ms,            // How long a packet takes on a healthy network.
+  work: Span = 100ms,    // How long a worker takes over each message.
+  restart: Span = 5s,    // How long a worker is down after a fatal message.
+  latency: Span = 10ms,  // How long a packet takes on a healthy network.
   crashes: List<Crash> = [],
   faults: List<Fault> = [],
   releases: List<Release> = [],
@@ -23,8 +23,13 @@ pub data Scenario {
 
 pub fn Scenario.heartbeat(self) -> Duration { @policy.lease / 3 }
 
+// A message's name, after its customer's.
+pub fn Scenario.label(self, group: GroupId, message: Size) -> Text {
+  "{@customers[group].name} {@customers[group].messages[message].name}"
+}
+
 // Settings under which a healthy system couldn't finish its work.
-pub table Flaw | message: Str {
+pub table Flaw    | message: Str {
   too_few_workers | "there are fewer workers than `blame`, so no message could be set aside"
   no_latency      | "`latency` has to be more than 0s"
   short_lease     | "`lease` has to be more than four times `latency`, or it can't be renewed in time"

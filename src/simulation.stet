@@ -1,7 +1,7 @@
 // Runs the broker and the workers on a simulated clock and network. The nodes share nothing but
 // their packets, and the same scenario and seed always give the same run.
 import ./broker { Broker }
-import ./events { Event }
+import ./events { Event, Refusal }
 import ./network { Network, Node }
 import ./protocol { Batch, Reply, Report, WorkerId }
 import ./scenario { Crash, Release, Scenario }
@@ -36,7 +36,7 @@ type Simulation {
 }
 
 // How a run ended. The broker's records say what became of each message.
-pub data Ending { at: Duration, broker: Broker }
+pub data Ending { at: Duration, broker: Broker, refusals: List<Refusal> }
 
 // Runs until every group is finished or held up by a set-aside message, and no release is still to
 // come, or else until `stop`. `observe` gets each event with its time.
@@ -60,16 +60,24 @@ pub fn run<E>(
   for release in scenario.releases { world.plan(release.at, :release(release)) }
   for id in 0..scenario.workers.size { world.plan(0s, :wake_worker(id)) }
 
+  var refusals = List<Refusal>()
   while world.releases_left > 0 or not world.broker.is_at_rest() {
     next = world.agenda.pop(is_earlier) else panic("each worker is due to wake or to restart")
-    if next.at > stop { return Ending { at: stop, broker: take world.broker } }
+    if next.at > stop {
+      return Ending { at: stop, broker: take world.broker, refusals }
+    }
+
     world.now = next.at
     world.perform(next.step)
-    for event in world.log { observe(world.now, event) }
+    for event in world.log {
+      if event is :refused(refusal) { refusals.push(refusal) }
+      observe(world.now, event)
+    }
+
     world.log.clear()
   }
 
-  Ending { at: world.now, broker: take world.broker }
+  Ending { at: world.now, broker: take world.broker, refusals }
 }
 
 // Steps at the same time happen in the order they were planned, except that restarts come first, so
@@ -129,9 +137,9 @@ fn Simulation.restart(edit self, node: Node) {
 fn Simulation.release(edit self, release: Release) {
   @releases_left -= 1
   if not @is_up(:broker) {
-    @log.push(:refused(events.Refusal { release, reason: :broker_down }))
+    @log.push(:refused(Refusal { release, reason: :broker_down }))
   } else if not @broker.release(release.group, release.message, edit @log) {
-    @log.push(:refused(events.Refusal { release, reason: :not_set_aside }))
+    @log.push(:refused(Refusal { release, reason: :not_set_aside }))
   }
 }
 
