@@ -8,12 +8,14 @@ import ./network { Span, year }
 import ./report
 import ./script
 import ./simulation
+import ./timeline
 
 // Simulates a work queue that keeps each group in order and sets poison messages aside.
 data Options {
   script: cli.FileOrDash?,  // the messages and faults (standard input if there's none)
   seed: Int = 1,            // decides which packets are dropped, duplicated or delayed
   until: Span?,             // stop at this simulated time, such as 30s
+  trace: Bool,              // print each event before the report
 }
 
 Options is cli.Cli { script as "SCRIPT", until as "--until TIME" }
@@ -39,7 +41,11 @@ fn main() -> u8 {
   }
 
   io.with_stdout(print => {
-    ending = simulation.run(scenario, options.seed, options.until else end_of_time, (_, _) => {})
+    ending = simulation.run(scenario, options.seed, options.until else end_of_time, (at, event) => {
+      if options.trace { print(timeline.line(scenario, at, event)) }
+    })
+
+    if options.trace { print("\n") }
     print(report.describe(scenario, ending))
   }) catch e {
     return complain(3, "the output is incomplete: {e}")

@@ -96,3 +96,55 @@ test "a reader that goes away ends the tool with 141" with scenarios {
     expect process.wait_for_exit(1m) == 141
   })
 }
+
+test "--trace tells the story before the report" with scenarios {
+  input = """
+    workers al bo
+    blame 1
+    work 2s
+    group ann a b!
+    at 25ms cut al for 4s
+    at 30s crash broker for 1s
+    at 30s release ann b
+    at 1m release ann b
+    """
+
+  story = """
+       0.010s  broker  lends ann a..b to al
+       0.020s  al      starts ann a..b
+       3.000s  al      gives up ann a..b: its lease ran out
+       3.030s  broker  reclaims ann a..b from silent al
+       4.010s  broker  lends ann a to bo
+       4.020s  bo      starts ann a
+       6.020s  bo      finishes ann a
+       6.030s  broker  completes ann a from bo
+       6.030s  broker  lends ann b to al
+       6.040s  al      starts ann b
+       8.040s  al      crashes on ann b
+      10.050s  broker  reclaims ann b from silent al
+      10.050s  broker  lends ann b to bo
+      10.060s  bo      starts ann b
+      12.060s  bo      crashes on ann b
+      13.040s  al      restarts
+      13.050s  broker  learns that ann b failed alone on al
+      14.070s  broker  reclaims ann b from silent bo
+      14.070s  broker  sets aside ann b
+      17.060s  bo      restarts
+      30.000s  broker  crashes, as scripted
+      30.000s  broker  doesn't release ann b: the broker was down
+      31.000s  broker  restarts
+      60.000s  broker  passes ann b, which the operator released
+    """
+
+  with_tool(() => {
+    stdout = "{story}\n\n{run_command("", input: input).stdout}"
+    expect run_command("--trace", input: input) == CommandResult { stdout }
+  })
+}
+
+test "a seed repeats its run, and another seed gives another" with scenarios {
+  with_tool(() => {
+    runs = [7, 7, 8].map(seed => run_command("shop.txt --trace --seed {seed}").stdout)
+    expect runs[0] == runs[1] and runs[0] != runs[2]
+  })
+}
