@@ -101,3 +101,14 @@ test "a node with overlapping crashes is down until the last of them ends" {
   seen = events_of(Scenario { ..with_groups(["."]), crashes })
   expect seen.filter(((_, event)) => event is :restarted(_)) == [(20s, :restarted(:broker))]
 }
+
+test "centuries of waiting pass quickly" {
+  ages = 900 * network.year
+  scenario = Scenario {
+    ..with_groups(["x.."]),
+    faults: [cut(each<Link>(:from(:broker), :to(:broker)), 0s, ages / 2)],
+    releases: [Release { group: 0, message: 0, at: ages }],
+  }
+
+  expect outcome(scenario, 2 * ages) == ["rcc"]
+}

@@ -12,6 +12,7 @@ pub type Worker {
   pub readonly last_loan: LoanId = 0,
   heartbeat: Duration,
   next_report: Duration = 0s,
+  quiet_since: Duration = 0s,  // When the worker last got an answer that it could use.
 }
   // A loan is never started twice, however late a copy of its lease arrives.
   claim every method { @last_loan >= old @last_loan }
@@ -57,7 +58,7 @@ pub fn Worker.tick(edit self, now: Duration, edit log: List<Event>) -> Report? {
   }
 
   if now < @next_report { return none }
-  @next_report = now + @heartbeat
+  @next_report = now + @pause(now)
   status: Status = match @task {
     :idle => :idle
     :running(_, _) => :working
@@ -66,6 +67,10 @@ pub fn Worker.tick(edit self, now: Duration, edit log: List<Event>) -> Report? {
 
   Report { worker: @id, sent_at: now, status }
 }
+
+// A worker that gets no answers slows down, so that years of waiting take only thousands of
+// reports. One that's working never does, since its lease lasts just a few heartbeats.
+fn Worker.pause(self, now: Duration) -> Duration { max(@heartbeat, (now - @quiet_since) / 100) }
 
 pub fn Worker.receive(edit self, reply: Reply, now: Duration, edit log: List<Event>) {
   match (@task, reply) {
@@ -82,8 +87,10 @@ pub fn Worker.receive(edit self, reply: Reply, now: Duration, edit log: List<Eve
       @task = :idle
       @next_report = now
     }
-    else => {}  // It's a copy or a latecomer.
+    else => return  // It's a copy or a latecomer.
   }
+
+  @quiet_since = now
 }
 
 // Notes that the work on the current batch is done.
@@ -104,4 +111,5 @@ pub fn Worker.restart(edit self, now: Duration) {
 
   if @task is :running(batch, _) { @task = :reporting(batch, :crashed) }
   @next_report = now
+  @quiet_since = now
 }

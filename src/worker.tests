@@ -59,3 +59,11 @@ test "a restart reports a crash only if the work was under way" {
   worker.restart(9s)
   expect worker.says(9s) == :ended(first, if had_finished { :finished } else { :crashed })
 }
+
+test "a worker slows down after a long silence, and speeds up when it's answered" {
+  var worker = Worker.new(0, heartbeat: 1s)
+  expect worker.says(100s) == :idle and worker.wake_time() == 101s
+  expect worker.says(1000s) == :idle and worker.wake_time() == 1010s
+  worker.hear(:lease(first, 1003s), 1000s)
+  expect worker.says(1000s) == :working and worker.wake_time() == 1001s
+}
