@@ -4,7 +4,7 @@
 import cli
 import io
 import system
-import ./network { Span, year }
+import ./network { Span }
 import ./report
 import ./script
 import ./simulation
@@ -19,9 +19,6 @@ data Options {
 }
 
 Options is cli.Cli { script as "SCRIPT", until as "--until TIME" }
-
-// A run that has no --until still ends here, long after any time that a script can name.
-const end_of_time = 10_000 * year
 
 fn read_script(file: cli.FileOrDash?) -> List<u8> {
   reader = io.reader_or_stdin(file?.path())
@@ -41,9 +38,14 @@ fn main() -> u8 {
   }
 
   io.with_stdout(print => {
-    ending = simulation.run(scenario, options.seed, options.until else end_of_time, (at, event) => {
-      if options.trace { print(timeline.line(scenario, at, event)) }
-    })
+    ending = simulation.run(
+      scenario,
+      options.seed,
+      options.until else simulation.end_of_time,
+      (at, event) => {
+        if options.trace { print(timeline.line(scenario, at, event)) }
+      },
+    )
 
     if options.trace { print("\n") }
     print(report.describe(scenario, ending))

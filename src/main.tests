@@ -148,3 +148,22 @@ test "a seed repeats its run, and another seed gives another" with scenarios {
     expect runs[0] == runs[1] and runs[0] != runs[2]
   })
 }
+
+test "a run ends even if the nodes that it needs never come back" with scenarios {
+  crash = each("at 0s crash broker", "at 0s crash b")
+  stdout = """
+    2 messages in 1 group, stuck for good with work still to do.
+
+    Completed: 0
+
+    Set aside: 0
+
+    Unfinished: 2
+      g: m n
+
+    """
+
+  with_tool(() => {
+    expect run_command("", input: "workers a b\ngroup g m! n\n{crash}") == CommandResult { stdout }
+  })
+}

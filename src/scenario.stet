@@ -6,7 +6,7 @@ import ./protocol { GroupId, Policy }
 pub data Message { name: Text, is_fatal: Bool = false }
 pub data Customer { name: Text, messages: List<Message> }
 
-pub data Crash { node: Node, at: Span, downtime: Span }
+pub data Crash { node: Node, at: Span, downtime: Span? }  // With no downtime, it's for good.
 pub data Release { group: GroupId, message: Size, at: Span }
 
 pub data Scenario {

@@ -126,6 +126,7 @@ fn Reader.schedule(edit self, words: [Str]) {
       message = @positions[group].get(name) else fail mistake("{customer} has no message {name}")
       @scenario.releases.push(Release { group, message, at })
     }
+    ["crash", node] => @scenario.crashes.push(Crash { node: @node(node), at, downtime: none })
     ["crash", node, "for", span] =>
       @scenario.crashes.push(Crash { node: @node(node), at, downtime: parse_span(span) })
     ["cut", ..] => @add_fault(:drop(100), at, action[1..])
@@ -133,7 +134,7 @@ fn Reader.schedule(edit self, words: [Str]) {
     ["duplicate", share, ..] => @add_fault(:duplicate(parse_percent(share)), at, action[2..])
     ["delay", span, ..] => @add_fault(:delay(parse_span(span)), at, action[2..])
     ["release", ..] => fail mistake("expected `release CUSTOMER MESSAGE`")
-    ["crash", ..] => fail mistake("expected `crash NODE for TIME`")
+    ["crash", ..] => fail mistake("expected `crash NODE [for TIME]`")
     ["drop" | "duplicate"] => fail mistake("expected a percentage after `{action[0]}`")
     ["delay"] => fail mistake("expected a time after `delay`")
     else => fail mistake("`{action[0]}` isn't crash, cut, drop, duplicate, delay or release")

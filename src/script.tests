@@ -4,6 +4,7 @@ const everything: Str = """
   # Timed lines may come first.
   at 1m release ann #2
   at 2s crash bo for 500ms  # This is a comment.
+  at 9s crash broker
   at 3s cut al for 1s
   at 4s drop 30% from broker for 2s
   at 5s duplicate 100% to bo for 3s
@@ -39,7 +40,10 @@ test "every kind of line is read" {
     work: 0s,
     restart: 90s,
     latency: 5ms,
-    crashes: [Crash { node: :worker(1), at: 2s, downtime: 500ms }],
+    crashes: [
+      Crash { node: :worker(1), at: 2s, downtime: 500ms },
+      Crash { node: :broker, at: 9s, downtime: none },
+    ],
     faults: [
       Fault { trouble: :drop(100), link: :both_ways(:worker(0)), start: 3s, length: 1s },
       Fault { trouble: :drop(30), link: :from(:broker), start: 4s, length: 2s },

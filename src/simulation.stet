@@ -2,10 +2,13 @@
 // their packets, and the same scenario and seed always give the same run.
 import ./broker { Broker }
 import ./events { Event, Refusal }
-import ./network { Network, Node }
+import ./network { Network, Node, year }
 import ./protocol { Batch, Reply, Report, WorkerId }
 import ./scenario { Crash, Release, Scenario }
 import ./worker { Worker }
+
+// This is long after any time that a script can name. Only a run that's stuck gets here.
+pub const end_of_time = 10_000 * year
 
 type Step =
   | restart(Node)
@@ -95,7 +98,7 @@ fn Simulation.perform(edit self, step: Step) {
     :restart(node) => if @down_until.get(node) == @now { @restart(node) }
     :crash(crash) => {
       @log.push(:crashed(crash.node))
-      @take_down(crash.node, crash.downtime)
+      @take_down(crash.node, crash.downtime else (2 * end_of_time))
     }
     :release(release) => @release(release)
     :deliver_report(report) => if @is_up(:broker) { @deliver_report(report) }
