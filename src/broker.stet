@@ -5,6 +5,8 @@ import ./protocol { Batch, GroupId, LoanId, Policy, Reply, Report, WorkerId }
 
 pub data Lease { batch: Batch, deadline: Duration }
 
+data Turn { group: GroupId, since: Duration }
+
 pub type Broker {
   pub readonly policy: Policy,
   pub readonly groups: List<Group>,
@@ -13,7 +15,8 @@ pub type Broker {
   // The groups that are waiting for a worker, in turn. A group goes to the back after each batch,
   // so that one that keeps failing can't starve the others. One that's set aside while it waits
   // stays here until its turn comes.
-  line: Deque<GroupId>,
+  line: Deque<Turn>,
+  patience: Map<GroupId, Duration> = Map(),  // For the groups that were last lent to a witness.
   last_loan: LoanId = 0,
 }
 
@@ -22,13 +25,13 @@ pub fn Broker.new(sizes: [Size], policy: Policy) -> Broker {
   Broker {
     policy,
     groups: List.filled_by(sizes.size, id => Group.new(id, sizes[id], policy)),
-    line: Deque.of(List.filled_by(sizes.size, id => id)),
+    line: Deque.of(List.filled_by(sizes.size, id => Turn { group: id, since: 0s })),
   }
 }
 
 // Whether every group is finished or waiting for an operator.
 pub fn Broker.is_at_rest(self) -> Bool {
-  @leases.is_empty() and not @line.any(id => @groups[id].is_ready())
+  @leases.is_empty() and not @line.any(turn => @groups[turn.group].is_ready())
 }
 
 // Acts on a worker's report. There's no reply if there's nothing for that worker to do.
@@ -47,7 +50,7 @@ pub fn Broker.receive(edit self, report: Report, now: Duration, edit log: List<E
           @groups[batch.group].take_back(batch)
         }
 
-        @end_lease(worker, batch.group, edit log)
+        @end_lease(worker, batch.group, now, edit log)
       }
 
       :noted(batch.loan)
@@ -69,26 +72,44 @@ fn Broker.renew(edit self, report: Report, now: Duration) -> Reply? {
   :lease(lease.batch, report.sent_at + @policy.lease)
 }
 
-// Lends from the first group in line whose next message hasn't crashed this worker already, since
-// a second crash of the same worker would show nothing.
 fn Broker.lend_next(edit self, worker: WorkerId, now: Duration, edit log: List<Event>) {
-  var place = 0
+  id = @take_turn(worker, now) else return
+  if @groups[id].witnesses.has(worker) {
+    @patience[id] = @patience_with(id) * 2
+  } else {
+    _ = @patience.swap_remove(id)
+  }
+
+  @last_loan += 1
+  batch = @groups[id].lend(@last_loan)
+  @leases[worker] = Lease { batch, deadline: now + @policy.lease }
+  log.push(:lent(worker, batch))
+}
+
+// Takes the first group out of the line whose next message hasn't crashed this worker, since a
+// second crash of the same worker would show nothing. But the first may have been bad luck, and
+// the other workers may be gone. So if there's no other work, it takes one that's waited too long.
+fn Broker.take_turn(edit self, worker: WorkerId, now: Duration) -> GroupId? {
+  var place = 0, overdue: Int? = none
   while place < @line.size {
-    edit waiting = @groups[@line[place]]
-    if waiting.is_ready() and waiting.witnesses.has(worker) {
-      place += 1
+    turn = @line[place]
+    if not @groups[turn.group].is_ready() {
+      @line.remove(place)
       continue
     }
 
-    @line.remove(place)
-    if not waiting.is_ready() { continue }
-
-    @last_loan += 1
-    batch = waiting.lend(@last_loan)
-    @leases[worker] = Lease { batch, deadline: now + @policy.lease }
-    log.push(:lent(worker, batch))
-    return
+    if not @groups[turn.group].witnesses.has(worker) { return @line.remove(place).group }
+    if overdue is none and now - turn.since >= @patience_with(turn.group) { overdue = place }
+    place += 1
   }
+
+  @line.remove(try overdue).group
+}
+
+// How long a group waits for a new worker before it goes back to a witness. It doubles each time,
+// so that a message that really is fatal doesn't keep crashing the workers that are left.
+fn Broker.patience_with(self, id: GroupId) -> Duration {
+  @patience.get(id) else (@policy.lease * 4)
 }
 
 fn Broker.hear_witness(edit self, worker: WorkerId, batch: Batch, edit log: List<Event>) {
@@ -98,9 +119,15 @@ fn Broker.hear_witness(edit self, worker: WorkerId, batch: Batch, edit log: List
   if accused.is_set_aside() { log.push(:set_aside(batch.group, batch.first)) }
 }
 
-fn Broker.end_lease(edit self, worker: WorkerId, id: GroupId, edit log: List<Event>) {
+fn Broker.end_lease(
+  edit self,
+  worker: WorkerId,
+  id: GroupId,
+  now: Duration,
+  edit log: List<Event>,
+) {
   _ = @leases.swap_remove(worker)
-  if @groups[id].is_ready() { @line.push_back(id) }
+  if @groups[id].is_ready() { @line.push_back(Turn { group: id, since: now }) }
   if @groups[id].is_set_aside() { log.push(:set_aside(id, @groups[id].next())) }
 }
 
@@ -112,7 +139,7 @@ pub fn Broker.reclaim(edit self, now: Duration, edit log: List<Event>) {
   for worker, lease in @leases.filter((_, held) => held.deadline <= now) {
     log.push(:reclaimed(worker, lease.batch))
     @groups[lease.batch.group].take_back(lease.batch)
-    @end_lease(worker, lease.batch.group, edit log)
+    @end_lease(worker, lease.batch.group, now, edit log)
   }
 }
 
@@ -124,9 +151,15 @@ pub fn Broker.restart(edit self, now: Duration) {
 }
 
 // An operator's release of one message. Returns false, and does nothing, unless it's set aside.
-pub fn Broker.release(edit self, id: GroupId, message: Size, edit log: List<Event>) -> Bool {
+pub fn Broker.release(
+  edit self,
+  id: GroupId,
+  message: Size,
+  now: Duration,
+  edit log: List<Event>,
+) -> Bool {
   if not @groups[id].release(message) { return false }
   log.push(:released(id, message))
-  if @groups[id].is_ready() { @line.push_back(id) }
+  if @groups[id].is_ready() { @line.push_back(Turn { group: id, since: now }) }
   true
 }

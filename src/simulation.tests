@@ -112,3 +112,12 @@ test "centuries of waiting pass quickly" {
 
   expect outcome(scenario, 2 * ages) == ["rcc"]
 }
+
+test "the last worker alive completes a message that it once crashed on by bad luck" {
+  crashes = [
+    Crash { node: :worker(1), at: 0s, downtime: none },
+    Crash { node: :worker(0), at: 50ms, downtime: 1s },
+  ]
+
+  expect outcome(Scenario { ..with_groups(["."]), workers: ["a", "b"], crashes }) == ["c"]
+}
