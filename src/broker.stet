@@ -5,7 +5,7 @@ import ./protocol { Batch, GroupId, LoanId, Policy, Reply, Report, WorkerId }
 
 pub data Lease { batch: Batch, deadline: Duration }
 
-data Turn { group: GroupId, since: Duration }
+data Turn { group: GroupId, passed_over_at: Duration? = none }
 
 pub type Broker {
   pub readonly policy: Policy,
@@ -25,7 +25,7 @@ pub fn Broker.new(sizes: [Size], policy: Policy) -> Broker {
   Broker {
     policy,
     groups: List.filled_by(sizes.size, id => Group.new(id, sizes[id], policy)),
-    line: Deque.of(List.filled_by(sizes.size, id => Turn { group: id, since: 0s })),
+    line: Deque.of(List.filled_by(sizes.size, id => Turn { group: id })),
   }
 }
 
@@ -50,7 +50,7 @@ pub fn Broker.receive(edit self, report: Report, now: Duration, edit log: List<E
           @groups[batch.group].take_back(batch)
         }
 
-        @end_lease(worker, batch.group, now, edit log)
+        @end_lease(worker, batch.group, edit log)
       }
 
       :noted(batch.loan)
@@ -86,24 +86,29 @@ fn Broker.lend_next(edit self, worker: WorkerId, now: Duration, edit log: List<E
   log.push(:lent(worker, batch))
 }
 
-// Takes the first group out of the line whose next message hasn't crashed this worker, since a
-// second crash of the same worker would show nothing. But the first may have been bad luck, and
-// the other workers may be gone. So if there's no other work, it takes one that's waited too long.
+// Takes the first group that suits this worker out of the line. A witness against a group's next
+// message passes it over, since a second crash of the same worker would show nothing. But the first
+// may have been bad luck, and the other workers may be gone, so it doesn't do that forever.
 fn Broker.take_turn(edit self, worker: WorkerId, now: Duration) -> GroupId? {
-  var place = 0, overdue: Int? = none
+  var place = 0
   while place < @line.size {
-    turn = @line[place]
-    if not @groups[turn.group].is_ready() {
+    id = @line[place].group
+    if not @groups[id].is_ready() {
       @line.remove(place)
       continue
     }
 
-    if not @groups[turn.group].witnesses.has(worker) { return @line.remove(place).group }
-    if overdue is none and now - turn.since >= @patience_with(turn.group) { overdue = place }
+    since = @line[place].passed_over_at else now
+    if not @groups[id].witnesses.has(worker) or now - since >= @patience_with(id) {
+      @line.remove(place)
+      return id
+    }
+
+    @line[place].passed_over_at = since
     place += 1
   }
 
-  @line.remove(try overdue).group
+  none
 }
 
 // How long a group waits for a new worker before it goes back to a witness. It doubles each time,
@@ -119,15 +124,9 @@ fn Broker.hear_witness(edit self, worker: WorkerId, batch: Batch, edit log: List
   if accused.is_set_aside() { log.push(:set_aside(batch.group, batch.first)) }
 }
 
-fn Broker.end_lease(
-  edit self,
-  worker: WorkerId,
-  id: GroupId,
-  now: Duration,
-  edit log: List<Event>,
-) {
+fn Broker.end_lease(edit self, worker: WorkerId, id: GroupId, edit log: List<Event>) {
   _ = @leases.swap_remove(worker)
-  if @groups[id].is_ready() { @line.push_back(Turn { group: id, since: now }) }
+  if @groups[id].is_ready() { @line.push_back(Turn { group: id }) }
   if @groups[id].is_set_aside() { log.push(:set_aside(id, @groups[id].next())) }
 }
 
@@ -139,7 +138,7 @@ pub fn Broker.reclaim(edit self, now: Duration, edit log: List<Event>) {
   for worker, lease in @leases.filter((_, held) => held.deadline <= now) {
     log.push(:reclaimed(worker, lease.batch))
     @groups[lease.batch.group].take_back(lease.batch)
-    @end_lease(worker, lease.batch.group, now, edit log)
+    @end_lease(worker, lease.batch.group, edit log)
   }
 }
 
@@ -151,15 +150,9 @@ pub fn Broker.restart(edit self, now: Duration) {
 }
 
 // An operator's release of one message. Returns false, and does nothing, unless it's set aside.
-pub fn Broker.release(
-  edit self,
-  id: GroupId,
-  message: Size,
-  now: Duration,
-  edit log: List<Event>,
-) -> Bool {
+pub fn Broker.release(edit self, id: GroupId, message: Size, edit log: List<Event>) -> Bool {
   if not @groups[id].release(message) { return false }
   log.push(:released(id, message))
-  if @groups[id].is_ready() { @line.push_back(Turn { group: id, since: now }) }
+  if @groups[id].is_ready() { @line.push_back(Turn { group: id }) }
   true
 }

@@ -61,10 +61,10 @@ test "giving up is no evidence against a message" {
 
 test "a set-aside message holds its group until it's released" {
   var broker = Broker.new([2], Policy { batch_size: 1 }), log = List<Event>()
-  expect not broker.release(0, 0, 0s, edit log)
+  expect not broker.release(0, 0, edit log)
   for worker in 0..2 { _ = broker.attempt(worker, :crashed) }
   expect broker.hear(2, :idle) is none
-  expect broker.release(0, 0, 0s, edit log) and log == [:released(0, 0)]
+  expect broker.release(0, 0, edit log) and log == [:released(0, 0)]
   expect broker.attempt(0, :finished).first == 1 and broker.is_at_rest()
 }
 
@@ -121,6 +121,7 @@ test "a suspect that nobody else takes goes back to its witness, less and less o
   var broker = Broker.new([1], Policy {}), now = 0s
   _ = broker.attempt(0, :crashed)
   for wait in [12s, 24s, 48s] {
+    expect broker.hear(0, :idle, now) is none
     now += wait
     expect broker.hear(0, :idle, now - 1ms) is none
     _ = broker.hear(0, :ended(broker.borrow(0, now), :crashed), now)

@@ -141,7 +141,7 @@ fn Simulation.release(edit self, release: Release) {
   @releases_left -= 1
   if not @is_up(:broker) {
     @log.push(:refused(Refusal { release, reason: :broker_down }))
-  } else if not @broker.release(release.group, release.message, @now, edit @log) {
+  } else if not @broker.release(release.group, release.message, edit @log) {
     @log.push(:refused(Refusal { release, reason: :not_set_aside }))
   }
 }

@@ -1,0 +1,36 @@
+#!/bin/sh
+# Runs large scripts through the built program, $PROGRAM.
+set -eu
+
+# Runs the script on standard input, and checks that the report has each of the given lines.
+expect_lines() {
+  timeout 120 "$PROGRAM" > out
+  for line in "$@"; do
+    grep -qxF -- "$line" out || { echo "expected '$line', but got:"; grep -v '^ ' out; exit 1; }
+  done
+}
+
+# Prints $1 groups that each have the messages in $2.
+groups() {
+  awk -v count="$1" -v messages="$2" 'BEGIN { for (g = 0; g < count; g++) print "group g" g, messages }'
+}
+
+# A million messages on a bad network, where the 61st of every hundred in 1,000 groups is fatal.
+healthy=$(seq -s ' ' 1 100)
+{
+  echo "workers $(seq -s ' ' 1 100)"
+  echo 'batch 16'
+  echo 'blame 3'
+  echo 'at 0s drop 10% broker for 1d'
+  echo 'at 0s duplicate 10% broker for 1d'
+  echo 'at 0s delay 500ms broker for 1d'
+  groups 9000 "$healthy"
+  groups 1000 "$(echo "$healthy" | sed 's/ 61 / 61! /')" | sed 's/^group g/group bad/'
+} | expect_lines 'Completed: 960,000' 'Set aside: 1,000' 'Waiting behind a set-aside message: 39,000'
+
+# Every message is fatal, and has to crash every worker.
+{ echo 'blame 3'; groups 100000 'm!'; } | expect_lines 'Completed: 0' 'Set aside: 100,000'
+
+# The same, but there's only one worker left, which is a witness against everything in line.
+{ echo 'workers a b'; echo 'at 0s crash b'; groups 10000 'm!'; } |
+  expect_lines 'Set aside: 0' 'Unfinished: 10,000'
