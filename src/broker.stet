@@ -19,6 +19,30 @@ pub type Broker {
   patience: Map<GroupId, Duration> = Map(),  // For the groups that were last lent to a witness.
   last_loan: LoanId = 0,
 }
+  claim every id, group in @groups { group.id == id and group.policy == @policy }
+  claim every method { @groups.size == (old @groups).size }
+
+  // Each lease is its group's one loan, so no two workers have a lease on the same group.
+  claim every _, lease in @leases {
+    lease.batch.group < @groups.size and @groups[lease.batch.group].lent == lease.batch
+  }
+
+  claim every one, its in @leases {
+    every other, theirs in @leases { one == other or its.batch.group != theirs.batch.group }
+  }
+
+  // No report, timeout or restart moves a group that has a message set aside.
+  claim every method except [release] {
+    every id in 0..@groups.size {
+      if (old @groups)[id].is_set_aside() {
+        @groups[id].is_set_aside() and @groups[id].history == (old @groups)[id].history
+      }
+    }
+  }
+
+spec fn holds_still(was: Group, now: Group) -> Bool {
+  now.history == was.history and now.witnesses == was.witnesses
+}
 
 // `sizes` has the number of messages in each group.
 pub fn Broker.new(sizes: [Size], policy: Policy) -> Broker {
@@ -36,21 +60,35 @@ pub fn Broker.is_at_rest(self) -> Bool {
 
 // Acts on a worker's report. There's no reply if there's nothing for that worker to do.
 pub fn Broker.receive(edit self, report: Report, now: Duration, edit log: List<Event>) -> Reply? {
+  // A group moves only when the worker that has its lease says that the batch is finished.
+  claim every id in 0..@groups.size {
+    @groups[id].history == (old @groups)[id].history
+      or (report.status is :ended(batch, :finished)
+        and batch.group == id
+        and (old @leases).get(report.worker)?.batch == batch
+        and @groups[id].next() == batch.first + batch.size)
+  }
+
+  // A worker becomes a witness only by saying that it crashed with that message alone.
+  claim every id in 0..@groups.size {
+    @groups[id].witnesses == (old @groups)[id].witnesses
+      or @groups[id].witnesses.is_empty()
+      or (report.status is :ended(batch, :crashed)
+        and batch.group == id
+        and batch.size == 1
+        and batch.first == @groups[id].next()
+        and @groups[id].witnesses == (old @groups)[id].witnesses + [report.worker])
+  }
+
   worker = report.worker
   match report.status {
     :ended(batch, outcome) => {
       // A crash is evidence however late it's reported, but work counts only under a current lease.
       if outcome is :crashed { @hear_witness(worker, batch, edit log) }
       if @leases.get(worker)?.batch == batch {
-        if outcome is :finished {
-          log.push(:completed(worker, batch))
-          @groups[batch.group].complete(batch, worker)
-        } else {
-          log.push(:returned(worker, batch))
-          @groups[batch.group].take_back(batch)
-        }
-
-        @end_lease(worker, batch.group, edit log)
+        is_finished = outcome is :finished
+        log.push(if is_finished { :completed(worker, batch) } else { :returned(worker, batch) })
+        @end_lease(worker, is_finished, edit log)
       }
 
       :noted(batch.loan)
@@ -124,10 +162,15 @@ fn Broker.hear_witness(edit self, worker: WorkerId, batch: Batch, edit log: List
   if accused.is_set_aside() { log.push(:set_aside(batch.group, batch.first)) }
 }
 
-fn Broker.end_lease(edit self, worker: WorkerId, id: GroupId, edit log: List<Event>) {
+fn Broker.end_lease(edit self, worker: WorkerId, is_finished: Bool, edit log: List<Event>) {
+  require @leases.has(worker)
+
+  batch = @leases[worker].batch
   _ = @leases.swap_remove(worker)
-  if @groups[id].is_ready() { @line.push_back(Turn { group: id }) }
-  if @groups[id].is_set_aside() { log.push(:set_aside(id, @groups[id].next())) }
+  edit group = @groups[batch.group]
+  if is_finished { group.complete(batch, worker) } else { group.take_back(batch) }
+  if group.is_ready() { @line.push_back(Turn { group: group.id }) }
+  if group.is_set_aside() { log.push(:set_aside(group.id, group.next())) }
 }
 
 // When `reclaim` next has something to do, unless that lease is renewed first.
@@ -135,10 +178,12 @@ pub fn Broker.next_deadline(self) -> Duration? { @leases.map((_, lease) => lease
 
 // Takes back the batches of the workers that have been silent for a whole lease.
 pub fn Broker.reclaim(edit self, now: Duration, edit log: List<Event>) {
+  // Silence completes nothing and blames nothing.
+  claim every id in 0..@groups.size { holds_still((old @groups)[id], @groups[id]) }
+
   for worker, lease in @leases.filter((_, held) => held.deadline <= now) {
     log.push(:reclaimed(worker, lease.batch))
-    @groups[lease.batch.group].take_back(lease.batch)
-    @end_lease(worker, lease.batch.group, edit log)
+    @end_lease(worker, is_finished: false, edit log)
   }
 }
 
@@ -146,11 +191,17 @@ pub fn Broker.reclaim(edit self, now: Duration, edit log: List<Event>) {
 // gives each lease a whole new term, which covers any renewal that it has forgotten, and doesn't
 // take its own absence for a worker's silence.
 pub fn Broker.restart(edit self, now: Duration) {
+  claim @groups == old @groups
+
   for _, edit lease in @leases { lease.deadline = now + @policy.lease }
 }
 
 // An operator's release of one message. Returns false, and does nothing, unless it's set aside.
 pub fn Broker.release(edit self, id: GroupId, message: Size, edit log: List<Event>) -> Bool {
+  claim result == ((old @groups)[id].is_set_aside() and (old @groups)[id].next() == message)
+  claim if result { @groups[id].next() == message + 1 } else { @groups == old @groups }
+  claim every other in 0..@groups.size { other == id or @groups[other] == (old @groups)[other] }
+
   if not @groups[id].release(message) { return false }
   log.push(:released(id, message))
   if @groups[id].is_ready() { @line.push_back(Turn { group: id }) }
