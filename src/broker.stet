@@ -22,6 +22,23 @@ pub type Broker {
   claim every id, group in @groups { group.id == id and group.policy == @policy }
   claim every method { @groups.size == (old @groups).size }
 
+  claim every method {
+    every id in 0..@groups.size { (old @groups)[id].history.is_prefix_of(@groups[id].history) }
+  }
+
+  // No group is forgotten: one that could move is in line, and one that's on loan has a lease.
+  claim every id, group in @groups {
+    if group.is_ready() { @line.any(turn => turn.group == id) }
+  }
+
+  claim every id, group in @groups {
+    if group.lent is not none {
+      any _, lease in @leases { lease.batch.group == id }
+    }
+  }
+
+  claim @line.all(turn => turn.group < @groups.size)
+
   // Each lease is its group's one loan, so no two workers have a lease on the same group.
   claim every _, lease in @leases {
     lease.batch.group < @groups.size and @groups[lease.batch.group].lent == lease.batch
@@ -55,6 +72,10 @@ pub fn Broker.new(sizes: [Size], policy: Policy) -> Broker {
 
 // Whether every group is finished or waiting for an operator.
 pub fn Broker.is_at_rest(self) -> Bool {
+  claim if result {
+    every group in @groups { group.is_finished() or group.is_set_aside() }
+  }
+
   @leases.is_empty() and not @line.any(turn => @groups[turn.group].is_ready())
 }
 
@@ -78,6 +99,11 @@ pub fn Broker.receive(edit self, report: Report, now: Duration, edit log: List<E
         and batch.size == 1
         and batch.first == @groups[id].next()
         and @groups[id].witnesses == (old @groups)[id].witnesses + [report.worker])
+  }
+
+  // The worker's permission runs out no later than the broker's deadline for it.
+  claim if result is some(:lease(batch, until)) and report.sent_at <= now {
+    @leases.get(report.worker) is some(lease) and lease.batch == batch and until <= lease.deadline
   }
 
   worker = report.worker
@@ -111,23 +137,27 @@ fn Broker.renew(edit self, report: Report, now: Duration) -> Reply? {
 }
 
 fn Broker.lend_next(edit self, worker: WorkerId, now: Duration, edit log: List<Event>) {
-  id = @take_turn(worker, now) else return
+  require not @leases.has(worker)
+
+  place = @find_turn(worker, now) else return
+  id = @line[place].group
   if @groups[id].witnesses.has(worker) {
     @patience[id] = @patience_with(id) * 2
   } else {
     _ = @patience.swap_remove(id)
   }
 
+  @line.remove(place)
   @last_loan += 1
   batch = @groups[id].lend(@last_loan)
   @leases[worker] = Lease { batch, deadline: now + @policy.lease }
   log.push(:lent(worker, batch))
 }
 
-// Takes the first group that suits this worker out of the line. A witness against a group's next
+// Finds the first place in line whose group suits this worker. A witness against a group's next
 // message passes it over, since a second crash of the same worker would show nothing. But the first
 // may have been bad luck, and the other workers may be gone, so it doesn't do that forever.
-fn Broker.take_turn(edit self, worker: WorkerId, now: Duration) -> GroupId? {
+fn Broker.find_turn(edit self, worker: WorkerId, now: Duration) -> Int? {
   var place = 0
   while place < @line.size {
     id = @line[place].group
@@ -137,10 +167,7 @@ fn Broker.take_turn(edit self, worker: WorkerId, now: Duration) -> GroupId? {
     }
 
     since = @line[place].passed_over_at else now
-    if not @groups[id].witnesses.has(worker) or now - since >= @patience_with(id) {
-      @line.remove(place)
-      return id
-    }
+    if not @groups[id].witnesses.has(worker) or now - since >= @patience_with(id) { return place }
 
     @line[place].passed_over_at = since
     place += 1
