@@ -12,3 +12,16 @@
 4. No message is discarded: each is completed, set aside, released by an operator or still waiting.
 5. A bad message holds up only its own group. Once the faults are over, all other work gets done.
 6. Two workers never work on the same group at once, even if one is cut off from the broker.
+
+## Other rules that a user would notice
+- A batch holds messages of one group, and is all or nothing. A message is completed when the broker accepts the worker's report, so a worker may handle it more than once before that.
+- Work that's reported after its lease was reclaimed doesn't count, and is done again. A crash counts however late it's reported.
+- A crash is reported only when the worker is back. Meanwhile the message goes to others, so a fatal one may crash more than `blame` workers. If it's on loan when the last report arrives, it's set aside only once that loan has failed too.
+- Batches stay small until every message of the last failed batch is completed, or one is released.
+- A worker passes over a message that it has crashed on alone. If no other worker takes it for four leases, it gets it again, and that wait doubles each time.
+- A release of a message that isn't set aside, or while the broker is down, is refused and reported. It isn't kept for later. Network faults don't affect releases.
+- A broker that crashes loses only its deadlines, and gives every lease a new term when it restarts.
+- A worker reports three times in a lease. After a long time with no answer, it waits a hundredth of that time between reports, so it's a little slow to notice new work.
+- A network fault affects the packets that are sent while it lasts, and not those already on their way. All clocks run at the same rate.
+- A run ends when every group is finished or has a message set aside, and no release is still to come. If it hasn't after 10,000 simulated years, it's reported as stuck for good.
+- A time in a script is at most 1,000 years. A message's name has to be unique in its group.
