@@ -208,7 +208,15 @@ pub fn Broker.reclaim(edit self, now: Duration, edit log: List<Event>) {
   // Silence completes nothing and blames nothing.
   claim every id in 0..@groups.size { holds_still((old @groups)[id], @groups[id]) }
 
-  for worker, lease in @leases.filter((_, held) => held.deadline <= now) {
+  // A lease is kept until its deadline, and no longer.
+  claim every worker, lease in old @leases { @leases.has(worker) == (now < lease.deadline) }
+
+  expired = @leases.filter((_, held) => held.deadline <= now)
+  for worker, lease in expired {
+    invariant every other, _ in old @leases {
+      @leases.has(other) == (_rest.has(other) or not expired.has(other))
+    }
+
     log.push(:reclaimed(worker, lease.batch))
     @end_lease(worker, is_finished: false, edit log)
   }
@@ -219,6 +227,7 @@ pub fn Broker.reclaim(edit self, now: Duration, edit log: List<Event>) {
 // take its own absence for a worker's silence.
 pub fn Broker.restart(edit self, now: Duration) {
   claim @groups == old @groups
+  claim every _, lease in @leases { lease.deadline == now + @policy.lease }
 
   for _, edit lease in @leases { lease.deadline = now + @policy.lease }
 }
@@ -227,6 +236,7 @@ pub fn Broker.restart(edit self, now: Duration) {
 pub fn Broker.release(edit self, id: GroupId, message: Size, edit log: List<Event>) -> Bool {
   claim result == ((old @groups)[id].is_set_aside() and (old @groups)[id].next() == message)
   claim if result { @groups[id].next() == message + 1 } else { @groups == old @groups }
+  claim if result { @groups[id].witnesses.is_empty() }
   claim every other in 0..@groups.size { other == id or @groups[other] == (old @groups)[other] }
 
   if not @groups[id].release(message) { return false }

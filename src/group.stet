@@ -33,6 +33,11 @@ pub type Group {
   claim are_different(@witnesses)
   claim every method except [record_crash] { @witnesses == old @witnesses or @witnesses.is_empty() }
 
+  // No message inherits the witnesses against the one before it.
+  claim every method {
+    @history.size == (old @history).size or @witnesses.is_empty()
+  }
+
   // Nothing but a release passes a set-aside message, or passes a message without completing it.
   claim every method except [release] {
     if (old self).is_set_aside() { @is_set_aside() and @history == old @history }
@@ -74,6 +79,7 @@ pub fn Group.is_finished(self) -> Bool { @next() == @size }
 // Whether the next message is set aside. The last witness may report late, when the message is
 // already with another worker. That worker is heard first, since it may show it to be innocent.
 pub fn Group.is_set_aside(self) -> Bool {
+  claim if @lent is none and not result { @witnesses.size < @policy.crashes_to_blame }
   claim if result {
     @witnesses.size >= @policy.crashes_to_blame and are_different(@witnesses)
   }
