@@ -23,12 +23,34 @@ pub type Worker {
     }
   }
 
+  // Only a reply can start work or give it more time.
+  claim every method except [receive] {
+    if @task is :running(_, _) { @task == old @task }
+  }
+
+  // An outcome is always that of the batch that the worker was running, and it never changes.
+  claim every method {
+    if @task is :reporting(batch, _) { @task == old @task or (old self).batch() == batch }
+  }
+
+  // A batch is only reported as finished once its work is done.
+  claim every method except [finish] {
+    if @task is :reporting(_, :finished) { @task == old @task }
+  }
+
   // A crash is only reported after a restart.
   claim every method except [restart] {
     if @task is :reporting(_, :crashed) { @task == old @task }
   }
 
-pub fn Worker.new(id: WorkerId, heartbeat: Duration) -> Worker { Worker { id, heartbeat } }
+  // Only a reply lets a worker forget a batch.
+  claim every method except [receive] { (@task is :idle) == (old @task is :idle) }
+
+pub fn Worker.new(id: WorkerId, heartbeat: Duration) -> Worker {
+  claim result.id == id and result.task is :idle
+
+  Worker { id, heartbeat }
+}
 
 // The batch that the worker is working on.
 pub fn Worker.batch(self) -> Batch? {
@@ -45,10 +67,13 @@ pub fn Worker.wake_time(self) -> Duration {
 // Stops work whose lease has run out, and returns a report if one is due.
 pub fn Worker.tick(edit self, now: Duration, edit log: List<Event>) -> Report? {
   claim if @task is :running(_, until) { now < until }
+  claim @task == old @task or (old @task is :running(_, until) and until <= now)
   claim if result is some(report) {
-    report.worker == @id
-      and report.sent_at == now
-      and if report.status is :ended(batch, outcome) { @task == :reporting(batch, outcome) }
+    report.worker == @id and report.sent_at == now and match report.status {
+      :idle => @task is :idle
+      :working => @task is :running(_, _)
+      :ended(batch, outcome) => @task == :reporting(batch, outcome)
+    }
   }
 
   if @task is :running(batch, until) and until <= now {
@@ -73,6 +98,25 @@ pub fn Worker.tick(edit self, now: Duration, edit log: List<Event>) -> Report? {
 fn Worker.pause(self, now: Duration) -> Duration { max(@heartbeat, (now - @quiet_since) / 100) }
 
 pub fn Worker.receive(edit self, reply: Reply, now: Duration, edit log: List<Event>) {
+  // The worker's permission is just what a reply granted: that batch, and until that time.
+  claim if @task is :running(batch, until) { @task == old @task or reply == :lease(batch, until) }
+
+  // It does take up a new lease that still has time to run, and a renewal of the one that it has.
+  claim if reply is :lease(batch, until) {
+    if old @task is :idle and batch.loan > old @last_loan and now < until { @batch() == batch }
+  }
+
+  claim if old @task is :running(batch, was) {
+    @task is :running(_, until)
+      and until >= was
+      and if reply is :lease(renewed, later) and renewed == batch { until >= later }
+  }
+
+  // It goes on reporting an outcome until the broker has noted that very loan.
+  claim if old @task is :reporting(batch, _) {
+    if reply == :noted(batch.loan) { @task is :idle } else { @task == old @task }
+  }
+
   match (@task, reply) {
     (:idle, :lease(batch, until)) if batch.loan > @last_loan and now < until => {
       log.push(:started(@id, batch))
@@ -96,6 +140,7 @@ pub fn Worker.receive(edit self, reply: Reply, now: Duration, edit log: List<Eve
 // Notes that the work on the current batch is done.
 pub fn Worker.finish(edit self, batch: Batch, now: Duration, edit log: List<Event>) {
   require @batch() == batch
+  claim @task == :reporting(batch, :finished)
 
   log.push(:finished(@id, batch))
   @task = :reporting(batch, :finished)
