@@ -57,6 +57,18 @@ pub type Broker {
     }
   }
 
+  // Only a worker's report or a release moves a group, or changes who has witnessed against it.
+  claim every pub method except [receive, release] {
+    every id in 0..@groups.size { holds_still((old @groups)[id], @groups[id]) }
+  }
+
+  // Only its holder's report or its deadline ends a lease.
+  claim every pub method except [receive, reclaim] {
+    every worker: WorkerId {
+      @leases.get(worker)?.batch == (old @leases).get(worker)?.batch
+    }
+  }
+
 spec fn holds_still(was: Group, now: Group) -> Bool {
   now.history == was.history and now.witnesses == was.witnesses
 }
@@ -104,6 +116,45 @@ pub fn Broker.receive(edit self, report: Report, now: Duration, edit log: List<E
   // The worker's permission runs out no later than the broker's deadline for it.
   claim if result is some(:lease(batch, until)) and report.sent_at <= now {
     @leases.get(report.worker) is some(lease) and lease.batch == batch and until <= lease.deadline
+  }
+
+  // A report leaves the other workers' leases alone. Its sender keeps its own, with a new term,
+  // unless it says that this very loan has ended.
+  claim every other: WorkerId {
+    other == report.worker or @leases.get(other) == (old @leases).get(other)
+  }
+
+  claim if (old @leases).get(report.worker) is some(was) {
+    match report.status {
+      :ended(batch, _) => if batch == was.batch {
+        not @leases.has(report.worker)
+      } else {
+        @leases.get(report.worker) == was
+      }
+      :idle | :working => @leases.get(report.worker)
+        == Lease { batch: was.batch, deadline: now + @policy.lease }
+    }
+  }
+
+  // Work that's finished under a lease is completed, and credited to that worker.
+  claim if report.status is :ended(batch, :finished)
+      and (old @leases).get(report.worker)?.batch == batch {
+    @groups[batch.group].next() == batch.first + batch.size
+      and every passed in @groups[batch.group].history[batch.first..] {
+        passed.fate == :completed(report.worker)
+      }
+  }
+
+  // A lone crash always counts, however late, and no witness is forgotten until the group moves.
+  claim if report.status is :ended(batch, :crashed) and batch.size == 1 {
+    @groups[batch.group].next() != batch.first
+      or @groups[batch.group].witnesses.has(report.worker)
+      or @groups[batch.group].is_set_aside()
+  }
+
+  claim every id in 0..@groups.size {
+    @groups[id].next() > (old @groups)[id].next()
+      or (old @groups)[id].witnesses.is_prefix_of(@groups[id].witnesses)
   }
 
   worker = report.worker
@@ -210,6 +261,7 @@ pub fn Broker.reclaim(edit self, now: Duration, edit log: List<Event>) {
 
   // A lease is kept until its deadline, and no longer.
   claim every worker, lease in old @leases { @leases.has(worker) == (now < lease.deadline) }
+  claim every worker, lease in @leases { (old @leases).get(worker) == lease }
 
   expired = @leases.filter((_, held) => held.deadline <= now)
   for worker, lease in expired {
