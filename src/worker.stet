@@ -23,6 +23,8 @@ pub type Worker {
     }
   }
 
+  claim if @task is :running(batch, _) | :reporting(batch, _) { batch.loan == @last_loan }
+
   // Only a reply can start work or give it more time.
   claim every method except [receive] {
     if @task is :running(_, _) { @task == old @task }

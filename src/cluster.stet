@@ -1,0 +1,120 @@
+// Proves the rules that take the broker and the workers together. The command doesn't use this.
+//
+// A Cluster holds the real nodes, and has a method for each thing that can happen to one. Its
+// claims hold after any calls in any order. Every packet that was ever sent is kept, and may be
+// delivered at any later time, again and again, or never. A node that's down is one that gets no
+// calls.
+import ./broker { Broker }
+import ./events { Event }
+import ./protocol { Batch, GroupId, Policy, Reply, Report, WorkerId }
+import ./worker { Worker }
+
+pub data SentReply { to: WorkerId, reply: Reply }
+
+pub type Cluster {
+  pub readonly broker: Broker,
+  pub readonly workers: List<Worker>,
+  pub readonly now: Duration = 0s,
+  pub readonly reports: List<Report> = [],
+  pub readonly replies: List<SentReply> = [],
+}
+  // Two workers never have permission to work on the same group at once.
+  claim every one in 0..@workers.size {
+    every other in 0..@workers.size {
+      if permitted(@workers[one], @now) is some(its)
+          and permitted(@workers[other], @now) is some(theirs) {
+        one == other or its.group != theirs.group
+      }
+    }
+  }
+
+  // The rest say why. The broker stands behind each permission until it runs out, and behind each
+  // reply that could still give one.
+  claim every id, worker in @workers {
+    if worker.task is :running(batch, until) and @now < until {
+      stands_behind(@broker, id, batch, until)
+    }
+  }
+
+  claim every sent in @replies {
+    sent.to < @workers.size
+      and if sent.reply is :lease(batch, until) and @now < until {
+        is_done_with(@workers[sent.to], batch) or stands_behind(@broker, sent.to, batch, until)
+      }
+  }
+
+  // It only ends a lease early when the worker is done with that batch for good.
+  claim every report in @reports {
+    report.worker < @workers.size
+      and report.sent_at <= @now
+      and if report.status is :ended(batch, _) { is_done_with(@workers[report.worker], batch) }
+  }
+
+  // A renewal or a restart never brings a deadline forward.
+  claim every _, lease in @broker.leases { lease.deadline <= @now + @broker.policy.lease }
+
+  claim every id, worker in @workers { worker.id == id }
+
+// The batch that a worker may work on now.
+spec fn permitted(worker: Worker, now: Duration) -> Batch? {
+  if worker.task is :running(batch, until) and now < until { batch } else { none }
+}
+
+spec fn stands_behind(broker: Broker, id: Int, batch: Batch, until: Duration) -> Bool {
+  broker.leases.get(id) is some(lease) and lease.batch == batch and until <= lease.deadline
+}
+
+spec fn is_done_with(worker: Worker, batch: Batch) -> Bool {
+  batch.loan <= worker.last_loan and worker.batch() != batch
+}
+
+pub fn Cluster.new(
+  sizes: [Size],
+  policy: Policy,
+  worker_count: Size,
+  heartbeat: Duration,
+) -> Cluster {
+  Cluster {
+    broker: Broker.new(sizes, policy),
+    workers: List.filled_by(worker_count, id => Worker.new(id, heartbeat)),
+  }
+}
+
+// Every node's clock shows the same time, which never goes back.
+pub fn Cluster.wait(edit self, length: Duration) {
+  require length >= 0s
+
+  @now += length
+}
+
+pub fn Cluster.tick(edit self, id: WorkerId, edit log: List<Event>) {
+  if @workers[id].tick(@now, edit log) is some(report) { @reports.push(report) }
+}
+
+pub fn Cluster.deliver_report(edit self, index: Size, edit log: List<Event>) {
+  report = @reports[index]
+  reply = @broker.receive(report, @now, edit log) else return
+  @replies.push(SentReply { to: report.worker, reply })
+}
+
+pub fn Cluster.deliver_reply(edit self, index: Size, edit log: List<Event>) {
+  sent = @replies[index]
+  @workers[sent.to].receive(sent.reply, @now, edit log)
+}
+
+// A worker gets to the end of the batch that it's running, if there is one.
+pub fn Cluster.finish(edit self, id: WorkerId, edit log: List<Event>) {
+  batch = @workers[id].batch() else return
+  @workers[id].finish(batch, @now, edit log)
+}
+
+// A worker comes back from a crash, which may have had any cause.
+pub fn Cluster.restart_worker(edit self, id: WorkerId) { @workers[id].restart(@now) }
+
+pub fn Cluster.restart_broker(edit self) { @broker.restart(@now) }
+
+pub fn Cluster.reclaim(edit self, edit log: List<Event>) { @broker.reclaim(@now, edit log) }
+
+pub fn Cluster.release(edit self, group: GroupId, message: Size, edit log: List<Event>) -> Bool {
+  @broker.release(group, message, edit log)
+}

@@ -1,0 +1,78 @@
+// A Cluster in which nothing could happen would keep every claim, so these show that work gets
+// done.
+type Who = Size where it < 3
+
+// A packet is named by how many were sent after it.
+type Step =
+  | wait(tenths: u8)
+  | tick(Who)
+  | exchange(Who)
+  | deliver_report(age: u8)
+  | deliver_reply(age: u8)
+  | finish(Who)
+  | restart_worker(Who)
+  | restart_broker
+  | reclaim
+
+// A worker reports if it's due to, and hears the answer at once.
+fn Cluster.exchange(edit self, id: WorkerId, edit log: List<Event>) {
+  reports = @reports.size
+  replies = @replies.size
+  @tick(id, edit log)
+  if @reports.size > reports { @deliver_report(reports, edit log) }
+  if @replies.size > replies { @deliver_reply(replies, edit log) }
+}
+
+fn Cluster.perform(edit self, step: Step) {
+  var log = List<Event>()
+  match step {
+    :wait(tenths) => @wait(Int(tenths) * 100ms)
+    :tick(id) => @tick(id, edit log)
+    :exchange(id) => @exchange(id, edit log)
+    :deliver_report(age) => if age < @reports.size {
+      @deliver_report(@reports.size - 1 - age, edit log)
+    }
+    :deliver_reply(age) => if age < @replies.size {
+      @deliver_reply(@replies.size - 1 - age, edit log)
+    }
+    :finish(id) => @finish(id, edit log)
+    :restart_worker(id) => @restart_worker(id)
+    :restart_broker => @restart_broker()
+    :reclaim => @reclaim(edit log)
+  }
+}
+
+test "a group goes to a second worker only when the first one's time is up" {
+  var cluster = Cluster.new([1], Policy {}, worker_count: 2, heartbeat: 100ms)
+  for step in [Step.exchange(0), :wait(29), :reclaim, :exchange(1)] { cluster.perform(step) }
+  first = Batch { loan: 1, group: 0, first: 0, size: 1 }
+  expect cluster.workers.map(it => it.task) == [:running(first, 3s), :idle]
+
+  for step in [Step.wait(1), :reclaim, :exchange(1), :tick(0), :deliver_reply(1)] {
+    cluster.perform(step)
+  }
+
+  second = Batch { ..first, loan: 2 }
+  expect cluster.workers.map(it => it.task) == [:reporting(first, :gave_up), :running(second, 6s)]
+}
+
+test "whatever has happened, healthy nodes go on to finish the work" (steps: List<Step>) {
+  var cluster = Cluster.new([5, 1], Policy {}, worker_count: 3, heartbeat: 1s), log = List<Event>()
+  for step in steps { cluster.perform(step) }
+
+  for _ in 0..100 {
+    cluster.wait(1s)
+    cluster.reclaim(edit log)
+    for id in 0..3 {
+      cluster.exchange(id, edit log)
+      cluster.finish(id, edit log)
+      cluster.exchange(id, edit log)
+    }
+
+    for id in 0..2 {
+      _ = cluster.release(id, cluster.broker.groups[id].next(), edit log)
+    }
+  }
+
+  expect cluster.broker.groups.all(group => group.is_finished())
+}
