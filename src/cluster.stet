@@ -6,10 +6,11 @@
 // calls.
 import ./broker { Broker }
 import ./events { Event }
-import ./protocol { Batch, GroupId, Policy, Reply, Report, WorkerId }
+import ./protocol { Batch, GroupId, Outcome, Policy, Reply, Report, WorkerId }
 import ./worker { Worker }
 
 pub data SentReply { to: WorkerId, reply: Reply }
+pub data Attempt { worker: WorkerId, batch: Batch }
 
 pub type Cluster {
   pub readonly broker: Broker,
@@ -17,6 +18,10 @@ pub type Cluster {
   pub readonly now: Duration = 0s,
   pub readonly reports: List<Report> = [],
   pub readonly replies: List<SentReply> = [],
+
+  // What really happened on the workers, whatever they've said.
+  pub readonly finished: List<Attempt> = [],
+  pub readonly crashed: List<Attempt> = [],
 }
   // Two workers never have permission to work on the same group at once.
   claim every one in 0..@workers.size {
@@ -28,8 +33,50 @@ pub type Cluster {
     }
   }
 
-  // The rest say why. The broker stands behind each permission until it runs out, and behind each
-  // reply that could still give one.
+  // A worker only has permission for the front of a group that has nothing set aside.
+  claim every worker in @workers {
+    if permitted(worker, @now) is some(batch) {
+      batch.group < @broker.groups.size
+        and batch.first == @broker.groups[batch.group].next()
+        and not @broker.groups[batch.group].is_set_aside()
+    }
+  }
+
+  // A message is only completed once the worker that's credited has finished a batch that held it.
+  claim every id, group in @broker.groups {
+    every passed in group.history {
+      if passed.fate is :completed(worker) { held(@finished, worker, id, passed.message) }
+    }
+  }
+
+  // Each witness against a message really did crash while it was running that message alone.
+  claim every id, group in @broker.groups {
+    every worker in group.witnesses { held_alone(@crashed, worker, id, group.next()) }
+  }
+
+  claim every id, group in @broker.groups {
+    every passed in group.history {
+      if passed.fate is :released(witnesses) {
+        every worker in witnesses { held_alone(@crashed, worker, id, passed.message) }
+      }
+    }
+  }
+
+  // The rest say why. What a worker reports is true.
+  claim every id, worker in @workers {
+    if worker.task is :reporting(batch, outcome) {
+      is_true(@finished, @crashed, id, batch, outcome)
+    }
+  }
+
+  claim every report in @reports {
+    if report.status is :ended(batch, outcome) {
+      is_true(@finished, @crashed, report.worker, batch, outcome)
+    }
+  }
+
+  // The broker stands behind each permission until it runs out, and behind each reply that could
+  // still give one.
   claim every id, worker in @workers {
     if worker.task is :running(batch, until) and @now < until {
       stands_behind(@broker, id, batch, until)
@@ -58,6 +105,37 @@ pub type Cluster {
 // The batch that a worker may work on now.
 spec fn permitted(worker: Worker, now: Duration) -> Batch? {
   if worker.task is :running(batch, until) and now < until { batch } else { none }
+}
+
+spec fn held(attempts: [Attempt], worker: Int, group: Int, message: Int) -> Bool {
+  any it in attempts {
+    it.worker == worker
+      and it.batch.group == group
+      and it.batch.first <= message < it.batch.first + it.batch.size
+  }
+}
+
+spec fn held_alone(attempts: [Attempt], worker: Int, group: Int, message: Int) -> Bool {
+  any it in attempts {
+    it.worker == worker
+      and it.batch.group == group
+      and it.batch.first == message
+      and it.batch.size == 1
+  }
+}
+
+spec fn is_true(
+  finished: [Attempt],
+  crashed: [Attempt],
+  worker: WorkerId,
+  batch: Batch,
+  outcome: Outcome,
+) -> Bool {
+  match outcome {
+    :finished => finished.has(Attempt { worker, batch })
+    :crashed => crashed.has(Attempt { worker, batch })
+    :gave_up => true
+  }
 }
 
 spec fn stands_behind(broker: Broker, id: Int, batch: Batch, until: Duration) -> Bool {
@@ -105,11 +183,15 @@ pub fn Cluster.deliver_reply(edit self, index: Size, edit log: List<Event>) {
 // A worker gets to the end of the batch that it's running, if there is one.
 pub fn Cluster.finish(edit self, id: WorkerId, edit log: List<Event>) {
   batch = @workers[id].batch() else return
+  @finished.push(Attempt { worker: id, batch })
   @workers[id].finish(batch, @now, edit log)
 }
 
 // A worker comes back from a crash, which may have had any cause.
-pub fn Cluster.restart_worker(edit self, id: WorkerId) { @workers[id].restart(@now) }
+pub fn Cluster.restart_worker(edit self, id: WorkerId) {
+  if @workers[id].batch() is some(batch) { @crashed.push(Attempt { worker: id, batch }) }
+  @workers[id].restart(@now)
+}
 
 pub fn Cluster.restart_broker(edit self) { @broker.restart(@now) }
 

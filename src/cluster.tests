@@ -76,3 +76,15 @@ test "whatever has happened, healthy nodes go on to finish the work" (steps: Lis
 
   expect cluster.broker.groups.all(group => group.is_finished())
 }
+
+test "a message is set aside by crashes that really happened, however often they're reported" {
+  var cluster = Cluster.new([1], Policy {}, worker_count: 2, heartbeat: 1s)
+  for step in [Step.exchange(0), :restart_worker(0), :exchange(0), :deliver_report(0)] {
+    cluster.perform(step)
+  }
+
+  expect cluster.broker.groups[0].witnesses == [0] and cluster.crashed.size == 1
+
+  for step in [Step.exchange(1), :restart_worker(1), :exchange(1)] { cluster.perform(step) }
+  expect cluster.broker.groups[0].is_set_aside() and cluster.crashed.map(it => it.worker) == [0, 1]
+}
