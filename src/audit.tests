@@ -34,17 +34,26 @@ fn any_fault(edit rng: Rng, worker_count: Int) -> Fault {
   }
 }
 
-fn any_scenario(edit rng: Rng, most_crashes: Int) -> Scenario {
+// Any that a script may give with this lease, and often the least, the most or the default.
+fn any_latency(edit rng: Rng, lease: Duration) -> Duration {
+  most = (lease - 1us) / 4
+  choices = [1us, 10ms, most, max(any_time(edit rng, most), 1ms)]
+  choices[rng.below(choices.size)]
+}
+
+fn any_scenario(edit rng: Rng, most_crashes: Int, deaths: Int = 0) -> Scenario {
   worker_count = rng.between(1, 4)
+  lease = 50ms + any_time(edit rng, 3s)
   var scenario = Scenario {
     workers: List.filled_by(worker_count, id => "w{id}"),
     policy: Policy {
       batch_size: rng.between(1, 6),
       crashes_to_blame: rng.between(1, worker_count),
-      lease: 50ms + any_time(edit rng, 3s),
+      lease,
     },
     work: any_time(edit rng, 1s),
     restart: any_time(edit rng, 6s),
+    latency: any_latency(edit rng, lease),
   }
 
   for group in 0..rng.between(1, 4) {
@@ -67,7 +76,26 @@ fn any_scenario(edit rng: Rng, most_crashes: Int) -> Scenario {
     scenario.crashes.push(Crash { node, at, downtime: any_time(edit rng, 5s) })
   }
 
+  for _ in 0..deaths {
+    node = any_node(edit rng, worker_count)
+    scenario.crashes.push(Crash { node, at: any_time(edit rng, 20s), downtime: none })
+  }
+
   scenario
+}
+
+fn survives(scenario: Scenario, node: Node) -> Bool {
+  not scenario.crashes.any(crash => crash.node == node and crash.downtime is none)
+}
+
+// The workers that can still get work once the faults are over.
+fn survivors(scenario: Scenario) -> List<WorkerId> {
+  var found = List<WorkerId>()
+  for id in 0..scenario.workers.size {
+    if survives(scenario, :broker) and survives(scenario, :worker(id)) { found.push(id) }
+  }
+
+  found
 }
 
 type Auditor {
@@ -76,6 +104,8 @@ type Auditor {
   completed: Int = 0,
   set_aside: Set<(GroupId, Int)> = Set(),
   running: Map<WorkerId, Batch> = Map(),
+  started_at: Map<Batch, Duration> = Map(),
+  down: Set<Node> = Set(),
   finished: Set<(WorkerId, Batch)> = Set(),
   lone_crashes: Set<(GroupId, Int, WorkerId)> = Set(),
 }
@@ -89,15 +119,57 @@ fn Auditor.expect_at_front(self, batch: Batch) {
   expect not @set_aside.has((batch.group, batch.first))
 }
 
+// A worker has had just the time to get through this many messages, and none before the last was
+// fatal.
+fn Auditor.expect_reached(self, now: Duration, batch: Batch, count: Int) {
+  expect 1 <= count <= batch.size and now == @started_at[batch] + @scenario.work * count
+  for offset in 0..count - 1 { expect not @is_fatal(batch.group, batch.first + offset) }
+}
+
+// A node that's down does nothing, and doesn't come back while the script keeps it down.
+fn Auditor.see_downtime(edit self, now: Duration, event: Event) {
+  match event {
+    :crashed(node) => _ = @down.add(node)
+    :poisoned(worker, _, _) => expect @down.add(:worker(worker))
+    :restarted(node) => {
+      expect @down.swap_remove(node)
+      for crash in @scenario.crashes {
+        if crash.node == node and crash.at < now {
+          expect crash.downtime is some(downtime) and crash.at + downtime <= now
+        }
+      }
+    }
+    :started(worker, _) | :finished(worker, _) | :gave_up(worker, _) =>
+      expect not @down.has(:worker(worker))
+    :refused(refusal) => expect @down.has(:broker) == (refusal.reason is :broker_down)
+    :lent(_, _)
+      | :completed(_, _)
+      | :returned(_, _)
+      | :reclaimed(_, _)
+      | :witnessed(_, _)
+      | :set_aside(_, _)
+      | :released(_, _) => expect not @down.has(:broker)
+  }
+}
+
 fn Auditor.see(edit self, now: Duration, event: Event) {
+  @see_downtime(now, event)
+  if event is :poisoned(worker, batch, message) {
+    expect @running.get(worker) == batch and @is_fatal(batch.group, message)
+    @expect_reached(now, batch, message - batch.first + 1)
+  }
+
   match event {
     :started(worker, batch) => {
       @expect_at_front(batch)
       expect @running.all((_, other) => other.group != batch.group)
+      expect not @started_at.has(batch)
       @running[worker] = batch
+      @started_at[batch] = now
     }
     :finished(worker, batch) => {
       expect @running.swap_remove(worker) == batch
+      @expect_reached(now, batch, batch.size)
       @finished.add((worker, batch))
     }
     :gave_up(worker, batch) => expect @running.swap_remove(worker) == batch
@@ -137,12 +209,22 @@ fn audit(scenario: Scenario, seed: Int) {
   var auditor = Auditor { scenario, next: List.filled(scenario.customers.size, 0) }
   ending = simulation.run(scenario, seed, 1h, (now, event) => auditor.see(now, event))
 
-  // The run ended by itself, each group got as far as it may, and the broker's books agree.
-  expect ending.at < 1h
+  // With enough workers left, the run ended by itself and each group got as far as it may. With too
+  // few, only a fatal message that they've all tried stops a group short. The broker's books agree.
+  left = survivors(scenario)
+  has_enough = left.size >= scenario.policy.crashes_to_blame
+  if has_enough { expect ending.at < 1h }
   for id, group in ending.broker.groups {
     next = auditor.next[id]
     is_held = auditor.set_aside.has((id, next))
-    expect is_held or next == scenario.customers[id].messages.size
+    if not is_held and next < scenario.customers[id].messages.size {
+      expect not has_enough and ending.at == 1h
+      for worker in left {
+        expect auditor.is_fatal(id, next) and auditor.lone_crashes.has((id, next, worker))
+      }
+    }
+
+    expect next <= scenario.customers[id].messages.size
     expect group.history.size == next and group.is_set_aside() == is_held
   }
 
@@ -164,5 +246,12 @@ test "the rules hold when nodes also crash for no reason" (seed: u32) {
   var rng = random.new(seed)
   for _ in 0..10 {
     audit(any_scenario(edit rng, most_crashes: 20), rng.below(1000))
+  }
+}
+
+test "the rules hold when nodes are down for good, and the rest do all that they can" (seed: u32) {
+  var rng = random.new(seed)
+  for deaths in 1..=3 {
+    audit(any_scenario(edit rng, most_crashes: 5, deaths), rng.below(1000))
   }
 }
