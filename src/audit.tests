@@ -1,88 +1,12 @@
 // Checks the rules in NOTES.md on random scenarios. The auditor keeps its own books from what
 // really happened on each worker, and uses none of the broker's reasoning.
-import random { Rng }
+import random
+import ./draws { any_scenario }
 import ./events { Event }
-import ./network { Fault, Link, Node, Trouble }
-import ./protocol { Batch, GroupId, Policy, WorkerId }
-import ./scenario { Crash, Customer, Message, Release, Scenario }
+import ./network { Node }
+import ./protocol { Batch, GroupId, WorkerId }
+import ./scenario { Release, Scenario }
 import ./simulation
-
-fn any_time(edit rng: Rng, limit: Duration) -> Duration {
-  rng.between(0, limit / 10ms) * 10ms  // Round times make for many ties.
-}
-
-fn any_node(edit rng: Rng, worker_count: Int) -> Node {
-  if rng.below(4) == 0 { :broker } else { :worker(rng.below(worker_count)) }
-}
-
-fn any_fault(edit rng: Rng, worker_count: Int) -> Fault {
-  node = any_node(edit rng, worker_count)
-  links: List<Link> = [:from(node), :to(node), :both_ways(node)]
-  troubles: List<Trouble> = [
-    :drop(100),
-    :drop(rng.below(100)),
-    :duplicate(rng.below(101)),
-    :delay(any_time(edit rng, 1s)),
-    :delay(any_time(edit rng, 10s)),
-  ]
-
-  Fault {
-    trouble: troubles[rng.below(troubles.size)],
-    link: links[rng.below(links.size)],
-    start: any_time(edit rng, 20s),
-    length: any_time(edit rng, 30s),
-  }
-}
-
-// Any that a script may give with this lease, and often the least, the most or the default.
-fn any_latency(edit rng: Rng, lease: Duration) -> Duration {
-  most = (lease - 1us) / 4
-  choices = [1us, 10ms, most, max(any_time(edit rng, most), 1ms)]
-  choices[rng.below(choices.size)]
-}
-
-fn any_scenario(edit rng: Rng, most_crashes: Int, deaths: Int = 0) -> Scenario {
-  worker_count = rng.between(1, 4)
-  lease = 50ms + any_time(edit rng, 3s)
-  var scenario = Scenario {
-    workers: List.filled_by(worker_count, id => "w{id}"),
-    policy: Policy {
-      batch_size: rng.between(1, 6),
-      crashes_to_blame: rng.between(1, worker_count),
-      lease,
-    },
-    work: any_time(edit rng, 1s),
-    restart: any_time(edit rng, 6s),
-    latency: any_latency(edit rng, lease),
-  }
-
-  for group in 0..rng.between(1, 4) {
-    var messages = List<Message>()
-    for message in 0..rng.below(10) {
-      is_fatal = rng.below(6) == 0
-      messages.push(Message { name: "m{message}", is_fatal })
-      if rng.below(if is_fatal { 2 } else { 8 }) == 0 {
-        scenario.releases.push(Release { group, message, at: any_time(edit rng, 1m) })
-      }
-    }
-
-    scenario.customers.push(Customer { name: "g{group}", messages })
-  }
-
-  for _ in 0..rng.below(8) { scenario.faults.push(any_fault(edit rng, worker_count)) }
-  for _ in 0..rng.between(0, most_crashes) {
-    node = any_node(edit rng, worker_count)
-    at = any_time(edit rng, 20s)
-    scenario.crashes.push(Crash { node, at, downtime: any_time(edit rng, 5s) })
-  }
-
-  for _ in 0..deaths {
-    node = any_node(edit rng, worker_count)
-    scenario.crashes.push(Crash { node, at: any_time(edit rng, 20s), downtime: none })
-  }
-
-  scenario
-}
 
 fn survives(scenario: Scenario, node: Node) -> Bool {
   not scenario.crashes.any(crash => crash.node == node and crash.downtime is none)

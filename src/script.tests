@@ -1,3 +1,5 @@
+import random
+import ./draws
 import ./protocol { Policy }
 
 const everything: Str = """
@@ -89,4 +91,10 @@ test "settings that couldn't work are refused" {
   expect problem_with("blame 4").starts_with("0: there are fewer workers")
   expect problem_with("latency 0s").starts_with("0: `latency` has to be more")
   expect problem_with("lease 40ms").starts_with("0: `lease` has to be more")
+}
+
+test "a drawn scenario reads back from its script" (seed: u32) {
+  var rng = random.new(seed)
+  scenario = draws.any_scenario(edit rng, most_crashes: 5, deaths: rng.below(3))
+  expect parse(draws.script_of(scenario)) == scenario
 }
