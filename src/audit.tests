@@ -4,9 +4,11 @@ import random
 import ./draws { any_scenario }
 import ./events { Event }
 import ./network { Node }
+import ./printed { Entry }
 import ./protocol { Batch, GroupId, WorkerId }
+import ./report
 import ./scenario { Release, Scenario }
-import ./simulation
+import ./simulation { Ending }
 
 fn survives(scenario: Scenario, node: Node) -> Bool {
   not scenario.crashes.any(crash => crash.node == node and crash.downtime is none)
@@ -32,10 +34,23 @@ type Auditor {
   down: Set<Node> = Set(),
   finished: Set<(WorkerId, Batch)> = Set(),
   lone_crashes: Set<(GroupId, Int, WorkerId)> = Set(),
+  heard: List<(GroupId, Int, WorkerId)> = [],  // The lone crashes that the broker has learned of.
+  released: Set<(GroupId, Int)> = Set(),
+  refusals: List<Text> = [],
 }
 
 fn Auditor.is_fatal(self, group: GroupId, message: Int) -> Bool {
   @scenario.customers[group].messages[message].is_fatal
+}
+
+fn Auditor.label(self, group: GroupId, message: Int) -> Text {
+  customer = @scenario.customers[group]
+  "{customer.name} {customer.messages[message].name}"
+}
+
+// Whether a group has got as far as it may.
+fn Auditor.is_at_rest(self, group: GroupId) -> Bool {
+  @next[group] == @scenario.customers[group].messages.size or @set_aside.has((group, @next[group]))
 }
 
 fn Auditor.expect_at_front(self, batch: Batch) {
@@ -76,6 +91,15 @@ fn Auditor.see_downtime(edit self, now: Duration, event: Event) {
   }
 }
 
+// A worker only takes new work once the broker knows of its crashes, if they still matter.
+fn Auditor.expect_heard(self, worker: WorkerId) {
+  for (group, message, victim) in @lone_crashes {
+    if victim == worker and message == @next[group] and not @set_aside.has((group, message)) {
+      expect @heard.has((group, message, worker))
+    }
+  }
+}
+
 fn Auditor.see(edit self, now: Duration, event: Event) {
   @see_downtime(now, event)
   if event is :poisoned(worker, batch, message) {
@@ -87,6 +111,7 @@ fn Auditor.see(edit self, now: Duration, event: Event) {
     :started(worker, batch) => {
       @expect_at_front(batch)
       expect @running.all((_, other) => other.group != batch.group)
+      @expect_heard(worker)
       expect not @started_at.has(batch)
       @running[worker] = batch
       @started_at[batch] = now
@@ -109,6 +134,11 @@ fn Auditor.see(edit self, now: Duration, event: Event) {
       @next[batch.group] += batch.size
       @completed += batch.size
     }
+    :witnessed(worker, batch) => {
+      crash = (batch.group, batch.first, worker)
+      expect @lone_crashes.has(crash) and not @heard.has(crash)
+      @heard.push(crash)
+    }
     :set_aside(group, message) => {
       victims = @lone_crashes.count(((id, position, _)) => id == group and position == message)
       expect victims >= @scenario.policy.crashes_to_blame
@@ -119,42 +149,120 @@ fn Auditor.see(edit self, now: Duration, event: Event) {
     :released(group, message) => {
       expect @scenario.releases.has(Release { group, message, at: now })
       expect @set_aside.swap_remove((group, message))
+      @released.add((group, message))
       @next[group] += 1
     }
     :refused(refusal) => {
-      is_set_aside = @set_aside.has((refusal.release.group, refusal.release.message))
-      expect refusal.reason is :broker_down or not is_set_aside
+      Release { group, message, at } = refusal.release
+      expect refusal.reason is :broker_down or not @set_aside.has((group, message))
+      reason = if @down.has(:broker) { "the broker was down" } else { "it wasn't set aside" }
+      expect at == now
+      @refusals.push("{@label(group, message)} at {now}: {reason}")
     }
     else => {}
   }
 }
 
-fn audit(scenario: Scenario, seed: Int) {
-  var auditor = Auditor { scenario, next: List.filled(scenario.customers.size, 0) }
-  ending = simulation.run(scenario, seed, 1h, (now, event) => auditor.see(now, event))
+fn Auditor.evidence(self, group: GroupId, message: Int) -> Text {
+  crashes = @heard.filter(((id, position, _)) => id == group and position == message)
+  expect crashes.size >= @scenario.policy.crashes_to_blame
+  workers = crashes.map(((_, _, worker)) => @scenario.workers[worker]).join(", ")
+  if @is_fatal(group, message) { return "failed alone on {workers}" }
+  "failed alone on {workers} (it isn't fatal: the crashes were unrelated)"
+}
 
-  // With enough workers left, the run ended by itself and each group got as far as it may. With too
-  // few, only a fatal message that they've all tried stops a group short. The broker's books agree.
-  left = survivors(scenario)
-  has_enough = left.size >= scenario.policy.crashes_to_blame
-  if has_enough { expect ending.at < 1h }
-  for id, group in ending.broker.groups {
-    next = auditor.next[id]
-    is_held = auditor.set_aside.has((id, next))
-    if not is_held and next < scenario.customers[id].messages.size {
-      expect not has_enough and ending.at == 1h
-      for worker in left {
-        expect auditor.is_fatal(id, next) and auditor.lone_crashes.has((id, next, worker))
-      }
+// What the report has to say of a message.
+fn Auditor.entry(self, group: GroupId, message: Int) -> Entry {
+  next = @next[group]
+  if @released.has((group, message)) {
+    Entry { section: "Released by the operator", detail: @evidence(group, message) }
+  } else if message < next {
+    Entry { section: "Completed" }
+  } else if not @set_aside.has((group, next)) {
+    Entry { section: "Unfinished" }
+  } else if message == next {
+    Entry { section: "Set aside", detail: @evidence(group, message) }
+  } else {
+    behind = @scenario.customers[group].messages[next].name
+    Entry { section: "Waiting behind a set-aside message", detail: behind }
+  }
+}
+
+// The report lists every message once, in the right section, and nothing else.
+fn Auditor.expect_report(self, text: Str, ended_at: Duration) {
+  shown = printed.read_report(text)
+  var total = 0, has_work_left = false
+  for group, customer in @scenario.customers {
+    for message in 0..customer.messages.size {
+      expect shown.messages.get(@label(group, message)) == @entry(group, message)
     }
 
-    expect next <= scenario.customers[id].messages.size
-    expect group.history.size == next and group.is_set_aside() == is_held
+    total += customer.messages.size
+    if not @is_at_rest(group) { has_work_left = true }
+  }
+
+  expect shown.messages.size == total and shown.refusals == @refusals
+
+  subject = "{total.with_noun("message")} in {@scenario.customers.size.with_noun("group")}"
+  end = if has_work_left {
+    "stopped at {ended_at} with work still to do"
+  } else {
+    "after {ended_at}"
+  }
+
+  expect shown.headline == "{subject}, {end}."
+}
+
+fn Auditor.expect_books_agree(self, ending: Ending) {
+  for id, group in ending.broker.groups {
+    next = @next[id]
+    expect group.history.size == next and group.is_set_aside() == @set_aside.has((id, next))
   }
 
   recorded =
     ending.broker.groups.sum(it => it.history.count(passed => passed.fate is :completed(_)))
-  expect recorded == auditor.completed
+  expect recorded == @completed
+
+  // Each release that was due was either carried out or refused.
+  expect @released.size + @refusals.size == @scenario.releases.count(it => it.at <= ending.at)
+}
+
+// With enough workers left, the run ended by itself and each group got as far as it may. With too
+// few, only a fatal message that they've all tried stops a group short.
+fn Auditor.expect_all_done(self, ended_at: Duration) {
+  left = survivors(@scenario)
+  has_enough = left.size >= @scenario.policy.crashes_to_blame
+  if has_enough { expect ended_at < long_enough }
+  for group, next in @next {
+    if @is_at_rest(group) { continue }
+    expect not has_enough and ended_at == long_enough
+    for worker in left {
+      expect @is_fatal(group, next) and @lone_crashes.has((group, next, worker))
+    }
+  }
+}
+
+// No drawn scenario needs this long.
+const long_enough = 1h
+
+pub data Run { events: List<(Duration, Event)>, report: Text }
+
+// Runs a scenario, and checks each event and then the report.
+pub fn audit(scenario: Scenario, seed: Int, stop: Duration = long_enough) -> Run {
+  var auditor = Auditor { scenario, next: List.filled(scenario.customers.size, 0) }
+  var events = List<(Duration, Event)>()
+  ending = simulation.run(scenario, seed, stop, (now, event) => {
+    auditor.see(now, event)
+    events.push((now, event))
+  })
+
+  expect ending.at <= stop
+  if stop == long_enough { auditor.expect_all_done(ending.at) }
+  auditor.expect_books_agree(ending)
+
+  text = report.describe(scenario, ending)
+  auditor.expect_report(text, ending.at)
+  Run { events, report: text }
 }
 
 test "the rules hold, and only fatal messages are set aside, whatever the network does" (
@@ -162,20 +270,31 @@ test "the rules hold, and only fatal messages are set aside, whatever the networ
 ) {
   var rng = random.new(seed)
   for _ in 0..10 {
-    audit(any_scenario(edit rng, most_crashes: 0), rng.below(1000))
+    _ = audit(any_scenario(edit rng, most_crashes: 0), rng.below(1000))
   }
 }
 
 test "the rules hold when nodes also crash for no reason" (seed: u32) {
   var rng = random.new(seed)
   for _ in 0..10 {
-    audit(any_scenario(edit rng, most_crashes: 20), rng.below(1000))
+    _ = audit(any_scenario(edit rng, most_crashes: 20), rng.below(1000))
   }
 }
 
 test "the rules hold when nodes are down for good, and the rest do all that they can" (seed: u32) {
   var rng = random.new(seed)
   for deaths in 1..=3 {
-    audit(any_scenario(edit rng, most_crashes: 5, deaths), rng.below(1000))
+    _ = audit(any_scenario(edit rng, most_crashes: 5, deaths), rng.below(1000))
+  }
+}
+
+test "a run that's stopped at any event, or just before it, reports what had happened" (seed: u32) {
+  var rng = random.new(seed)
+  scenario = any_scenario(edit rng, most_crashes: 10, deaths: rng.below(2))
+  events = audit(scenario, seed).events
+  for _ in 0..10 {
+    (at, _) = rng.choice(events) else return
+    stop = max(at - rng.below(2) * 1us, 0s)
+    expect audit(scenario, seed, stop).events == events.filter(((time, _)) => time <= stop)
   }
 }

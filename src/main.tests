@@ -1,5 +1,8 @@
 // These tests run the real main on a simulated machine.
+import random
 import server/scenarios { CommandResult, run_command, start_command }
+import ./audit
+import ./draws
 
 const shop: [u8] = embed "../examples/shop.txt"
 
@@ -165,5 +168,17 @@ test "a run ends even if the nodes that it needs never come back" with scenarios
 
   with_tool(() => {
     expect run_command("", input: "workers a b\ngroup g m! n\n{crash}") == CommandResult { stdout }
+  })
+}
+
+test "the command prints the audited report for a drawn script" (seed: u32) with scenarios {
+  var rng = random.new(seed)
+  scenario = draws.any_scenario(edit rng, most_crashes: 10, deaths: rng.below(2))
+  input = draws.script_of(scenario)
+  with_tool(() => {
+    for stop in [draws.any_time(edit rng, 30s), 1h] {
+      stdout = audit.audit(scenario, seed, stop).report
+      expect run_command("--seed {seed} --until {stop}", input: input) == CommandResult { stdout }
+    }
   })
 }
