@@ -14,8 +14,9 @@ pub type Broker {
 
   // The groups that are waiting for a worker, in turn. A group goes to the back after each batch,
   // so that one that keeps failing can't starve the others. One that's set aside while it waits
-  // stays here until its turn comes.
+  // stays here until its turn comes, and keeps that place if it's released first.
   line: Deque<Turn>,
+  is_in_line: List<Bool>,                    // For each group.
   patience: Map<GroupId, Duration> = Map(),  // For the groups that were last lent to a witness.
   last_loan: LoanId = 0,
 }
@@ -38,6 +39,13 @@ pub type Broker {
   }
 
   claim @line.all(turn => turn.group < @groups.size)
+
+  // No group has two places in line, or one while it's on loan, so none gets extra turns.
+  claim @is_in_line.size == @groups.size
+  claim every id, group in @groups {
+    @line.count(turn => turn.group == id) == (if @is_in_line[id] { 1 } else { 0 })
+      and (group.lent is none or not @is_in_line[id])
+  }
 
   // Each lease is its group's one loan, so no two workers have a lease on the same group.
   claim every _, lease in @leases {
@@ -79,6 +87,7 @@ pub fn Broker.new(sizes: [Size], policy: Policy) -> Broker {
     policy,
     groups: List.filled_by(sizes.size, id => Group.new(id, sizes[id], policy)),
     line: Deque.of(List.filled_by(sizes.size, id => Turn { group: id })),
+    is_in_line: List.filled(sizes.size, true),
   }
 }
 
@@ -199,6 +208,7 @@ fn Broker.lend_next(edit self, worker: WorkerId, now: Duration, edit log: List<E
   }
 
   @line.remove(place)
+  @is_in_line[id] = false
   @last_loan += 1
   batch = @groups[id].lend(@last_loan)
   @leases[worker] = Lease { batch, deadline: now + @policy.lease }
@@ -214,6 +224,7 @@ fn Broker.find_turn(edit self, worker: WorkerId, now: Duration) -> Int? {
     id = @line[place].group
     if not @groups[id].is_ready() {
       @line.remove(place)
+      @is_in_line[id] = false
       continue
     }
 
@@ -247,7 +258,11 @@ fn Broker.end_lease(edit self, worker: WorkerId, is_finished: Bool, edit log: Li
   _ = @leases.swap_remove(worker)
   edit group = @groups[batch.group]
   if is_finished { group.complete(batch, worker) } else { group.take_back(batch) }
-  if group.is_ready() { @line.push_back(Turn { group: group.id }) }
+  if group.is_ready() {
+    @line.push_back(Turn { group: group.id })
+    @is_in_line[group.id] = true
+  }
+
   if group.is_set_aside() { log.push(:set_aside(group.id, group.next())) }
 }
 
@@ -293,6 +308,10 @@ pub fn Broker.release(edit self, id: GroupId, message: Size, edit log: List<Even
 
   if not @groups[id].release(message) { return false }
   log.push(:released(id, message))
-  if @groups[id].is_ready() { @line.push_back(Turn { group: id }) }
+  if @groups[id].is_ready() and not @is_in_line[id] {
+    @line.push_back(Turn { group: id })
+    @is_in_line[id] = true
+  }
+
   true
 }

@@ -129,3 +129,13 @@ test "a suspect that nobody else takes goes back to its witness, less and less o
 
   expect broker.groups[0].witnesses == [0]
 }
+
+test "a group that's set aside and released while it's in line gets no extra turns" {
+  var broker = Broker.new([9, 9, 9], Policy { batch_size: 1, crashes_to_blame: 1 })
+  var log = List<Event>()
+  late = broker.borrow(0)
+  _ = broker.reclaimed_at(3s)
+  _ = broker.hear(0, :ended(late, :crashed), 5s)
+  expect broker.release(0, 0, edit log)
+  for group in [1, 2, 0, 1, 2, 0] { expect broker.attempt(0, :finished).group == group }
+}

@@ -81,6 +81,36 @@ pub fn any_scenario(edit rng: Rng, most_crashes: Int, deaths: Int = 0) -> Scenar
   scenario
 }
 
+// More groups than workers, with no faults but the fatal messages. The operator tries to release
+// each of those again and again, so a release often comes soon after its message is set aside.
+pub fn any_busy_scenario(edit rng: Rng) -> Scenario {
+  var scenario = Scenario {
+    ..any_scenario(edit rng, most_crashes: 0),
+    customers: [],
+    faults: [],
+    releases: [],
+  }
+
+  scenario.policy.batch_size = rng.between(1, 16)
+  for group in 0..rng.between(5, 8) {
+    is_healthy = rng.below(2) == 0
+    messages = List.filled_by(rng.between(1, 40), id => {
+      Message { name: "m{id}", is_fatal: not is_healthy and rng.below(12) == 0 }
+    })
+
+    for message, it in messages {
+      if not it.is_fatal { continue }
+      for _ in 0..30 {
+        scenario.releases.push(Release { group, message, at: any_time(edit rng, 2m) })
+      }
+    }
+
+    scenario.customers.push(Customer { name: "g{group}", messages })
+  }
+
+  scenario
+}
+
 fn written(length: Duration) -> Text { "{length.micros()}us" }
 
 fn name_of(scenario: Scenario, node: Node) -> Str {
