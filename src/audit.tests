@@ -15,7 +15,7 @@ fn survives(scenario: Scenario, node: Node) -> Bool {
 }
 
 // The workers that can still get work once the faults are over.
-fn survivors(scenario: Scenario) -> List<WorkerId> {
+pub fn survivors(scenario: Scenario) -> List<WorkerId> {
   var found = List<WorkerId>()
   for id in 0..scenario.workers.size {
     if survives(scenario, :broker) and survives(scenario, :worker(id)) { found.push(id) }

@@ -2,15 +2,39 @@
 import random
 import ./audit { Run }
 import ./draws
-import ./protocol { GroupId, WorkerId }
+import ./protocol { Batch, GroupId, WorkerId }
 import ./scenario { Scenario }
+
+// The longest that a worker with nothing to do goes without asking, up to this time.
+fn longest_pause(scenario: Scenario, now: Duration) -> Duration {
+  max(scenario.policy.lease / 3, now / 100)
+}
+
+// The longest from a loan to its worker's asking for the next, if only a fatal message goes wrong.
+fn longest_turn(scenario: Scenario) -> Duration {
+  scenario.work * scenario.policy.batch_size + scenario.restart + scenario.latency * 4
+}
+
+// When the script's last fault is over, and every packet and lease from before then is gone.
+fn calm_from(scenario: Scenario) -> Duration {
+  ends = scenario.crashes.map(it => it.at + (it.downtime else 0s))
+    + scenario.faults.map(it => it.start + it.length)
+  var calm = ends.max() else return 0s
+  for fault in scenario.faults {
+    if fault.trouble is :delay(up_to) { calm += up_to }
+  }
+
+  calm + scenario.latency + scenario.policy.lease
+}
 
 // A group's wait for its next batch to be lent.
 data Wait { since: Duration, overtaken_by: Set<GroupId> = Set() }
 
 // While a group waits, no other goes ahead of it twice, except with a worker that's a witness
-// against it. This holds during faults too.
+// against it. This holds during faults too. Once they're over, a group with no witnesses waits no
+// longer than it would take one worker to give the others those turns.
 fn expect_turns(scenario: Scenario, run: Run) {
+  calm = calm_from(scenario)
   var left = scenario.customers.map(it => it.messages.size)
   var witnesses = List.filled(left.size, Set<WorkerId>())
   var waits = Map<GroupId, Wait>()
@@ -19,7 +43,13 @@ fn expect_turns(scenario: Scenario, run: Run) {
   for (now, event) in run.events {
     match event {
       :lent(worker, batch) => {
-        expect waits.swap_remove(batch.group) is not none
+        ended = waits.swap_remove(batch.group) else panic("a group was lent that wasn't waiting")
+        if witnesses[batch.group].is_empty() {
+          limit =
+            longest_turn(scenario) * (1 + ended.overtaken_by.size) + longest_pause(scenario, now)
+          expect now - max(ended.since, calm) <= limit
+        }
+
         for group, edit wait in waits {
           is_first_time = wait.overtaken_by.add(batch.group)
           expect is_first_time or left[group] == 0 or witnesses[group].has(worker)
@@ -43,9 +73,54 @@ fn expect_turns(scenario: Scenario, run: Run) {
   }
 }
 
+// How many times `from` has to be doubled to reach `to`.
+fn doublings(from: Int, to: Int) -> Int {
+  if from >= to { 0 } else { 1 + doublings(from * 2, to) }
+}
+
+// The crashes that one fatal message has caused.
+data Toll {
+  first_at: Duration,
+  in_batches: Int = 0,
+  alone: Int = 0,
+  victims: Set<WorkerId> = Set(),
+}
+
+// Once the faults are over, only a batch with a fatal message fails. Each crash halves the batch
+// until that message is alone, and then it crashes each worker once. Any more crashes are retries,
+// after waits that start at four leases and double until a new worker takes it.
+fn expect_few_crashes(scenario: Scenario, run: Run) {
+  calm = calm_from(scenario)
+  var loans = Set<Batch>(), poisoned = Set<Batch>(), tolls = Map<(GroupId, Int), Toll>()
+  for (now, event) in run.events {
+    match event {
+      :lent(_, batch) => if now >= calm { loans.add(batch) }
+      :returned(_, batch) | :reclaimed(_, batch) =>
+        expect poisoned.has(batch) or not loans.has(batch)
+      :poisoned(worker, batch, message) if loans.has(batch) => {
+        poisoned.add(batch)
+        edit toll = tolls.get_or_insert((batch.group, message), Toll { first_at: now })
+        if batch.size > 1 {
+          toll.in_batches += 1
+          expect toll.alone == 0 and toll.in_batches <= doublings(1, scenario.policy.batch_size)
+          continue
+        }
+
+        toll.alone += 1
+        toll.victims.add(worker)
+        waits = (now - toll.first_at) / (scenario.policy.lease * 4)
+        retries = doublings(1, waits + 2) - 1  // k of them take 2^k - 1 of the shortest waits.
+        expect toll.alone <= toll.victims.size * (1 + retries)
+      }
+      else => {}
+    }
+  }
+}
+
 fn check(scenario: Scenario, seed: Int) {
   run = audit.audit(scenario, seed)
   expect_turns(scenario, run)
+  expect_few_crashes(scenario, run)
 }
 
 test "a bad message is isolated on a busy queue" (seed: u32) {
