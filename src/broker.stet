@@ -166,6 +166,16 @@ pub fn Broker.receive(edit self, report: Report, now: Duration, edit log: List<E
       or (old @groups)[id].witnesses.is_prefix_of(@groups[id].witnesses)
   }
 
+  // Whatever has become of the other groups, a free worker that asks is lent something if a group
+  // is waiting that it isn't a witness against.
+  claim if report.status is :idle {
+    every group in old @groups {
+      if group.is_ready() and not group.witnesses.has(report.worker) {
+        result is some(:lease(_, _))
+      }
+    }
+  }
+
   worker = report.worker
   match report.status {
     :ended(batch, outcome) => {
@@ -219,8 +229,15 @@ fn Broker.lend_next(edit self, worker: WorkerId, now: Duration, edit log: List<E
 // message passes it over, since a second crash of the same worker would show nothing. But the first
 // may have been bad luck, and the other workers may be gone, so it doesn't do that forever.
 fn Broker.find_turn(edit self, worker: WorkerId, now: Duration) -> Int? {
+  // It passes over no group that this worker isn't a witness against.
+  claim every ahead in 0..(result else @line.size) {
+    ahead < @line.size and @groups[@line[ahead].group].witnesses.has(worker)
+  }
+
   var place = 0
   while place < @line.size {
+    invariant every ahead in 0..place { @groups[@line[ahead].group].witnesses.has(worker) }
+
     id = @line[place].group
     if not @groups[id].is_ready() {
       @line.remove(place)

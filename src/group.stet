@@ -97,6 +97,9 @@ pub fn Group.lend(edit self, loan: LoanId) -> Batch {
   claim @witnesses == old @witnesses and @suspects == old @suspects
   claim if @suspects == 0 { result.size == min(@policy.batch_size, @size - @next()) }
   claim if @suspects > 0 { result.size < @suspects or result.size == 1 }
+  claim if @suspects > 0 {
+    result.size == min(@policy.batch_size, @suspects.ceil_div(2))
+  }
 
   wanted = if @suspects == 0 { @size - @next() } else { (@suspects + 1) / 2 }
   batch = Batch { loan, group: @id, first: @next(), size: min(wanted, @policy.batch_size) }
@@ -109,6 +112,7 @@ pub fn Group.complete(edit self, batch: Batch, worker: WorkerId) {
   require @lent == batch
   claim @next() == batch.first + batch.size and @lent is none
   claim every passed in @history[batch.first..] { passed.fate == :completed(worker) }
+  claim @suspects == max(old @suspects - batch.size, 0)
 
   @history.append(List.filled_by(batch.size, offset => {
     Passed { message: batch.first + offset, fate: :completed(worker) }
