@@ -21,7 +21,12 @@ pub type Broker {
   last_loan: LoanId = 0,
 }
   claim every id, group in @groups { group.id == id and group.policy == @policy }
-  claim every method { @groups.size == (old @groups).size }
+  claim every method {
+    @groups.size == (old @groups).size and @policy == old @policy
+  }
+  claim every method {
+    every id in 0..@groups.size { @groups[id].size == (old @groups)[id].size }
+  }
 
   claim every method {
     every id in 0..@groups.size { (old @groups)[id].history.is_prefix_of(@groups[id].history) }
@@ -83,6 +88,11 @@ spec fn holds_still(was: Group, now: Group) -> Bool {
 
 // `sizes` has the number of messages in each group.
 pub fn Broker.new(sizes: [Size], policy: Policy) -> Broker {
+  claim result.policy == policy and result.groups.size == sizes.size and result.leases.is_empty()
+  claim every id, group in result.groups {
+    group.size == sizes[id] and group.history.is_empty() and group.witnesses.is_empty()
+  }
+
   Broker {
     policy,
     groups: List.filled_by(sizes.size, id => Group.new(id, sizes[id], policy)),

@@ -19,6 +19,9 @@ pub type Group {
   // The workers that crashed while they held the next message alone.
   pub readonly witnesses: List<WorkerId> = [],
 }
+  // A group never loses a message, or changes how many crashes it takes to blame one.
+  claim every method { @size == old @size and @policy == old @policy }
+
   // Messages are passed in order, once each and with no gaps.
   claim every position, passed in @history { passed.message == position }
   claim every method { (old @history).is_prefix_of(@history) }
