@@ -281,6 +281,9 @@ fn Broker.hear_witness(edit self, worker: WorkerId, batch: Batch, edit log: List
 fn Broker.end_lease(edit self, worker: WorkerId, is_finished: Bool, edit log: List<Event>) {
   require @leases.has(worker)
 
+  // The group can only join the back of the line.
+  claim every place, turn in old @line { @line.get(place) == turn }
+
   batch = @leases[worker].batch
   _ = @leases.swap_remove(worker)
   edit group = @groups[batch.group]
@@ -332,6 +335,7 @@ pub fn Broker.release(edit self, id: GroupId, message: Size, edit log: List<Even
   claim if result { @groups[id].next() == message + 1 } else { @groups == old @groups }
   claim if result { @groups[id].witnesses.is_empty() }
   claim every other in 0..@groups.size { other == id or @groups[other] == (old @groups)[other] }
+  claim every place, turn in old @line { @line.get(place) == turn }
 
   if not @groups[id].release(message) { return false }
   log.push(:released(id, message))

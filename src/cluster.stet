@@ -171,6 +171,12 @@ pub fn Cluster.tick(edit self, id: WorkerId, edit log: List<Event>) {
 
 pub fn Cluster.deliver_report(edit self, index: Size, edit log: List<Event>) {
   report = @reports[index]
+
+  // The broker takes a worker's word for a crash, and this is why it may.
+  prove if report.status is :ended(batch, :crashed) and batch.size == 1 {
+    held_alone(@crashed, report.worker, batch.group, batch.first)
+  }
+
   reply = @broker.receive(report, @now, edit log) else return
   @replies.push(SentReply { to: report.worker, reply })
 }
