@@ -17,6 +17,7 @@
 - A batch holds messages of one group, and is all or nothing. A message is completed when the broker accepts the worker's report, so a worker may handle it more than once before that.
 - Work that's reported after its lease was reclaimed doesn't count, and is done again. A crash counts however late it's reported.
 - A crash is reported only when the worker is back. Meanwhile the message goes to others, so a fatal one may crash more than `blame` workers. If it's on loan when the last report arrives, it's set aside only once that loan has failed too.
+- Waiting groups take turns, a batch at a time, and each has one place in line. A released group goes to the back, unless it was set aside while it waited and its turn still hasn't come. Then it keeps its place.
 - Batches stay small until every message of the last failed batch is completed, or one is released.
 - A worker passes over a message that it has crashed on alone. If no other worker takes it for four leases, it gets it again, and that wait doubles each time.
 - A release of a message that isn't set aside, or while the broker is down, is refused and reported. It isn't kept for later. Network faults don't affect releases.

@@ -57,16 +57,34 @@ For a network fault in one direction, write `from w1` or `to w1`. Naming the `br
 ## How it works
 The **broker** (src/broker.stet and src/group.stet) lends the front of a group to one worker at a time, and the groups take turns. If the worker goes silent or doesn't finish, it takes the batch back and lends half of it. A **worker** (src/worker.stet) keeps reporting to renew its lease, and stops if that runs out. It saves which batch it holds, so after a crash it can say what it had, though not which message was to blame. Only those reports count against a message.
 
-src/simulation.stet runs the nodes over src/network.stet, and is the only one of these that knows which messages are fatal. NOTES.md has the rules, and the choices that the spec left open.
+src/simulation.stet runs the nodes over src/network.stet, and is the only one of these that knows which messages are fatal. src/cluster.stet is only there for the proofs. NOTES.md has the rules, and the choices that the spec left open.
 
 ## What's proved, and what's only tested
-Proved of the broker, for any reports in any order:
-- It passes a group's messages in order, once each and with no gaps, and never takes one back. Each is either completed by the worker that has its lease, or released.
+**Proved of the broker,** for any reports in any order:
+- It starts with every message that it's given, and drops none. It passes a group's messages in order, once each and with no gaps, and never takes one back. Each is either completed by the worker that has its lease, or released.
 - Nothing but a release of that very message gets a group past a set-aside message.
 - A message is set aside only after `blame` different workers have each reported a crash with it alone in the batch. Silence never counts, and nor does a crash in a larger batch.
-- No two workers have a lease on the same group.
+- It does act on what it hears. Work that's finished under a lease is completed. A lone crash counts however late it's reported, unless that message is already passed or set aside.
+- No two workers have a lease on the same group. A lease lasts until its deadline, unless its worker says that the loan has ended.
 - It forgets no group: whenever it says that there's nothing left to do, each is finished or has a message set aside.
+- A worker that asks for work always gets some, if a group is waiting whose next message it hasn't crashed on alone. No group has two places in line.
 
-Proved of a worker: it reports a crash only for the batch that it was running when it went down, and it never starts the same loan twice.
+**Proved of a worker,** for any replies in any order:
+- It runs only a batch that a reply granted, with just the time that a reply granted, and it never starts the same loan twice.
+- Each outcome that it reports is for the batch that it was running. It says `finished` only after it's told that the work is done, and `crashed` only if it went down during that batch.
 
-Only tested, by examples and by an audit of random scenarios (src/audit.tests): that the work does get done once the faults are over, that fatal messages do get set aside, and that two workers never run the same group at once. Reading the script, the simulated network and clock, and the wording of the report are tested too, and not proved. test/large.sh runs a million messages through the built program.
+**Proved of the broker and the workers together** (src/cluster.stet), however packets are lost, repeated, delayed or reordered, and whenever nodes restart:
+- Two workers never have permission to work on the same group at once. A permission is always for the front of a group that has nothing set aside.
+- Each completed message was in a batch that a worker really finished.
+- Each worker that's counted against a message really crashed while it was running that message alone.
+
+**Where the proofs stop.** The last three take it that the nodes' clocks agree, that no packet is forged or altered, and that a crash loses nothing that a node has saved. They're about the real broker and workers, but not about the simulator that the command runs them in. So it's only tested that the simulator stops a worker when its permission runs out, and tells it that a batch is done only when it is. No proof says that anything happens in time, or covers the script, the simulated network or the printed report.
+
+**Only tested,** by examples and on random scenarios, with any latency and with nodes that never come back:
+- The rules hold in the simulator's runs. Once the faults are over, the work gets done and fatal messages are set aside. With fewer than `blame` workers left, each group still gets as far as its first fatal message (src/audit.tests).
+- The report lists each message once, in the right section, with the right totals and only workers that it really crashed alone. That holds for a run that's stopped early too (src/audit.tests and src/main.tests).
+- While a healthy group waits, no other goes ahead of it twice, and once the faults are over it waits no longer than those turns take (src/isolation.tests).
+- Once the faults are over, a fatal message costs at most one crash for each halving of `batch`, and then one for each worker, apart from retries whose waits double (src/isolation.tests).
+- A drawn scenario reads back from its script (src/script.tests), and test/large.sh runs a million messages through the built program.
+
+**Checked at run time:** indexes and arithmetic that the compiler couldn't prove safe, and each `require`, such as that only a waiting group is lent. A failed check would stop the program. Nothing proves that none can fail.
