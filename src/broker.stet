@@ -258,7 +258,14 @@ fn Broker.find_turn(edit self, worker: WorkerId, now: Duration) -> Int? {
     since = @line[place].passed_over_at else now
     if not @groups[id].witnesses.has(worker) or now - since >= @patience_with(id) { return place }
 
+    spec before = @line
     @line[place].passed_over_at = since
+
+    // Noting the time changes no group's places in line.
+    prove every other in 0..@groups.size {
+      @line.count(turn => turn.group == other) == before.count(turn => turn.group == other)
+    }
+
     place += 1
   }
 
