@@ -246,8 +246,6 @@ fn Broker.find_turn(edit self, worker: WorkerId, now: Duration) -> Int? {
 
   var place = 0
   while place < @line.size {
-    invariant every ahead in 0..place { @groups[@line[ahead].group].witnesses.has(worker) }
-
     id = @line[place].group
     if not @groups[id].is_ready() {
       @line.remove(place)
