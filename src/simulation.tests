@@ -121,3 +121,8 @@ test "the last worker alive completes a message that it once crashed on by bad l
 
   expect outcome(Scenario { ..with_groups(["."]), workers: ["a", "b"], crashes }) == ["c"]
 }
+
+test "a worker that can ask for work but can't hear the answer doesn't keep its group" {
+  scenario = Scenario { ..with_groups([".."]), faults: [cut(:to(:worker(0)), 0s, 24h)] }
+  expect outcome(scenario, 5s) == ["cc"]
+}
