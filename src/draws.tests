@@ -12,8 +12,7 @@ fn any_node(edit rng: Rng, worker_count: Int) -> Node {
   if rng.below(4) == 0 { :broker } else { :worker(rng.below(worker_count)) }
 }
 
-fn any_fault(edit rng: Rng, worker_count: Int) -> Fault {
-  node = any_node(edit rng, worker_count)
+pub fn any_fault(edit rng: Rng, node: Node) -> Fault {
   links: List<Link> = [:from(node), :to(node), :both_ways(node)]
   troubles: List<Trouble> = [
     :drop(100),
@@ -66,7 +65,11 @@ pub fn any_scenario(edit rng: Rng, most_crashes: Int, deaths: Int = 0) -> Scenar
     scenario.customers.push(Customer { name: "g{group}", messages })
   }
 
-  for _ in 0..rng.below(8) { scenario.faults.push(any_fault(edit rng, worker_count)) }
+  for _ in 0..rng.below(8) {
+    node = any_node(edit rng, worker_count)
+    scenario.faults.push(any_fault(edit rng, node))
+  }
+
   for _ in 0..rng.between(0, most_crashes) {
     node = any_node(edit rng, worker_count)
     at = any_time(edit rng, 20s)

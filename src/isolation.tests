@@ -1,7 +1,9 @@
-// Checks on random scenarios that a bad message holds up only its own group, while the run goes on.
-import random
+// Checks on random scenarios that a bad message holds up only its own group, while the run goes on,
+// and that a worker with a bad link doesn't keep work from the others.
+import random { Rng }
 import ./audit { Run }
 import ./draws
+import ./network { Fault }
 import ./protocol { Batch, GroupId, WorkerId }
 import ./scenario { Scenario }
 
@@ -132,5 +134,49 @@ test "a bad message is isolated among other faults" (seed: u32) {
   var rng = random.new(seed)
   for _ in 0..10 {
     check(draws.any_scenario(edit rng, most_crashes: rng.below(10), deaths: rng.below(2)), seed)
+  }
+}
+
+// The first few workers each get a fault that outlasts the run, and there are enough others, with
+// no faults, to do all the work. The faults are listed by worker.
+fn with_bad_links(edit rng: Rng) -> Scenario {
+  var scenario = Scenario { ..draws.any_scenario(edit rng, most_crashes: 0), faults: [] }
+  for id in 0..rng.between(1, 3) {
+    scenario.workers.insert(id, "bad{id}")
+    fault = draws.any_fault(edit rng, :worker(id))
+    scenario.faults.push(Fault { ..fault, start: rng.below(2) * fault.start, length: 24h })
+  }
+
+  scenario
+}
+
+// Once a worker is cut off, in either direction, it's lent at most one more batch. It may work on
+// until its lease runs out, and then the broker waits at most one more lease for it.
+fn expect_cut_costs_one_loan(scenario: Scenario, run: Run, worker: WorkerId, cut_at: Duration) {
+  var loans = 0, since = cut_at
+  for (now, event) in run.events {
+    match event {
+      :lent(id, _) if id == worker and now >= cut_at => {
+        loans += 1
+        since = now
+        expect loans == 1
+      }
+      :completed(id, _) | :returned(id, _) | :reclaimed(id, _) if id == worker =>
+        expect now - since <= scenario.policy.lease * 2 + scenario.latency
+      else => {}
+    }
+  }
+}
+
+test "healthy workers get everything done while others' links stay bad" (seed: u32) {
+  var rng = random.new(seed)
+  for _ in 0..5 {
+    scenario = with_bad_links(edit rng)
+    run = audit.audit(scenario, seed)  // This expects all the work to be done in an hour.
+    for worker, fault in scenario.faults {
+      if fault.trouble is :drop(100) {
+        expect_cut_costs_one_loan(scenario, run, worker, fault.start)
+      }
+    }
   }
 }
