@@ -12,6 +12,7 @@
 4. No message is discarded: each is completed, set aside, released by an operator or still waiting.
 5. A bad message holds up only its own group. Once the faults are over, all other work gets done.
 6. Two workers never work on the same group at once, even if one is cut off from the broker.
+7. A worker that's cut off, even in one direction, doesn't keep a group from the healthy workers.
 
 ## Other rules that a user would notice
 - A batch holds messages of one group, and is all or nothing. A message is completed when the broker accepts the worker's report, so a worker may handle it more than once before that.
@@ -21,6 +22,7 @@
 - Batches stay small until every message of the last failed batch is completed, or one is released.
 - A worker passes over a message that it has crashed on alone. If no other worker takes it for four leases, it gets it again, and that wait doubles each time.
 - A release of a message that isn't set aside, or while the broker is down, is refused and reported. It isn't kept for later. Network faults don't affect releases.
+- Only a worker that's at work renews its lease. One that missed a loan is told that it was withdrawn, and gets no other until it answers.
 - A broker that crashes loses only its deadlines, and gives every lease a new term when it restarts.
 - A worker reports three times in a lease. After a long time with no answer, it waits a hundredth of that time between reports, so it's a little slow to notice new work.
 - A network fault affects the packets that are sent while it lasts, and not those already on their way. All clocks run at the same rate.

@@ -67,7 +67,8 @@ src/simulation.stet runs the nodes over src/network.stet, and is the only one of
 - It does act on what it hears. Work that's finished under a lease is completed. A lone crash counts however late it's reported, unless that message is already passed or set aside.
 - No two workers have a lease on the same group. A lease lasts until its deadline, unless its worker says that the loan has ended.
 - It forgets no group: whenever it says that there's nothing left to do, each is finished or has a message set aside.
-- A worker that asks for work always gets some, if a group is waiting whose next message it hasn't crashed on alone. No group has two places in line.
+- Asking for work doesn't renew a lease, and a worker gets no new loan until it says that it has heard of its last.
+- Once it has, it always gets work when it asks, if a group is waiting whose next message it hasn't crashed on alone. No group has two places in line.
 
 **Proved of a worker,** for any replies in any order:
 - It runs only a batch that a reply granted, with just the time that a reply granted, and it never starts the same loan twice.
@@ -85,6 +86,7 @@ src/simulation.stet runs the nodes over src/network.stet, and is the only one of
 - The report lists each message once, in the right section, with the right totals and only workers that it really crashed alone. That holds for a run that's stopped early too (src/audit.tests and src/main.tests).
 - While a healthy group waits, no other goes ahead of it twice, and once the faults are over it waits no longer than those turns take (src/isolation.tests).
 - Once the faults are over, a fatal message costs at most one crash for each halving of `batch`, and then one for each worker, apart from retries whose waits double (src/isolation.tests).
+- While some workers' links stay bad, `blame` healthy workers get everything done. A worker that's cut off, in either direction, is lent at most one more batch (src/isolation.tests).
 - A drawn scenario reads back from its script (src/script.tests), and test/large.sh runs a million messages through the built program.
 
 **Checked at run time:** indexes and arithmetic that the compiler couldn't prove safe, and each `require`, such as that only a waiting group is lent. A failed check would stop the program. Nothing proves that none can fail.

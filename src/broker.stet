@@ -11,6 +11,7 @@ pub type Broker {
   pub readonly policy: Policy,
   pub readonly groups: List<Group>,
   pub readonly leases: Map<WorkerId, Lease> = Map(),
+  last_lent: Map<WorkerId, LoanId> = Map(),  // Each worker's latest loan, even if it has ended.
 
   // The groups that are waiting for a worker, in turn. A group goes to the back after each batch,
   // so that one that keeps failing can't starve the others. One that's set aside while it waits
@@ -82,6 +83,9 @@ pub type Broker {
     }
   }
 
+  // Only a worker's report leads to a loan.
+  claim every pub method except [receive] { @last_lent == old @last_lent }
+
 spec fn holds_still(was: Group, now: Group) -> Bool {
   now.history == was.history and now.witnesses == was.witnesses
 }
@@ -137,8 +141,8 @@ pub fn Broker.receive(edit self, report: Report, now: Duration, edit log: List<E
     @leases.get(report.worker) is some(lease) and lease.batch == batch and until <= lease.deadline
   }
 
-  // A report leaves the other workers' leases alone. Its sender keeps its own, with a new term,
-  // unless it says that this very loan has ended.
+  // A report leaves the other workers' leases alone. Its sender keeps its own, unless it says that
+  // this very loan has ended. Only a worker that's at work gets a new term.
   claim every other: WorkerId {
     other == report.worker or @leases.get(other) == (old @leases).get(other)
   }
@@ -150,7 +154,8 @@ pub fn Broker.receive(edit self, report: Report, now: Duration, edit log: List<E
       } else {
         @leases.get(report.worker) == was
       }
-      :idle | :working => @leases.get(report.worker)
+      :idle(_) => @leases.get(report.worker) == was
+      :working => @leases.get(report.worker)
         == Lease { batch: was.batch, deadline: now + @policy.lease }
     }
   }
@@ -177,14 +182,35 @@ pub fn Broker.receive(edit self, report: Report, now: Duration, edit log: List<E
   }
 
   // Whatever has become of the other groups, a free worker that asks is lent something if a group
-  // is waiting that it isn't a witness against.
-  claim if report.status is :idle {
+  // is waiting that it isn't a witness against, as long as it has heard of its last loan.
+  claim if report.status is :idle(heard_of) and heard_of >= (old self).last_lent_to(report.worker) {
     every group in old @groups {
       if group.is_ready() and not group.witnesses.has(report.worker) {
         result is some(:lease(_, _))
       }
     }
   }
+
+  // One that hasn't is told of that loan and gets no other, so a worker that can't hear costs one.
+  claim if report.status is :idle(heard_of) and heard_of < (old self).last_lent_to(report.worker) {
+    @leases == old @leases
+      and (@leases.has(report.worker) or result == :withdrawn(@last_lent_to(report.worker)))
+  }
+
+  // A new loan goes only to a worker that has heard of its last, and has a whole term.
+  claim every id: WorkerId {
+    if not (old @leases).has(id) and @leases.get(id) is some(lease) {
+      report.status is :idle(heard_of)
+        and heard_of >= (old self).last_lent_to(id)
+        and lease.deadline == now + @policy.lease
+        and lease.batch.loan == @last_lent_to(id)
+    } else {
+      @last_lent_to(id) == (old self).last_lent_to(id)
+    }
+  }
+
+  // A worker is only let off reporting an outcome once that outcome has been heard.
+  claim if result is some(:noted(loan)) { report.status is :ended(batch, _) and batch.loan == loan }
 
   worker = report.worker
   match report.status {
@@ -199,21 +225,31 @@ pub fn Broker.receive(edit self, report: Report, now: Duration, edit log: List<E
 
       :noted(batch.loan)
     }
-    // An idle worker that has a lease hasn't heard of it yet, so it's told again.
-    :idle => {
-      if not @leases.has(worker) { @lend_next(worker, now, edit log) }
-      @renew(report, now)
+    // A worker may be able to ask, but not to hear. So an idle one that has a lease is told again,
+    // but gets no more time, and one that missed its last loan has to hear of that before another.
+    :idle(heard_of) => {
+      if not @leases.has(worker) {
+        if heard_of < @last_lent_to(worker) { return :withdrawn(@last_lent_to(worker)) }
+        @lend_next(worker, now, edit log)
+      }
+
+      @grant(report, now)
     }
-    :working => @renew(report, now)
+    :working => {
+      if edit @leases.get(worker) is some(lease) { lease.deadline = now + @policy.lease }
+      @grant(report, now)
+    }
   }
 }
 
-// The worker's time is counted from when it sent its report, and the broker's from when that
-// arrived. So the worker always stops before the broker lends its group to another.
-fn Broker.renew(edit self, report: Report, now: Duration) -> Reply? {
-  edit lease = @leases.get(report.worker) else return none
-  lease.deadline = now + @policy.lease
-  :lease(lease.batch, report.sent_at + @policy.lease)
+fn Broker.last_lent_to(self, worker: WorkerId) -> LoanId { @last_lent.get(worker) else 0 }
+
+// Gives a worker the time that's left on its lease. The worker's is counted from when it sent its
+// report, and the broker's from when that arrived. So the worker always stops before the broker
+// lends its group to another.
+fn Broker.grant(self, report: Report, now: Duration) -> Reply? {
+  lease = try @leases.get(report.worker)
+  :lease(lease.batch, lease.deadline - (now - report.sent_at))
 }
 
 fn Broker.lend_next(edit self, worker: WorkerId, now: Duration, edit log: List<Event>) {
@@ -232,6 +268,7 @@ fn Broker.lend_next(edit self, worker: WorkerId, now: Duration, edit log: List<E
   @last_loan += 1
   batch = @groups[id].lend(@last_loan)
   @leases[worker] = Lease { batch, deadline: now + @policy.lease }
+  @last_lent[worker] = batch.loan
   log.push(:lent(worker, batch))
 }
 

@@ -5,8 +5,13 @@ fn Broker.hear(edit self, worker: WorkerId, status: Status, now: Duration = 0s) 
   @receive(Report { worker, sent_at: now, status }, now, edit log)
 }
 
+// Asks for work, as a worker that has heard of all its loans.
+fn Broker.ask(edit self, worker: WorkerId, now: Duration = 0s) -> Reply? {
+  @hear(worker, :idle(@last_lent_to(worker)), now)
+}
+
 fn Broker.borrow(edit self, worker: WorkerId, now: Duration = 0s) -> Batch {
-  some(:lease(batch, _)) = @hear(worker, :idle, now) else panic("the broker lent nothing")
+  some(:lease(batch, _)) = @ask(worker, now) else panic("the broker lent nothing")
   batch
 }
 
@@ -21,7 +26,7 @@ test "a group goes to one worker at a time, and groups take turns" {
   var broker = Broker.new([9, 9], Policy {})
   first = broker.borrow(0)
   expect first.group == 0 and broker.borrow(1).group == 1
-  expect broker.hear(2, :idle) is none
+  expect broker.ask(2) is none
   expect broker.hear(0, :ended(first, :finished)) == :noted(first.loan)
   expect broker.borrow(2) == Batch { loan: 3, group: 0, first: 4, size: 4 }
 }
@@ -39,7 +44,7 @@ test "a repeated report changes nothing" {
 
 test "a worker's time runs from when it asked, and the broker's from when it heard" {
   var broker = Broker.new([1], Policy {}), log = List<Event>()
-  reply = broker.receive(Report { worker: 0, sent_at: 1s, status: :idle }, 2s, edit log)
+  reply = broker.receive(Report { worker: 0, sent_at: 1s, status: :idle(0) }, 2s, edit log)
   expect reply is some(:lease(_, until)) and until == 4s
   expect broker.leases[0].deadline == 5s
 }
@@ -48,7 +53,7 @@ test "a suspect isn't lent again to a worker that it crashed, which gets other w
   var broker = Broker.new([1, 9], Policy {})
   expect broker.attempt(0, :crashed).group == 0
   for _ in 0..3 { expect broker.attempt(0, :finished).group == 1 }
-  expect broker.hear(0, :idle) is none and not broker.is_at_rest()
+  expect broker.ask(0) is none and not broker.is_at_rest()
   expect broker.attempt(1, :crashed).group == 0
   expect broker.is_at_rest() and broker.groups[0].is_set_aside()
 }
@@ -63,7 +68,7 @@ test "a set-aside message holds its group until it's released" {
   var broker = Broker.new([2], Policy { batch_size: 1 }), log = List<Event>()
   expect not broker.release(0, 0, edit log)
   for worker in 0..2 { _ = broker.attempt(worker, :crashed) }
-  expect broker.hear(2, :idle) is none
+  expect broker.ask(2) is none
   expect broker.release(0, 0, edit log) and log == [:released(0, 0)]
   expect broker.attempt(0, :finished).first == 1 and broker.is_at_rest()
 }
@@ -107,7 +112,7 @@ test "silence blames nothing, but crashes that are reported afterward do" {
   }
 
   expect broker.groups[0].is_set_aside() and broker.is_at_rest()
-  expect broker.hear(3, :idle, 21s) is none
+  expect broker.ask(3, 21s) is none
 }
 
 test "a restart gives every lease a new term" {
@@ -121,9 +126,9 @@ test "a suspect that nobody else takes goes back to its witness, less and less o
   var broker = Broker.new([1], Policy {}), now = 0s
   _ = broker.attempt(0, :crashed)
   for wait in [12s, 24s, 48s] {
-    expect broker.hear(0, :idle, now) is none
+    expect broker.ask(0, now) is none
     now += wait
-    expect broker.hear(0, :idle, now - 1ms) is none
+    expect broker.ask(0, now - 1ms) is none
     _ = broker.hear(0, :ended(broker.borrow(0, now), :crashed), now)
   }
 
@@ -138,4 +143,13 @@ test "a group that's set aside and released while it's in line gets no extra tur
   _ = broker.hear(0, :ended(late, :crashed), 5s)
   expect broker.release(0, 0, edit log)
   for group in [1, 2, 0, 1, 2, 0] { expect broker.attempt(0, :finished).group == group }
+}
+
+test "asking again doesn't renew a lease, and a worker that missed one has to hear of it" {
+  var broker = Broker.new([1], Policy {})
+  missed = broker.borrow(0)
+  expect broker.hear(0, :idle(0), 2s) == :lease(missed, 3s)
+  expect broker.reclaimed_at(3s) == [:reclaimed(0, missed)]
+  expect broker.hear(0, :idle(0), 3s) == :withdrawn(missed.loan) and broker.leases.is_empty()
+  expect broker.hear(0, :idle(missed.loan), 4s) == :lease(Batch { ..missed, loan: 2 }, 7s)
 }

@@ -27,10 +27,12 @@ pub data Policy {
 // anything.
 pub type Outcome = finished | crashed | gave_up
 
-pub type Status = idle | working | ended(Batch, Outcome)
+// An idle worker names the last loan that it has heard of, or 0, to show that replies reach it.
+pub type Status = idle(last_loan: LoanId) | working | ended(Batch, Outcome)
 pub data Report { worker: WorkerId, sent_at: Duration, status: Status }
 
 pub type Reply =
   // Grants or renews a loan, until that time on the worker's clock.
   | lease(Batch, until: Duration)
-  | noted(LoanId)  // The broker knows how this loan ended.
+  | noted(LoanId)      // The broker knows how this loan ended.
+  | withdrawn(LoanId)  // The broker took this loan back before it knew that the worker had it.

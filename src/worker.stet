@@ -72,7 +72,7 @@ pub fn Worker.tick(edit self, now: Duration, edit log: List<Event>) -> Report? {
   claim @task == old @task or (old @task is :running(_, until) and until <= now)
   claim if result is some(report) {
     report.worker == @id and report.sent_at == now and match report.status {
-      :idle => @task is :idle
+      :idle(loan) => @task is :idle and loan == @last_loan
       :working => @task is :running(_, _)
       :ended(batch, outcome) => @task == :reporting(batch, outcome)
     }
@@ -87,7 +87,7 @@ pub fn Worker.tick(edit self, now: Duration, edit log: List<Event>) -> Report? {
   if now < @next_report { return none }
   @next_report = now + @pause(now)
   status: Status = match @task {
-    :idle => :idle
+    :idle => :idle(@last_loan)
     :running(_, _) => :working
     :reporting(batch, outcome) => :ended(batch, outcome)
   }
@@ -119,11 +119,18 @@ pub fn Worker.receive(edit self, reply: Reply, now: Duration, edit log: List<Eve
     if reply == :noted(batch.loan) { @task is :idle } else { @task == old @task }
   }
 
+  // It owns up to a loan that it missed, so that the broker will lend to it again.
+  claim if old @task is :idle and reply is :withdrawn(loan) { @last_loan >= loan }
+
   match (@task, reply) {
     (:idle, :lease(batch, until)) if batch.loan > @last_loan and now < until => {
       log.push(:started(@id, batch))
       @last_loan = batch.loan
       @task = :running(batch, until)
+      @next_report = now
+    }
+    (:idle, :withdrawn(loan)) if loan > @last_loan => {
+      @last_loan = loan
       @next_report = now
     }
     (:running(batch, until), :lease(renewed, later)) if renewed == batch => {

@@ -20,8 +20,8 @@ fn busy_worker() -> Worker {
 
 test "a worker reports once a heartbeat" {
   var worker = Worker.new(0, heartbeat: 1s)
-  expect worker.says(0s) == :idle and worker.wake_time() == 1s
-  expect worker.says(999ms) is none and worker.says(1s) == :idle
+  expect worker.says(0s) == :idle(0) and worker.wake_time() == 1s
+  expect worker.says(999ms) is none and worker.says(1s) == :idle(0)
 }
 
 test "a result is repeated until the broker notes it" {
@@ -32,7 +32,7 @@ test "a result is repeated until the broker notes it" {
   worker.hear(:lease(second, 9s), 1s)
   expect worker.says(2s) == :ended(first, :finished)
   worker.hear(:noted(first.loan), 2s)
-  expect worker.says(2s) == :idle
+  expect worker.says(2s) == :idle(first.loan)
 
   worker.hear(:lease(first, 9s), 2s)  // This is a late copy.
   expect worker.batch() is none
@@ -62,8 +62,20 @@ test "a restart reports a crash only if the work was under way" {
 
 test "a worker slows down after a long silence, and speeds up when it's answered" {
   var worker = Worker.new(0, heartbeat: 1s)
-  expect worker.says(100s) == :idle and worker.wake_time() == 101s
-  expect worker.says(1000s) == :idle and worker.wake_time() == 1010s
+  expect worker.says(100s) == :idle(0) and worker.wake_time() == 101s
+  expect worker.says(1000s) == :idle(0) and worker.wake_time() == 1010s
   worker.hear(:lease(first, 1003s), 1000s)
   expect worker.says(1000s) == :working and worker.wake_time() == 1001s
+}
+
+test "an idle worker owns up to a withdrawn loan at once, but a crash is still reported" {
+  var worker = Worker.new(0, heartbeat: 1s)
+  expect worker.says(0s) == :idle(0)
+  worker.hear(:withdrawn(first.loan), 20ms)
+  expect worker.says(20ms) == :idle(first.loan)
+
+  worker.hear(:lease(second, 3s), 40ms)
+  worker.restart(9s)
+  worker.hear(:withdrawn(second.loan), 9s)  // This answers a late copy of its request.
+  expect worker.says(9s) == :ended(second, :crashed)
 }
