@@ -98,3 +98,8 @@ test "a drawn scenario reads back from its script" (seed: u32) {
   scenario = draws.any_scenario(edit rng, most_crashes: 5, deaths: rng.below(3))
   expect parse(draws.script_of(scenario)) == scenario
 }
+
+test "a ! that isn't at the end of a message is refused, and not ignored" {
+  messages = each("a, b!, c", "a !b c", "a b!# a comment", "a b!\u{a0}c", "a b!c")
+  expect problem_with("group g {messages}") == "1: a ! can only follow a message's name"
+}
