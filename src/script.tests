@@ -103,3 +103,15 @@ test "a ! that isn't at the end of a message is refused, and not ignored" {
   messages = each("a, b!, c", "a !b c", "a b!# a comment", "a b!\u{a0}c", "a b!c")
   expect problem_with("group g {messages}") == "1: a ! can only follow a message's name"
 }
+
+test "a script is either refused, or has a fatal message for each !" (seed: u32) {
+  var rng = random.new(seed)
+  pieces: List<Str> = ["a", "b", "é", "!", "!", ",", " ", " ", "\t", "\u{a0}", "\u{200b}"]
+  for _ in 0..100 {
+    var line: Text = if rng.below(4) == 0 { "workers w " } else { "group " }
+    for _ in 0..rng.below(10) { line.add(pieces[rng.below(pieces.size)]) }
+    scenario = parse(line) catch _ { continue }
+    expect scenario.customers.sum(it => it.messages.count(message => message.is_fatal))
+      == line.count("!")
+  }
+}
