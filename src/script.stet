@@ -90,7 +90,7 @@ fn parse_workers(words: [Str]) -> List<Text> {
 }
 
 fn parse_name(word: Str) -> Text {
-  if word.is_empty() or word.ends_with("!") { fail mistake("a ! can only follow a message's name") }
+  if word.is_empty() or word.contains("!") { fail mistake("a ! can only follow a message's name") }
   for char in word.chars {
     if char.is_unsafe_to_print() { fail mistake("a name can't hold a control character") }
   }
