@@ -47,3 +47,8 @@ test "a delay reorders packets, within its limit" {
   expect times.size == 1000 and not times.is_sorted()
   expect times.all(time => 1010ms <= time <= 1510ms)
 }
+
+test "a delay of less than a millisecond still holds packets" {
+  var network = troubled(:delay(900us))
+  expect network.many_arrivals().any(time => time > 1010ms)
+}
