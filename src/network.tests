@@ -52,3 +52,14 @@ test "a delay of less than a millisecond still holds packets" {
   var network = troubled(:delay(900us))
   expect network.many_arrivals().any(time => time > 1010ms)
 }
+
+test "a delay of any length uses its whole range, and no more" (seed: u32) {
+  var rng = random.new(seed)
+  for digits in 1..=16 {
+    up_to = rng.between(1, Int(10).pow(digits)) * 1us
+    var network = troubled(:delay(up_to))
+    delays = network.many_arrivals().map(time => time - 1010ms).sorted()
+    expect 0s <= delays[0] <= up_to / 20
+    expect up_to - up_to / 20 <= delays[delays.size - 1] <= up_to
+  }
+}
