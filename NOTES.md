@@ -27,4 +27,5 @@
 - A worker reports three times in a lease. After a long time with no answer, it waits a hundredth of that time between reports, so it's a little slow to notice new work.
 - A network fault affects the packets that are sent while it lasts, and not those already on their way. All clocks run at the same rate.
 - A run ends when every group is finished or has a message set aside, and no release is still to come. If it hasn't after 10,000 simulated years, it's reported as stuck for good.
-- A time in a script is at most 1,000 years. A message's name has to be unique in its group, and no name can hold a `!`.
+- A time in a script is at most 1,000 years, and is rounded down to a microsecond. `--trace` shows whole milliseconds.
+- A message's name has to be unique in its group, and no name can hold a `!`.

@@ -58,7 +58,7 @@ pub fn Network.arrivals(edit self, from: Node, to: Node, now: Duration) -> List<
   // Each copy draws its own delay, so packets can overtake each other.
   var times = List<Duration>()
   for _ in 0..copies {
-    times.push(now + @latency + @rng.between(0, most_delay.ms()) * 1ms)
+    times.push(now + @latency + @rng.between(0, most_delay.micros()) * 1us)
   }
 
   times
