@@ -84,8 +84,8 @@ src/simulation.stet runs the nodes over src/network.stet, and is the only one of
 **Only tested,** by examples and on random scenarios, with any latency and with nodes that never come back:
 - The rules hold in the simulator's runs. Once the faults are over, the work gets done and fatal messages are set aside. With fewer than `blame` workers left, each group still gets as far as its first fatal message (src/audit.tests).
 - The report lists each message once, in the right section, with the right totals and only workers that it really crashed alone. That holds for a run that's stopped early too (src/audit.tests and src/main.tests).
-- While a healthy group waits, no other goes ahead of it twice, and once the faults are over it waits no longer than those turns take (src/isolation.tests).
-- Once the faults are over, a fatal message costs at most one crash for each halving of `batch`, and then one for each worker, apart from retries whose waits double (src/isolation.tests).
+- While a healthy group waits, no other goes ahead of it twice, and once the faults are over it waits no longer than those turns take, plus the time until a worker next asks. A turn can include a whole `restart`, and an idle worker can take a hundredth of the run so far to ask (src/isolation.tests).
+- Once the faults are over, a fatal message costs at most one crash for each halving of `batch`, and then one for each worker, apart from retries whose waits double. That can be every worker, and not just `blame` of them (src/isolation.tests).
 - While some workers' links stay bad, `blame` healthy workers get everything done. A worker that's cut off, in either direction, is lent at most one more batch (src/isolation.tests).
 - A drawn scenario reads back from its script (src/script.tests), and test/large.sh runs a million messages through the built program.
 
