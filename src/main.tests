@@ -182,3 +182,108 @@ test "the command prints the audited report for a drawn script" (seed: u32) with
     }
   })
 }
+
+fn expect_report(options: Str, input: Str, stdout: Str) {
+  with_tool(() => {
+    expect run_command(options, input: input) == CommandResult { stdout }
+  })
+}
+
+fn numbered(count: Int) -> Text { List.filled_by(count, id => "m{id + 1}").join(" ") }
+
+test "a fatal message leaves a worker up for the other groups" with scenarios {
+  input = "restart 1m\nwork 1s\ngroup bad x!\ngroup ok {numbered(20)}\n"
+  stdout = """
+    21 messages in 2 groups, stopped at 50s with work still to do.
+
+    Completed: 20
+      ok: {numbered(20)}
+
+    Set aside: 0
+
+    Unfinished: 1
+      bad: x
+
+    """
+
+  expect_report("--until 50s", input, stdout)
+}
+
+test "a crash in a larger batch is one of the two that a message may cause" with scenarios {
+  input = "restart 10m\nwork 1s\ngroup bad a b c x!\ngroup ok {numbered(40)}\n"
+  stdout = """
+    44 messages in 2 groups, stopped at 300s with work still to do.
+
+    Completed: 43
+      bad: a b c
+      ok: {numbered(40)}
+
+    Set aside: 0
+
+    Unfinished: 1
+      bad: x
+
+    """
+
+  expect_report("--until 300s", input, stdout)
+}
+
+test "a message that's held back is still set aside once its workers are back" with scenarios {
+  input = "restart 1m\ngroup bad x!\nat 0s crash w3 for 10s\nat 90s release bad x\n"
+  stdout = """
+    1 message in 1 group, after 90s.
+
+    Completed: 0
+
+    Set aside: 0
+
+    Released by the operator: 1
+      bad x: failed alone on w1, w2
+
+    """
+
+  expect_report("", input, stdout)
+}
+
+test "a healthy message waits for two workers that died, and is then completed" with scenarios {
+  input = """
+    restart 20s
+    work 5s
+    group g a
+    at 0s crash w3 for 10s
+    at 500ms crash w1
+    at 5s crash w2
+
+    """
+
+  waiting = """
+    1 message in 1 group, stopped at 25s with work still to do.
+
+    Completed: 0
+
+    Set aside: 0
+
+    Unfinished: 1
+      g: a
+
+    """
+
+  completed = """
+    1 message in 1 group, after 40s.
+
+    Completed: 1
+      g: a
+
+    Set aside: 0
+
+    Releases that were refused: 1
+      g a at 40s: it wasn't set aside
+
+    """
+
+  if each(true, false) {
+    expect_report("--until 25s", input, waiting)
+  } else {
+    expect_report("", "{input}at 40s release g a\n", completed)
+  }
+}
