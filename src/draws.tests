@@ -46,9 +46,9 @@ pub fn any_scenario(edit rng: Rng, most_crashes: Int, deaths: Int = 0) -> Scenar
       batch_size: rng.between(1, 6),
       crashes_to_blame: rng.between(1, worker_count),
       lease,
+      restart: any_time(edit rng, 6s),
     },
     work: any_time(edit rng, 1s),
-    restart: any_time(edit rng, 6s),
     latency: any_latency(edit rng, lease),
   }
 
@@ -144,7 +144,7 @@ pub fn script_of(scenario: Scenario) -> Text {
     "blame {scenario.policy.crashes_to_blame}",
     "lease {written(scenario.policy.lease)}",
     "work {written(scenario.work)}",
-    "restart {written(scenario.restart)}",
+    "restart {written(scenario.policy.restart)}",
     "latency {written(scenario.latency)}",
   ]
 

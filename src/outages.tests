@@ -10,7 +10,7 @@ import ./scenario { Scenario }
 fn with_slow_restarts(edit rng: Rng) -> Scenario {
   var scenario = draws.any_scenario(edit rng, most_crashes: rng.below(10), deaths: rng.below(3))
   for id in 0..rng.between(2, 4) { scenario.workers.push("spare{id}") }
-  scenario.restart = draws.any_time(edit rng, scenario.policy.lease * 10)
+  scenario.policy.restart = draws.any_time(edit rng, scenario.policy.lease * 10)
   if rng.below(3) == 0 { scenario.faults.clear() }
   scenario
 }
@@ -21,7 +21,7 @@ fn expect_two_down_at_most(scenario: Scenario, run: Run) {
   for (now, event) in run.events {
     :poisoned(_, batch, message) = event else continue
     edit victims = back_at.get_or_insert((batch.group, message), [])
-    victims.push(now + scenario.restart)
+    victims.push(now + scenario.policy.restart)
     expect victims.count(at => at > now) <= 2
   }
 }

@@ -21,6 +21,7 @@ pub data Policy {
   batch_size: Count = 4,        // The most messages in one batch.
   crashes_to_blame: Count = 2,  // How many different workers a message has to crash alone.
   lease: Duration = 3s,         // How long the broker waits for a silent worker.
+  restart: Duration = 5s,       // How long a worker is down after a fatal message.
 }
 
 // How a loan ended for its worker. A batch is all or nothing, so only `finished` completes

@@ -14,7 +14,6 @@ pub data Scenario {
   customers: List<Customer> = [],  // Each customer's messages are one group.
   policy: Policy = Policy {},
   work: Span = 100ms,    // How long a worker takes over each message.
-  restart: Span = 5s,    // How long a worker is down after a fatal message.
   latency: Span = 10ms,  // How long a packet takes on a healthy network.
   crashes: List<Crash> = [],
   faults: List<Fault> = [],

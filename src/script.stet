@@ -54,7 +54,7 @@ fn Reader.declare(edit self, words: [Str]) {
     ["blame", count] => @scenario.policy.crashes_to_blame = parse_count(count)
     ["lease", span] => @scenario.policy.lease = parse_span(span)
     ["work", span] => @scenario.work = parse_span(span)
-    ["restart", span] => @scenario.restart = parse_span(span)
+    ["restart", span] => @scenario.policy.restart = parse_span(span)
     ["latency", span] => @scenario.latency = parse_span(span)
     ["group"] => fail mistake("expected `group CUSTOMER MESSAGE...`")
     ["workers"] => fail mistake("expected `workers NAME...`")

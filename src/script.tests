@@ -38,9 +38,8 @@ test "every kind of line is read" {
       },
       Customer { name: "zoë", messages: [] },
     ],
-    policy: Policy { batch_size: 8, crashes_to_blame: 1, lease: 2s },
+    policy: Policy { batch_size: 8, crashes_to_blame: 1, lease: 2s, restart: 90s },
     work: 0s,
-    restart: 90s,
     latency: 5ms,
     crashes: [
       Crash { node: :worker(1), at: 2s, downtime: 500ms },
