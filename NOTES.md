@@ -1,7 +1,6 @@
 # Notes
 
 ## Open questions
-- **Should a suspect wait for the workers that it has silenced?** Here it doesn't, so if `restart` is much longer than `lease`, one fatal message can have every worker down at once. Healthy groups then wait for a restart, which is an exception to rule 5. With `restart 1m` they stall for 54s, and with `restart 10m` one message crashes all of 100 workers, though `blame` is 2. The broker could hold a message back once `blame` workers have gone silent on it, but then a healthy one would wait whenever workers are cut off or dead.
 - **Should idle workers notice new work at once?** Here they ask less and less often, which keeps long runs cheap. After a quiet day, a released or reclaimed group waits up to 15 minutes. So with `group g a! b!`, `at 1d release g a` and `at 1d5m release g b`, the second release comes too early and is refused. The broker could wake idle workers instead, which takes a new kind of packet.
 - **Is silence a failure?** The spec doesn't say. Here it isn't, since a silent worker may never have received its batch. Silence makes the broker reclaim and split a batch, but only a worker's own report of a crash counts toward setting a message aside. So a worker that never comes back never counts.
 - **What if unrelated crashes keep hitting one innocent message?** If it's alone on the required number of different workers when they crash, no broker could tell it from a fatal one, and it's set aside. It's kept until an operator decides, and the report says that it isn't fatal.
@@ -12,22 +11,26 @@
 2. Nothing passes a set-aside message until an operator releases that message.
 3. A message is set aside only after it has crashed the required number of different workers while it was alone in its batch. Network faults alone never set one aside.
 4. No message is discarded: each is completed, set aside, released by an operator or still waiting.
-5. A bad message holds up only its own group, as long as some worker is up. Once the faults are over, all other work gets done.
+5. With three or more otherwise healthy workers, one bad message holds up only its own group. Once the faults are over, all other work gets done.
 6. Two workers never work on the same group at once, even if one is cut off from the broker.
 7. A worker that's cut off, even in one direction, doesn't keep a group from the healthy workers.
+8. One fatal message never has more than two workers down at once, whatever the network does.
+9. Once the faults are over, no message is held back for good by workers that never return.
 
 ## Other rules that a user would notice
 - A batch holds messages of one group, and is all or nothing. A message is completed when the broker accepts the worker's report, so a worker may handle it more than once before that.
 - Work that's reported after its lease was reclaimed doesn't count, and is done again. A crash counts however late it's reported.
-- A crash is reported only when the worker is back. Meanwhile the message goes to others, so a fatal one may crash more than `blame` workers. If it's on loan when the last report arrives, it's set aside only once that loan has failed too.
+- A crash is reported only when the worker is back. Meanwhile the message goes to others unless it's held back, so a fatal one may crash more than `blame` workers. If it's on loan when the last report arrives, it's set aside only once that loan has failed too.
+- A worker is *missing with* each message of a batch from when the broker reclaims that batch. That ends when any report arrives that the worker sent at or after the reclaim, or `restart` plus one lease after the reclaim. Being missing is no evidence, and sets nothing aside.
+- While two workers are missing with a message, it's held back and lent to nobody, whatever `blame` is. Its group then goes to the back of the line. A worker that the broker can't hear looks just like one that's down, so two of those delay a healthy message too.
 - Waiting groups take turns, a batch at a time, and each has one place in line. A released group goes to the back, unless it was set aside while it waited and its turn still hasn't come. Then it keeps its place.
 - Batches stay small until every message of the last failed batch is completed, or one is released.
 - A worker passes over a message that it has crashed on alone. If no other worker takes it for four leases, it gets it again, and that wait doubles each time.
 - A release of a message that isn't set aside, or while the broker is down, is refused and reported. It isn't kept for later. Network faults don't affect releases.
 - Only a worker that's at work renews its lease. One that missed a loan is told that it was withdrawn, and gets no other until it answers.
-- A broker that crashes loses only its deadlines, and gives every lease a new term when it restarts.
+- A broker that crashes loses only its leases' deadlines, and gives each a new term when it restarts. It remembers who's missing and since when, so a hold lasts longer only if the broker is down when it would have ended.
 - A worker reports three times in a lease. After a long time with no answer, it waits a hundredth of that time between reports, so it's slow to notice new work. A request gets no answer when there's no work.
-- A network fault affects the packets that are sent while it lasts, and not those already on their way. All clocks run at the same rate.
+- A network fault affects the packets that are sent while it lasts, and not those already on their way. All clocks agree.
 - A run ends when every group is finished or has a message set aside, and no release is still to come. If it hasn't after 10,000 simulated years, it's reported as stuck for good.
 - A time in a script is at most 1,000 years, and is rounded down to a microsecond. `--trace` shows whole milliseconds.
 - A message's name has to be unique in its group, and no name can hold a `!`.

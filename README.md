@@ -57,6 +57,8 @@ For a network fault in one direction, write `from w1` or `to w1`. Naming the `br
 ## How it works
 The **broker** (src/broker.stet and src/group.stet) lends the front of a group to one worker at a time, and the groups take turns. If the worker goes silent or doesn't finish, it takes the batch back and lends half of it. A **worker** (src/worker.stet) keeps reporting to renew its lease, and stops if that runs out. It saves which batch it holds, so after a crash it can say what it had, though not which message was to blame. Only those reports count against a message.
 
+A worker whose batch was reclaimed is *missing with* those messages until the broker hears that it's up, or for `restart` plus one lease. While two workers are missing with a message, it's held back and the other groups go past it, as `--trace` shows. So one fatal message has at most two workers down at once. Several fatal messages, or fewer than three workers, can still leave none up.
+
 src/simulation.stet runs the nodes over src/network.stet, and is the only one of these that knows which messages are fatal. src/cluster.stet is only there for the proofs. NOTES.md has the rules, and the choices that the spec left open.
 
 ## What's proved, and what's only tested

@@ -85,6 +85,8 @@ fn Auditor.see_downtime(edit self, now: Duration, event: Event) {
       | :completed(_, _)
       | :returned(_, _)
       | :reclaimed(_, _)
+      | :held_back(_, _, _)
+      | :hold_ended(_)
       | :witnessed(_, _)
       | :set_aside(_, _)
       | :released(_, _) => expect not @down.has(:broker)

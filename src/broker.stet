@@ -7,11 +7,13 @@ pub data Lease { batch: Batch, deadline: Duration }
 
 data Turn { group: GroupId, passed_over_at: Duration? = none }
 
+type LeaseEnd = finished | returned | reclaimed(at: Duration)
+
 pub type Broker {
   pub readonly policy: Policy,
   pub readonly groups: List<Group>,
   pub readonly leases: Map<WorkerId, Lease> = Map(),
-  last_lent: Map<WorkerId, LoanId> = Map(),  // Each worker's latest loan, even if it has ended.
+  last_lent: Map<WorkerId, Batch> = Map(),  // Each worker's latest loan, even if it has ended.
 
   // The groups that are waiting for a worker, in turn. A group goes to the back after each batch,
   // so that one that keeps failing can't starve the others. One that's set aside while it waits
@@ -20,6 +22,9 @@ pub type Broker {
   is_in_line: List<Bool>,                    // For each group.
   patience: Map<GroupId, Duration> = Map(),  // For the groups that were last lent to a witness.
   last_loan: LoanId = 0,
+
+  // The groups that are held back, with the time when that ends at the latest. They aren't in line.
+  holds: Map<GroupId, Duration> = Map(),
 }
   claim every id, group in @groups { group.id == id and group.policy == @policy }
   claim every method {
@@ -111,7 +116,9 @@ pub fn Broker.is_at_rest(self) -> Bool {
     every group in @groups { group.is_finished() or group.is_set_aside() }
   }
 
-  @leases.is_empty() and not @line.any(turn => @groups[turn.group].is_ready())
+  @leases.is_empty()
+    and not @line.any(turn => @groups[turn.group].is_ready())
+    and @holds.all((id, _) => @groups[id].is_set_aside())
 }
 
 // Acts on a worker's report. There's no reply if there's nothing for that worker to do.
@@ -212,6 +219,8 @@ pub fn Broker.receive(edit self, report: Report, now: Duration, edit log: List<E
   // A worker is only let off reporting an outcome once that outcome has been heard.
   claim if result is some(:noted(loan)) { report.status is :ended(batch, _) and batch.loan == loan }
 
+  @hear_from_missing(report, edit log)
+
   worker = report.worker
   match report.status {
     :ended(batch, outcome) => {
@@ -220,7 +229,7 @@ pub fn Broker.receive(edit self, report: Report, now: Duration, edit log: List<E
       if @leases.get(worker)?.batch == batch {
         is_finished = outcome is :finished
         log.push(if is_finished { :completed(worker, batch) } else { :returned(worker, batch) })
-        @end_lease(worker, is_finished, edit log)
+        @end_lease(worker, if is_finished { :finished } else { :returned }, edit log)
       }
 
       :noted(batch.loan)
@@ -242,7 +251,30 @@ pub fn Broker.receive(edit self, report: Report, now: Duration, edit log: List<E
   }
 }
 
-fn Broker.last_lent_to(self, worker: WorkerId) -> LoanId { @last_lent.get(worker) else 0 }
+fn Broker.last_lent_to(self, worker: WorkerId) -> LoanId { @last_lent.get(worker)?.loan else 0 }
+
+// Any report shows that a missing worker is up, unless it was sent before the reclaim. A worker is
+// heard from before it gets another loan, so it can only be missing with its last.
+fn Broker.hear_from_missing(edit self, report: Report, edit log: List<Event>) {
+  id = @last_lent.get(report.worker)?.group else return
+  if @groups[id].missing.any(it => it.worker == report.worker and it.since <= report.sent_at) {
+    @end_absence(id, report.worker, edit log)
+  }
+}
+
+fn Broker.end_absence(edit self, id: GroupId, worker: WorkerId, edit log: List<Event>) {
+  @groups[id].end_absence(worker)
+  if @holds.swap_remove(id) is none { return }
+  log.push(:hold_ended(id))
+  join_line(@groups[id], edit @line, edit @is_in_line)
+}
+
+// Puts a group at the back of the line, if it's waiting for a worker and has no place yet.
+fn join_line(group: Group, edit line: Deque<Turn>, edit is_in_line: List<Bool>) {
+  if not group.is_ready() or is_in_line[group.id] { return }
+  line.push_back(Turn { group: group.id })
+  is_in_line[group.id] = true
+}
 
 // Gives a worker the time that's left on its lease. The worker's is counted from when it sent its
 // report, and the broker's from when that arrived. So the worker always stops before the broker
@@ -268,7 +300,7 @@ fn Broker.lend_next(edit self, worker: WorkerId, now: Duration, edit log: List<E
   @last_loan += 1
   batch = @groups[id].lend(@last_loan)
   @leases[worker] = Lease { batch, deadline: now + @policy.lease }
-  @last_lent[worker] = batch.loan
+  @last_lent[worker] = batch
   log.push(:lent(worker, batch))
 }
 
@@ -320,7 +352,7 @@ fn Broker.hear_witness(edit self, worker: WorkerId, batch: Batch, edit log: List
   if accused.is_set_aside() { log.push(:set_aside(batch.group, batch.first)) }
 }
 
-fn Broker.end_lease(edit self, worker: WorkerId, is_finished: Bool, edit log: List<Event>) {
+fn Broker.end_lease(edit self, worker: WorkerId, how: LeaseEnd, edit log: List<Event>) {
   require @leases.has(worker)
 
   // The group can only join the back of the line.
@@ -329,19 +361,30 @@ fn Broker.end_lease(edit self, worker: WorkerId, is_finished: Bool, edit log: Li
   batch = @leases[worker].batch
   _ = @leases.swap_remove(worker)
   edit group = @groups[batch.group]
-  if is_finished { group.complete(batch, worker) } else { group.take_back(batch) }
-  if group.is_ready() {
-    @line.push_back(Turn { group: group.id })
-    @is_in_line[group.id] = true
+  match how {
+    :finished => group.complete(batch, worker)
+    :returned => group.take_back(batch)
+    :reclaimed(at) => group.reclaim(batch, worker, at)
+  }
+
+  if group.is_held_back() {
+    earlier = group.missing[0]
+    @holds[group.id] = earlier.since + @policy.longest_absence()
+    in_both = Batch { ..batch, size: min(batch.end(), earlier.batch.end()) - batch.first }
+    log.push(:held_back(in_both, earlier.worker, worker))
   }
 
   if group.is_set_aside() { log.push(:set_aside(group.id, group.next())) }
+  join_line(group, edit @line, edit @is_in_line)
 }
 
-// When `reclaim` next has something to do, unless that lease is renewed first.
-pub fn Broker.next_deadline(self) -> Duration? { @leases.map((_, lease) => lease.deadline).min() }
+// When `reclaim` next has something to do, unless a report comes first.
+pub fn Broker.next_deadline(self) -> Duration? {
+  (@leases.map((_, lease) => lease.deadline) + @holds.values()).min()
+}
 
-// Takes back the batches of the workers that have been silent for a whole lease.
+// Takes back the batches of the workers that have been silent for a whole lease, and stops waiting
+// for those that have been missing too long.
 pub fn Broker.reclaim(edit self, now: Duration, edit log: List<Event>) {
   // Silence completes nothing and blames nothing.
   claim every id in 0..@groups.size { holds_still((old @groups)[id], @groups[id]) }
@@ -350,6 +393,10 @@ pub fn Broker.reclaim(edit self, now: Duration, edit log: List<Event>) {
   claim every worker, lease in old @leases { @leases.has(worker) == (now < lease.deadline) }
   claim every worker, lease in @leases { (old @leases).get(worker) == lease }
 
+  for id, _ in @holds.filter((_, until) => until <= now) {
+    @end_absence(id, @groups[id].missing[0].worker, edit log)
+  }
+
   expired = @leases.filter((_, held) => held.deadline <= now)
   for worker, lease in expired {
     invariant every other, _ in old @leases {
@@ -357,13 +404,13 @@ pub fn Broker.reclaim(edit self, now: Duration, edit log: List<Event>) {
     }
 
     log.push(:reclaimed(worker, lease.batch))
-    @end_lease(worker, is_finished: false, edit log)
+    @end_lease(worker, :reclaimed(now), edit log)
   }
 }
 
-// Starts again after a crash. The broker saves everything but the deadlines before it replies. It
-// gives each lease a whole new term, which covers any renewal that it has forgotten, and doesn't
-// take its own absence for a worker's silence.
+// Starts again after a crash. The broker saves everything but its leases' deadlines before it
+// replies. It gives each a whole new term, which covers any renewal that it has forgotten, and
+// doesn't take its own absence for a worker's silence.
 pub fn Broker.restart(edit self, now: Duration) {
   claim @groups == old @groups
   claim every _, lease in @leases { lease.deadline == now + @policy.lease }
@@ -381,10 +428,10 @@ pub fn Broker.release(edit self, id: GroupId, message: Size, edit log: List<Even
 
   if not @groups[id].release(message) { return false }
   log.push(:released(id, message))
-  if @groups[id].is_ready() and not @is_in_line[id] {
-    @line.push_back(Turn { group: id })
-    @is_in_line[id] = true
+  if not @groups[id].is_held_back() and @holds.swap_remove(id) is not none {
+    log.push(:hold_ended(id))
   }
 
+  join_line(@groups[id], edit @line, edit @is_in_line)
   true
 }

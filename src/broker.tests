@@ -102,17 +102,17 @@ test "work that's reported after its lease was reclaimed doesn't count" {
 test "silence blames nothing, but crashes that are reported afterward do" {
   var broker = Broker.new([1], Policy {}), batches = List<Batch>()
   for worker in 0..4 {
-    batches.push(broker.borrow(worker, worker * 3s))
-    _ = broker.reclaimed_at((worker + 1) * 3s)
+    batches.push(broker.borrow(worker, worker * 8s))
+    _ = broker.reclaimed_at(worker * 8s + 3s)
   }
 
   expect broker.groups[0].witnesses.is_empty()
   for worker in 0..2 {
-    _ = broker.hear(worker, :ended(batches[worker], :crashed), 20s)
+    _ = broker.hear(worker, :ended(batches[worker], :crashed), 30s)
   }
 
   expect broker.groups[0].is_set_aside() and broker.is_at_rest()
-  expect broker.ask(3, 21s) is none
+  expect broker.ask(3, 31s) is none
 }
 
 test "a restart gives every lease a new term" {
@@ -152,4 +152,61 @@ test "asking again doesn't renew a lease, and a worker that missed one has to he
   expect broker.reclaimed_at(3s) == [:reclaimed(0, missed)]
   expect broker.hear(0, :idle(0), 3s) == :withdrawn(missed.loan) and broker.leases.is_empty()
   expect broker.hear(0, :idle(missed.loan), 4s) == :lease(Batch { ..missed, loan: 2 }, 7s)
+}
+
+// Workers 0 and 1 went silent on group 0, at 3s and 6s. Each is missing for 63s at most.
+fn with_two_missing(size: Size, crashes_to_blame: Int = 2) -> Broker {
+  var broker = Broker.new([size], Policy { crashes_to_blame, restart: 1m })
+  for worker in 0..2 {
+    _ = broker.borrow(worker, worker * 3s)
+    _ = broker.reclaimed_at((worker + 1) * 3s)
+  }
+
+  broker
+}
+
+test "a message that two workers are missing with waits until the first one's time is up" {
+  var broker = with_two_missing(size: each(1, 4), crashes_to_blame: each(1, 2, 3))
+  if each(false, true) { broker.restart(10s) }
+  expect broker.next_deadline() == 66s and broker.reclaimed_at(65999ms).is_empty()
+  expect broker.ask(2, 65999ms) is none and not broker.is_at_rest()
+  expect broker.reclaimed_at(66s) == [:hold_ended(0)] and broker.groups[0].witnesses.is_empty()
+  expect broker.borrow(2, 66s).first == 0
+}
+
+test "a missing worker is up if it has sent something since the reclaim, and not otherwise" {
+  var broker = with_two_missing(size: 4), log = List<Event>()
+  status = each<Status>(:idle(0), :working, :ended(broker.last_lent[1], :gave_up))
+  _ = broker.receive(Report { worker: 1, sent_at: 5999ms, status }, 20s, edit log)
+  expect broker.ask(2, 20s) is none
+  _ = broker.receive(Report { worker: 1, sent_at: 6s, status }, 20s, edit log)
+  expect broker.borrow(2, 20s).first == 0
+}
+
+test "a worker stays missing with the rest of its batch, and with nothing after it" {
+  var broker = Broker.new([3], Policy { batch_size: 2, restart: 1m })
+  _ = broker.borrow(0)
+  _ = broker.reclaimed_at(3s)
+  passed = each(1, 2)
+  for _ in 0..passed {
+    _ = broker.hear(1, :ended(broker.borrow(1, 3s), :finished), 3s)
+  }
+
+  _ = broker.borrow(1, 3s)
+  _ = broker.reclaimed_at(6s)
+  expect (broker.ask(2, 6s) is none) == (passed == 1)
+}
+
+test "a late witness can set aside a message that's held back, and its release ends the hold" {
+  var broker = Broker.new([2], Policy { batch_size: 1, crashes_to_blame: 1 }), log = List<Event>()
+  late = broker.borrow(2)
+  _ = broker.reclaimed_at(3s)
+  for (worker, at) in [(0, 20s), (1, 23s)] {
+    _ = broker.borrow(worker, at)
+    _ = broker.reclaimed_at(at + 3s)
+  }
+
+  _ = broker.hear(2, :ended(late, :crashed), 27s)
+  expect broker.is_at_rest() and broker.release(0, 0, edit log)
+  expect log == [:released(0, 0), :hold_ended(0)] and broker.borrow(2, 27s).first == 1
 }

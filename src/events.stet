@@ -7,8 +7,10 @@ pub type Event =
   // The broker's.
   | lent(WorkerId, Batch)
   | completed(WorkerId, Batch)
-  | returned(WorkerId, Batch)   // The worker said that it didn't finish.
-  | reclaimed(WorkerId, Batch)  // The worker went silent.
+  | returned(WorkerId, Batch)             // The worker said that it didn't finish.
+  | reclaimed(WorkerId, Batch)            // The worker went silent.
+  | held_back(Batch, WorkerId, WorkerId)  // Both workers are missing with all of these messages.
+  | hold_ended(GroupId)
   | witnessed(WorkerId, Batch)
   | set_aside(GroupId, message: Size)
   | released(GroupId, message: Size)

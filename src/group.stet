@@ -6,6 +6,9 @@ import ./protocol { Batch, Count, GroupId, LoanId, Policy, WorkerId }
 pub type Fate = completed(by: WorkerId) | released(witnesses: List<WorkerId>)
 pub data Passed { message: Size, fate: Fate }
 
+// A worker that hasn't been heard from since this batch was reclaimed, and may be down.
+pub data Absence { worker: WorkerId, batch: Batch, since: Duration }
+
 pub type Group {
   pub readonly id: GroupId,
   pub readonly size: Size,
@@ -18,6 +21,10 @@ pub type Group {
 
   // The workers that crashed while they held the next message alone.
   pub readonly witnesses: List<WorkerId> = [],
+
+  // The workers that are missing with the next message, earliest first. Every batch starts at the
+  // front, so no later message has more. One whose time is up may stay until the next reclaim.
+  pub readonly missing: List<Absence> = [],
 }
   // A group never loses a message, or changes how many crashes it takes to blame one.
   claim every method { @size == old @size and @policy == old @policy }
@@ -90,8 +97,13 @@ pub fn Group.is_set_aside(self) -> Bool {
   @witnesses.size >= @policy.crashes_to_blame and @lent is none
 }
 
+// Whether the next message may have two workers down already, so that it mustn't have a third.
+pub fn Group.is_held_back(self) -> Bool { @missing.size >= 2 }
+
 // Whether the group is waiting for a worker.
-pub fn Group.is_ready(self) -> Bool { @lent is none and not @is_finished() and not @is_set_aside() }
+pub fn Group.is_ready(self) -> Bool {
+  @lent is none and not @is_finished() and not @is_set_aside() and not @is_held_back()
+}
 
 // Lends the front of the group: a full batch, or half of the suspects if there are any.
 pub fn Group.lend(edit self, loan: LoanId) -> Batch {
@@ -124,6 +136,7 @@ pub fn Group.complete(edit self, batch: Batch, worker: WorkerId) {
   @lent = none
   @suspects = max(@suspects - batch.size, 0)
   @witnesses.clear()
+  @missing.retain(absence => absence.batch.end() > batch.end())
 }
 
 // Takes back the batch that's on loan, unfinished. Its messages are now suspects, but this is no
@@ -135,6 +148,19 @@ pub fn Group.take_back(edit self, batch: Batch) {
 
   @lent = none
   @suspects = batch.size
+}
+
+// Takes back the batch that's on loan from a silent worker, which is now missing with it.
+pub fn Group.reclaim(edit self, batch: Batch, worker: WorkerId, now: Duration) {
+  require @lent == batch
+
+  @take_back(batch)
+  @missing.retain(absence => now < absence.since + @policy.longest_absence())
+  @missing.push(Absence { worker, batch, since: now })
+}
+
+pub fn Group.end_absence(edit self, worker: WorkerId) {
+  @missing.retain(absence => absence.worker != worker)
 }
 
 // Notes that a worker crashed while it held a batch, which may have been reclaimed long ago.
@@ -169,5 +195,6 @@ pub fn Group.release(edit self, message: Size) -> Bool {
   if not @is_set_aside() or message != @next() { return false }
   @history.push(Passed { message, fate: :released(replace(edit @witnesses, [])) })
   @suspects = 0
+  @missing.retain(absence => absence.batch.end() > message + 1)
   true
 }

@@ -39,7 +39,7 @@ fn expect_turns(scenario: Scenario, run: Run) {
   calm = calm_from(scenario)
   var left = scenario.customers.map(it => it.messages.size)
   var witnesses = List.filled(left.size, Set<WorkerId>())
-  var waits = Map<GroupId, Wait>()
+  var waits = Map<GroupId, Wait>(), held_back = Set<GroupId>(), set_aside = Set<GroupId>()
   for group in 0..left.size { waits[group] = Wait { since: 0s } }
 
   for (now, event) in run.events {
@@ -65,11 +65,23 @@ fn expect_turns(scenario: Scenario, run: Run) {
       :released(group, _) => {
         left[group] -= 1
         witnesses[group].clear()
-        waits[group] = Wait { since: now }
+        set_aside.swap_remove(group)
+        if not held_back.has(group) { waits[group] = Wait { since: now } }
       }
       :returned(_, batch) | :reclaimed(_, batch) => waits[batch.group] = Wait { since: now }
       :witnessed(worker, batch) => _ = witnesses[batch.group].add(worker)
-      :set_aside(group, _) => _ = waits.swap_remove(group)
+      :set_aside(group, _) => {
+        set_aside.add(group)
+        _ = waits.swap_remove(group)
+      }
+      :held_back(batch, _, _) => {
+        held_back.add(batch.group)
+        _ = waits.swap_remove(batch.group)
+      }
+      :hold_ended(group) => {
+        expect held_back.swap_remove(group)
+        if not set_aside.has(group) { waits[group] = Wait { since: now } }
+      }
       else => {}
     }
   }

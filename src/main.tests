@@ -287,3 +287,24 @@ test "a healthy message waits for two workers that died, and is then completed" 
     expect_report("", "{input}at 40s release g a\n", completed)
   }
 }
+
+test "--trace says when messages are held back, and for which workers" with scenarios {
+  story = """
+       0.010s  broker  lends g a..d to w1
+       0.020s  w1      starts g a..d
+       0.220s  w1      crashes on g b
+       3.030s  broker  reclaims g a..d from silent w1
+       4.010s  broker  lends g a..b to w2
+       4.020s  w2      starts g a..b
+       4.220s  w2      crashes on g b
+       7.030s  broker  reclaims g a..b from silent w2
+       7.030s  broker  holds back g a..b while w1 and w2 are missing
+      60.220s  w1      restarts
+      60.230s  broker  stops holding back g
+      60.250s  broker  lends g a to w1
+    """
+
+  with_tool(() => {
+    expect run_command("--trace", input: "restart 1m\ngroup g a b! c d").stdout.starts_with(story)
+  })
+}

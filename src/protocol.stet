@@ -16,6 +16,9 @@ pub type Count = Int where 1 <= it <= 1 << 32
 // One loan of `size` consecutive messages of a group, starting at position `first`.
 pub data Batch { loan: LoanId, group: GroupId, first: Size, size: Count }
 
+// The position just past the batch's last message.
+pub fn Batch.end(self) -> Int { @first + @size }
+
 // The broker's limits.
 pub data Policy {
   batch_size: Count = 4,        // The most messages in one batch.
@@ -23,6 +26,9 @@ pub data Policy {
   lease: Duration = 3s,         // How long the broker waits for a silent worker.
   restart: Duration = 5s,       // How long a worker is down after a fatal message.
 }
+
+// How long after a reclaim the broker stops waiting to hear that the worker is up.
+pub fn Policy.longest_absence(self) -> Duration { @restart + @lease }
 
 // How a loan ended for its worker. A batch is all or nothing, so only `finished` completes
 // anything.

@@ -127,7 +127,7 @@ fn Simulation.restart(edit self, node: Node) {
   match node {
     :broker => {
       @broker.restart(@now)
-      @set_broker_alarm()
+      @wake_broker()
     }
     :worker(id) => {
       @workers[id].restart(@now)
@@ -152,20 +152,19 @@ fn Simulation.deliver_report(edit self, report: Report) {
     @plan(at, :deliver_reply(report.worker, reply))
   }
 
-  // A new or renewed lease runs out after all the others, so an alarm that's set is early enough.
-  if not @alarms.has(:broker) { @set_broker_alarm() }
+  if @broker.leases.get(report.worker) is some(lease) { @wake_broker_by(lease.deadline) }
 }
 
 fn Simulation.wake_broker(edit self) {
   @broker.reclaim(@now, edit @log)
-  @set_broker_alarm()
+  _ = @alarms.swap_remove(:broker)
+  if @broker.next_deadline() is some(deadline) { @wake_broker_by(deadline) }
 }
 
-fn Simulation.set_broker_alarm(edit self) {
-  _ = @alarms.swap_remove(:broker)
-  deadline = @broker.next_deadline() else return
-  @alarms[:broker] = deadline
-  @plan(deadline, :wake_broker)
+fn Simulation.wake_broker_by(edit self, at: Duration) {
+  if @alarms.get(:broker) is some(alarm) and alarm <= at { return }
+  @alarms[:broker] = at
+  @plan(at, :wake_broker)
 }
 
 fn Simulation.deliver_reply(edit self, id: WorkerId, reply: Reply) {

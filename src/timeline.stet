@@ -19,6 +19,11 @@ fn describe(scenario: Scenario, event: Event) -> (Node, Text) {
     :returned(id, batch) => (:broker, "takes back {label(scenario, batch)} from {workers[id]}")
     :reclaimed(id, batch) =>
       (:broker, "reclaims {label(scenario, batch)} from silent {workers[id]}")
+    :held_back(batch, one, other) => {
+      missing = "{workers[one]} and {workers[other]} are missing"
+      (:broker, "holds back {label(scenario, batch)} while {missing}")
+    }
+    :hold_ended(group) => (:broker, "stops holding back {scenario.customers[group].name}")
     :witnessed(id, batch) =>
       (:broker, "learns that {label(scenario, batch)} failed alone on {workers[id]}")
     :set_aside(group, message) => (:broker, "sets aside {scenario.label(group, message)}")
