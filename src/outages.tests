@@ -1,9 +1,11 @@
-// Checks on random scenarios that one message can't take the workers down. It goes by what really
-// happened to each worker, and uses none of the broker's reasoning.
+// Checks on random scenarios that one message can't take the workers down, and is held back no
+// longer than that needs. It goes by what really happened to each worker, and uses none of the
+// broker's reasoning.
 import random { Rng }
 import ./audit { Run }
 import ./draws
-import ./protocol { GroupId, WorkerId }
+import ./network { Node }
+import ./protocol { Batch, GroupId, WorkerId }
 import ./scenario { Scenario }
 
 // There are enough workers to lose three, and a restart often takes many leases.
@@ -31,5 +33,85 @@ test "one fatal message never has more than two workers down, whatever the fault
   for _ in 0..10 {
     scenario = with_slow_restarts(edit rng)
     expect_two_down_at_most(scenario, audit.audit(scenario, seed))
+  }
+}
+
+// A reclaim. `up_at` is the first time from then on that its worker was up.
+data Loss { batch: Batch, written_off_at: Duration, up_at: Duration? }
+
+fn Loss.holds(self, group: GroupId, message: Int) -> Bool {
+  @batch.group == group and @batch.first <= message < @batch.first + @batch.size
+}
+
+// The broker can't hear from a worker until it's up, and a packet has had time to arrive.
+fn Loss.earliest_end(self, scenario: Scenario) -> Duration {
+  up_at = @up_at else return @written_off_at
+  min(@written_off_at, up_at + scenario.latency)
+}
+
+// If nothing else goes wrong, it takes at most an old report, its answer and a new report.
+fn Loss.latest_end(self, scenario: Scenario) -> Duration {
+  up_at = @up_at else return @written_off_at
+  if not scenario.faults.is_empty() or not scenario.crashes.is_empty() { return @written_off_at }
+  min(@written_off_at, up_at + scenario.latency * 3)
+}
+
+// No message is lent while two workers are missing with it. One is only held back for two that
+// are, and only until either is heard from or written off, or else until the broker is next up.
+fn expect_holds(scenario: Scenario, run: Run) {
+  var losses = Map<WorkerId, Loss>(), holds = Map<GroupId, List<WorkerId>>(), down = Set<Node>()
+  var broker_up_at = 0s
+  for (now, event) in run.events {
+    match event {
+      :crashed(node) => _ = down.add(node)
+      :poisoned(worker, _, _) => _ = down.add(:worker(worker))
+      :restarted(node) => {
+        down.swap_remove(node)
+        if node is :broker { broker_up_at = now }
+        if node is :worker(id) and edit losses.get(id) is some(loss) {
+          loss.up_at = loss.up_at else now
+        }
+      }
+      :reclaimed(worker, batch) => {
+        written_off_at = now + scenario.policy.restart + scenario.policy.lease
+        up_at = if down.has(:worker(worker)) { none } else { now }
+        losses[worker] = Loss { batch, written_off_at, up_at }
+      }
+      :lent(_, batch) => for message in batch.first..batch.first + batch.size {
+        missing = losses.count(
+          (_, it) => it.holds(batch.group, message) and now < it.earliest_end(scenario)
+        )
+        expect missing < 2
+      }
+      :held_back(batch, one, other) => {
+        expect one != other
+        holds[batch.group] = [one, other]
+        for worker in [one, other] {
+          expect now < losses[worker].written_off_at
+          for offset in 0..batch.size {
+            expect losses[worker].holds(batch.group, batch.first + offset)
+          }
+        }
+      }
+      else => {}
+    }
+
+    if down.has(:broker) { continue }
+    for _, workers in holds {
+      for worker in workers {
+        expect now <= max(losses[worker].latest_end(scenario), broker_up_at)
+      }
+    }
+
+    if event is :hold_ended(group) { expect holds.swap_remove(group) is not none }
+  }
+}
+
+test "a message is held back while two workers are missing with it, and no longer" (seed: u32) {
+  var rng = random.new(seed)
+  for _ in 0..10 {
+    var scenario = with_slow_restarts(edit rng)
+    if rng.below(2) == 0 { scenario.crashes.clear() }
+    expect_holds(scenario, audit.audit(scenario, seed))
   }
 }
