@@ -308,3 +308,60 @@ test "--trace says when messages are held back, and for which workers" with scen
     expect run_command("--trace", input: "restart 1m\ngroup g a b! c d").stdout.starts_with(story)
   })
 }
+
+test "a group that's released after a quiet day is tried at once" with scenarios {
+  input = "workers w1\nblame 1\ngroup g a! b!\nat 1d release g a\nat 1d30s release g b\n"
+  stdout = """
+    2 messages in 1 group, after 86430s.
+
+    Completed: 0
+
+    Set aside: 0
+
+    Released by the operator: 2
+      g a: failed alone on w1
+      g b: failed alone on w1
+
+    """
+
+  expect_report("", input, stdout)
+}
+
+test "a group that's released after 900 quiet years is completed at once" with scenarios {
+  input = "workers w1\nblame 1\ngroup g a! b c\nat 900y release g a\nat 900y5s release g b\n"
+  stdout = """
+    3 messages in 1 group, after 28382400005s.
+
+    Completed: 2
+      g: b c
+
+    Set aside: 0
+
+    Released by the operator: 1
+      g a: failed alone on w1
+
+    Releases that were refused: 1
+      g b at 28382400005s: it wasn't set aside
+
+    """
+
+  expect_report("", input, stdout)
+}
+
+test "a batch that's reclaimed after an hour goes to an idle worker at once" with scenarios {
+  input = "work 2h\ngroup g a\nat 1h crash w1\nat 3h10s release g a\n"
+  stdout = """
+    1 message in 1 group, after 10810s.
+
+    Completed: 1
+      g: a
+
+    Set aside: 0
+
+    Releases that were refused: 1
+      g a at 10810s: it wasn't set aside
+
+    """
+
+  expect_report("", input, stdout)
+}
