@@ -1,0 +1,177 @@
+// Checks on random scenarios, which are mostly long and quiet, that no group waits while a worker
+// that could take it is idle. It goes by the events alone, and not by how workers learn of work.
+import random { Rng }
+import ./audit { Run }
+import ./draws
+import ./events { Event }
+import ./network { Fault, Link, Node, year }
+import ./protocol { GroupId, WorkerId }
+import ./scenario { Release, Scenario }
+
+const stop = 1000 * year
+
+// Everything in the script happens in a few bursts, which may be hours or centuries apart.
+fn any_quiet_scenario(edit rng: Rng) -> Scenario {
+  var scenario = draws.any_scenario(edit rng, most_crashes: rng.below(12), deaths: rng.below(3))
+  for id in 0..rng.below(4) { scenario.workers.push("spare{id}") }
+  lease = scenario.policy.lease
+  if rng.below(3) == 0 {
+    scenario.policy.restart = draws.any_time(edit rng, lease * 10_000)
+  }
+
+  if rng.below(8) == 0 { scenario.work = draws.any_time(edit rng, lease * 100) }
+
+  bursts = [0s, 1h, 24h, year, 900 * year].map(limit => draws.any_time(edit rng, limit))
+  for edit crash in scenario.crashes { crash.at += bursts[rng.below(bursts.size)] }
+  for edit fault in scenario.faults { fault.start += bursts[rng.below(bursts.size)] }
+  scenario.releases.clear()
+  for group, customer in scenario.customers {
+    for message, it in customer.messages {
+      if not it.is_fatal { continue }
+      for burst in bursts {
+        at = burst + draws.any_time(edit rng, 20s)
+        if rng.below(3) > 0 { scenario.releases.push(Release { group, message, at }) }
+      }
+    }
+  }
+
+  scenario
+}
+
+// A time when a node's packets may not get through, with the time it may take to get back in touch.
+data Outage { node: Node, start: Duration, end: Duration }
+
+// That's a lease, and a hundredth of all the trouble in the script, which may come back to back.
+fn outages(scenario: Scenario) -> List<Outage> {
+  var found = List<Outage>(), most_delay = 0s
+  for fault in scenario.faults {
+    if fault.trouble is :delay(up_to) { most_delay += up_to }
+  }
+
+  for fault in scenario.faults {
+    node = match fault.link {
+      :from(it) | :to(it) | :both_ways(it) => it
+    }
+
+    found.push(Outage { node, start: fault.start, end: fault.start + fault.length + most_delay })
+  }
+
+  for crash in scenario.crashes {
+    if crash.node is not :broker { continue }
+    end = crash.at + (crash.downtime else stop)
+    found.push(Outage { node: :broker, start: crash.at, end })
+  }
+
+  var recovery = scenario.policy.lease
+  for outage in found { recovery += (outage.end - outage.start) / 100 }
+  found.map(it => Outage { ..it, end: it.end + recovery })
+}
+
+// The longest part of this time in which a worker and the broker were in touch.
+fn longest_in_touch(outages: [Outage], worker: WorkerId, from: Duration, to: Duration) -> Duration {
+  var longest = 0s, start = from
+  for outage in outages.sorted_by(it => it.start) {
+    if outage.node is :worker(other) and other != worker { continue }
+    longest = max(longest, min(outage.start, to) - start)
+    start = max(start, outage.end)
+  }
+
+  max(longest, to - start)
+}
+
+type Queue {
+  left: List<Int>,  // How many messages each group has yet to pass.
+  loans: Map<WorkerId, GroupId> = Map(),
+  down: Set<Node> = Set(),
+  held_back: Set<GroupId> = Set(),
+  set_aside: Set<GroupId> = Set(),
+  witnesses: Set<(GroupId, WorkerId)> = Set(),
+}
+
+fn Queue.pass(edit self, group: GroupId, count: Int) {
+  @left[group] -= count
+  @set_aside.swap_remove(group)
+  @witnesses.retain(((id, _)) => id != group)
+}
+
+fn Queue.see(edit self, event: Event) {
+  match event {
+    :lent(worker, batch) => @loans[worker] = batch.group
+    :completed(worker, batch) => {
+      _ = @loans.swap_remove(worker)
+      @pass(batch.group, batch.size)
+    }
+    :returned(worker, _) | :reclaimed(worker, _) => _ = @loans.swap_remove(worker)
+    :released(group, _) => @pass(group, 1)
+    :witnessed(worker, batch) => _ = @witnesses.add((batch.group, worker))
+    :set_aside(group, _) => _ = @set_aside.add(group)
+    :held_back(batch, _, _) => _ = @held_back.add(batch.group)
+    :hold_ended(group) => _ = @held_back.swap_remove(group)
+    :crashed(node) => _ = @down.add(node)
+    :poisoned(worker, _, _) => _ = @down.add(:worker(worker))
+    :restarted(node) => _ = @down.swap_remove(node)
+    else => {}
+  }
+}
+
+// Whether the group is free to lend, and the worker is up, idle and no witness against it.
+fn Queue.could_lend(self, group: GroupId, worker: WorkerId) -> Bool {
+  @left[group] > 0
+    and not @set_aside.has(group)
+    and not @held_back.has(group)
+    and not @loans.any((_, id) => id == group)
+    and not @loans.has(worker)
+    and not @down.has(:worker(worker))
+    and not @witnesses.has((group, worker))
+}
+
+fn expect_no_idle_waits(scenario: Scenario, run: Run) {
+  trouble = outages(scenario)
+  var queue = Queue { left: scenario.customers.map(it => it.messages.size) }
+  var waits = Map<(GroupId, WorkerId), Duration>()  // Since when each loan has been possible.
+  var since = 0s
+
+  // The last entry only marks the end of the run.
+  for (now, event) in run.events + [(stop, :crashed(:broker))] {
+    for group in 0..scenario.customers.size {
+      for worker in 0..scenario.workers.size {
+        if queue.could_lend(group, worker) {
+          began = waits.get_or_insert((group, worker), since)
+          expect longest_in_touch(trouble, worker, began, now) <= scenario.policy.lease
+        } else {
+          _ = waits.swap_remove((group, worker))
+        }
+      }
+    }
+
+    queue.see(event)
+    since = now
+  }
+}
+
+test "on a healthy network, no group waits more than a lease for an idle worker" (seed: u32) {
+  var rng = random.new(seed)
+  for _ in 0..3 {
+    var scenario = Scenario { ..any_quiet_scenario(edit rng), faults: [] }
+    scenario.crashes.retain(crash => crash.node is not :broker)
+    expect_no_idle_waits(scenario, audit.audit(scenario, seed, stop))
+  }
+}
+
+test "one idle worker with a healthy link is enough, and a fault is soon got over" (seed: u32) {
+  var rng = random.new(seed)
+  for length in [0s, draws.any_time(edit rng, 1h), stop] {
+    var scenario = any_quiet_scenario(edit rng)
+    link: Link = :both_ways(:worker(rng.below(scenario.workers.size)))
+    if length > 0s {
+      scenario.faults.push(Fault {
+        trouble: :drop(100),
+        link,
+        start: draws.any_time(edit rng, 1m),
+        length,
+      })
+    }
+
+    expect_no_idle_waits(scenario, audit.audit(scenario, seed, stop))
+  }
+}
