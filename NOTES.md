@@ -1,7 +1,6 @@
 # Notes
 
 ## Open questions
-- **Should idle workers notice new work at once?** Here they ask less and less often, which keeps long runs cheap. After a quiet day, a released or reclaimed group waits up to 15 minutes. So with `group g a! b!`, `at 1d release g a` and `at 1d5m release g b`, the second release comes too early and is refused. The broker could wake idle workers instead, which takes a new kind of packet.
 - **Is silence a failure?** The spec doesn't say. Here it isn't, since a silent worker may never have received its batch. Silence makes the broker reclaim and split a batch, but only a worker's own report of a crash counts toward setting a message aside. So a worker that never comes back never counts.
 - **What if unrelated crashes keep hitting one innocent message?** If it's alone on the required number of different workers when they crash, no broker could tell it from a fatal one, and it's set aside. It's kept until an operator decides, and the report says that it isn't fatal.
 - **What does a release do?** Here it lets the group go on past the message, which is recorded as released and never as completed. It doesn't put the message back for another try.
@@ -16,6 +15,7 @@
 7. A worker that's cut off, even in one direction, doesn't keep a group from the healthy workers.
 8. One fatal message never has more than two workers down at once, whatever the network does.
 9. Once the faults are over, no message is held back for good by workers that never return.
+10. On a healthy network, a group that's free to lend never waits more than a lease while a worker that could take it is idle. A worker could take it unless it has crashed on the next message alone.
 
 ## Other rules that a user would notice
 - A batch holds messages of one group, and is all or nothing. A message is completed when the broker accepts the worker's report, so a worker may handle it more than once before that.
@@ -29,7 +29,8 @@
 - A release of a message that isn't set aside, or while the broker is down, is refused and reported. It isn't kept for later. Network faults don't affect releases.
 - Only a worker that's at work renews its lease. One that missed a loan is told that it was withdrawn, and gets no other until it answers.
 - A broker that crashes loses only its leases' deadlines, and gives each a new term when it restarts. It remembers who's missing and since when, so a hold lasts longer only if the broker is down when it would have ended.
-- A worker reports three times in a lease. After a long time with no answer, it waits a hundredth of that time between reports, so it's slow to notice new work. A request gets no answer when there's no work.
+- A worker reports three times in a lease. After a long time with no answer, it waits a hundredth of that time between reports. A request gets no answer when there's no work.
+- If a group is left waiting for a third of a lease, the broker calls the idle workers, which then ask at once. It repeats an unanswered call three times in a lease, and slows down as a worker does. Calls aren't shown by `--trace`.
 - A network fault affects the packets that are sent while it lasts, and not those already on their way. All clocks agree.
 - A run ends when every group is finished or has a message set aside, and no release is still to come. If it hasn't after 10,000 simulated years, it's reported as stuck for good.
 - A time in a script is at most 1,000 years, and is rounded down to a microsecond. `--trace` shows whole milliseconds.

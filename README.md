@@ -59,6 +59,8 @@ The **broker** (src/broker.stet and src/group.stet) lends the front of a group t
 
 A worker whose batch was reclaimed is *missing with* those messages until the broker hears that it's up, or for `restart` plus one lease. While two workers are missing with a message, it's held back and the other groups go past it, as `--trace` shows. So one fatal message has at most two workers down at once. Several fatal messages, or fewer than three workers, can still leave none up.
 
+Idle workers ask for work less and less often, so that quiet years are quick to simulate. If a group is left waiting, the broker's **pager** (src/pager.stet) sends them a call, and it's lent within one lease. That takes one idle worker that's up, has a healthy link and hasn't crashed on that message alone. Faults hit calls like any other packet, and both sides slow down while they get no answer. So after a long network fault or broker crash, a worker can take about a hundredth of that time to get back in touch: a quarter of an hour after a day.
+
 src/simulation.stet runs the nodes over src/network.stet, and is the only one of these that knows which messages are fatal. src/cluster.stet is only there for the proofs. NOTES.md has the rules, and the choices that the spec left open.
 
 ## What's proved, and what's only tested

@@ -1,13 +1,14 @@
 // The broker's rules: who gets which group, for how long, and whose word counts.
 import ./events { Event }
 import ./group { Group }
+import ./pager { Pager }
 import ./protocol { Batch, GroupId, LoanId, Policy, Reply, Report, WorkerId }
 
 pub data Lease { batch: Batch, deadline: Duration }
 
-data Turn { group: GroupId, passed_over_at: Duration? = none }
+data Turn { group: GroupId, since: Duration = 0s, passed_over_at: Duration? = none }
 
-type LeaseEnd = finished | returned | reclaimed(at: Duration)
+type LeaseEnd = finished | returned | reclaimed
 
 pub type Broker {
   pub readonly policy: Policy,
@@ -25,6 +26,7 @@ pub type Broker {
 
   // The groups that are held back, with the time when that ends at the latest. They aren't in line.
   holds: Map<GroupId, Duration> = Map(),
+  pub readonly pager: Pager,
 }
   claim every id, group in @groups { group.id == id and group.policy == @policy }
   claim every method {
@@ -107,6 +109,7 @@ pub fn Broker.new(sizes: [Size], policy: Policy) -> Broker {
     groups: List.filled_by(sizes.size, id => Group.new(id, sizes[id], policy)),
     line: Deque.of(List.filled_by(sizes.size, id => Turn { group: id })),
     is_in_line: List.filled(sizes.size, true),
+    pager: Pager.new(policy.lease),
   }
 }
 
@@ -219,8 +222,18 @@ pub fn Broker.receive(edit self, report: Report, now: Duration, edit log: List<E
   // A worker is only let off reporting an outcome once that outcome has been heard.
   claim if result is some(:noted(loan)) { report.status is :ended(batch, _) and batch.loan == loan }
 
-  @hear_from_missing(report, edit log)
+  @hear_from_missing(report, now, edit log)
+  reply = @answer(report, now, edit log)
+  if report.status is :idle(_) {
+    @pager.note_idle(report.worker, got_reply: reply is not none, now)
+  } else {
+    @pager.note_busy(report.worker)
+  }
 
+  reply
+}
+
+fn Broker.answer(edit self, report: Report, now: Duration, edit log: List<Event>) -> Reply? {
   worker = report.worker
   match report.status {
     :ended(batch, outcome) => {
@@ -229,7 +242,7 @@ pub fn Broker.receive(edit self, report: Report, now: Duration, edit log: List<E
       if @leases.get(worker)?.batch == batch {
         is_finished = outcome is :finished
         log.push(if is_finished { :completed(worker, batch) } else { :returned(worker, batch) })
-        @end_lease(worker, if is_finished { :finished } else { :returned }, edit log)
+        @end_lease(worker, if is_finished { :finished } else { :returned }, now, edit log)
       }
 
       :noted(batch.loan)
@@ -255,24 +268,38 @@ fn Broker.last_lent_to(self, worker: WorkerId) -> LoanId { @last_lent.get(worker
 
 // Any report shows that a missing worker is up, unless it was sent before the reclaim. A worker is
 // heard from before it gets another loan, so it can only be missing with its last.
-fn Broker.hear_from_missing(edit self, report: Report, edit log: List<Event>) {
+fn Broker.hear_from_missing(edit self, report: Report, now: Duration, edit log: List<Event>) {
   id = @last_lent.get(report.worker)?.group else return
   if @groups[id].missing.any(it => it.worker == report.worker and it.since <= report.sent_at) {
-    @end_absence(id, report.worker, edit log)
+    @end_absence(id, report.worker, now, edit log)
   }
 }
 
-fn Broker.end_absence(edit self, id: GroupId, worker: WorkerId, edit log: List<Event>) {
+fn Broker.end_absence(
+  edit self,
+  id: GroupId,
+  worker: WorkerId,
+  now: Duration,
+  edit log: List<Event>,
+) {
   @groups[id].end_absence(worker)
   if @holds.swap_remove(id) is none { return }
   log.push(:hold_ended(id))
-  join_line(@groups[id], edit @line, edit @is_in_line)
+  offer(@groups[id], now, edit @line, edit @is_in_line, edit @pager)
 }
 
-// Puts a group at the back of the line, if it's waiting for a worker and has no place yet.
-fn join_line(group: Group, edit line: Deque<Turn>, edit is_in_line: List<Bool>) {
-  if not group.is_ready() or is_in_line[group.id] { return }
-  line.push_back(Turn { group: group.id })
+// If a group is now free to lend, tells the pager, and puts it in line unless it still has a place.
+fn offer(
+  group: Group,
+  now: Duration,
+  edit line: Deque<Turn>,
+  edit is_in_line: List<Bool>,
+  edit pager: Pager,
+) {
+  if not group.is_ready() { return }
+  pager.note_work(now)
+  if is_in_line[group.id] { return }
+  line.push_back(Turn { group: group.id, since: now })
   is_in_line[group.id] = true
 }
 
@@ -352,7 +379,13 @@ fn Broker.hear_witness(edit self, worker: WorkerId, batch: Batch, edit log: List
   if accused.is_set_aside() { log.push(:set_aside(batch.group, batch.first)) }
 }
 
-fn Broker.end_lease(edit self, worker: WorkerId, how: LeaseEnd, edit log: List<Event>) {
+fn Broker.end_lease(
+  edit self,
+  worker: WorkerId,
+  how: LeaseEnd,
+  now: Duration,
+  edit log: List<Event>,
+) {
   require @leases.has(worker)
 
   // The group can only join the back of the line.
@@ -364,7 +397,7 @@ fn Broker.end_lease(edit self, worker: WorkerId, how: LeaseEnd, edit log: List<E
   match how {
     :finished => group.complete(batch, worker)
     :returned => group.take_back(batch)
-    :reclaimed(at) => group.reclaim(batch, worker, at)
+    :reclaimed => group.reclaim(batch, worker, now)
   }
 
   if group.is_held_back() {
@@ -375,7 +408,7 @@ fn Broker.end_lease(edit self, worker: WorkerId, how: LeaseEnd, edit log: List<E
   }
 
   if group.is_set_aside() { log.push(:set_aside(group.id, group.next())) }
-  join_line(group, edit @line, edit @is_in_line)
+  offer(group, now, edit @line, edit @is_in_line, edit @pager)
 }
 
 // When `reclaim` next has something to do, unless a report comes first.
@@ -394,7 +427,7 @@ pub fn Broker.reclaim(edit self, now: Duration, edit log: List<Event>) {
   claim every worker, lease in @leases { (old @leases).get(worker) == lease }
 
   for id, _ in @holds.filter((_, until) => until <= now) {
-    @end_absence(id, @groups[id].missing[0].worker, edit log)
+    @end_absence(id, @groups[id].missing[0].worker, now, edit log)
   }
 
   expired = @leases.filter((_, held) => held.deadline <= now)
@@ -404,8 +437,23 @@ pub fn Broker.reclaim(edit self, now: Duration, edit log: List<Event>) {
     }
 
     log.push(:reclaimed(worker, lease.batch))
-    @end_lease(worker, :reclaimed(now), edit log)
+    @end_lease(worker, :reclaimed, now, edit log)
   }
+}
+
+// Calls idle workers if a group has been left waiting. It's due at the pager's `next_round`.
+pub fn Broker.call_workers(edit self, now: Duration) -> List<(WorkerId, Reply)> {
+  called = @pager.round(now, @waiting_since())
+  called.filter(id => not @leases.has(id)).map(id => (id, Reply.call(@last_lent_to(id))))
+}
+
+// When the first group that's waiting joined the line.
+fn Broker.waiting_since(self) -> Duration? {
+  for turn in @line {
+    if @groups[turn.group].is_ready() { return turn.since }
+  }
+
+  none
 }
 
 // Starts again after a crash. The broker saves everything but its leases' deadlines before it
@@ -419,7 +467,13 @@ pub fn Broker.restart(edit self, now: Duration) {
 }
 
 // An operator's release of one message. Returns false, and does nothing, unless it's set aside.
-pub fn Broker.release(edit self, id: GroupId, message: Size, edit log: List<Event>) -> Bool {
+pub fn Broker.release(
+  edit self,
+  id: GroupId,
+  message: Size,
+  now: Duration,
+  edit log: List<Event>,
+) -> Bool {
   claim result == ((old @groups)[id].is_set_aside() and (old @groups)[id].next() == message)
   claim if result { @groups[id].next() == message + 1 } else { @groups == old @groups }
   claim if result { @groups[id].witnesses.is_empty() }
@@ -432,6 +486,6 @@ pub fn Broker.release(edit self, id: GroupId, message: Size, edit log: List<Even
     log.push(:hold_ended(id))
   }
 
-  join_line(@groups[id], edit @line, edit @is_in_line)
+  offer(@groups[id], now, edit @line, edit @is_in_line, edit @pager)
   true
 }

@@ -66,10 +66,10 @@ test "giving up is no evidence against a message" {
 
 test "a set-aside message holds its group until it's released" {
   var broker = Broker.new([2], Policy { batch_size: 1 }), log = List<Event>()
-  expect not broker.release(0, 0, edit log)
+  expect not broker.release(0, 0, 0s, edit log)
   for worker in 0..2 { _ = broker.attempt(worker, :crashed) }
   expect broker.ask(2) is none
-  expect broker.release(0, 0, edit log) and log == [:released(0, 0)]
+  expect broker.release(0, 0, 0s, edit log) and log == [:released(0, 0)]
   expect broker.attempt(0, :finished).first == 1 and broker.is_at_rest()
 }
 
@@ -141,7 +141,7 @@ test "a group that's set aside and released while it's in line gets no extra tur
   late = broker.borrow(0)
   _ = broker.reclaimed_at(3s)
   _ = broker.hear(0, :ended(late, :crashed), 5s)
-  expect broker.release(0, 0, edit log)
+  expect broker.release(0, 0, 5s, edit log)
   for group in [1, 2, 0, 1, 2, 0] { expect broker.attempt(0, :finished).group == group }
 }
 
@@ -207,6 +207,6 @@ test "a late witness can set aside a message that's held back, and its release e
   }
 
   _ = broker.hear(2, :ended(late, :crashed), 27s)
-  expect broker.is_at_rest() and broker.release(0, 0, edit log)
+  expect broker.is_at_rest() and broker.release(0, 0, 27s, edit log)
   expect log == [:released(0, 0), :hold_ended(0)] and broker.borrow(2, 27s).first == 1
 }

@@ -203,6 +203,12 @@ pub fn Cluster.restart_broker(edit self) { @broker.restart(@now) }
 
 pub fn Cluster.reclaim(edit self, edit log: List<Event>) { @broker.reclaim(@now, edit log) }
 
+pub fn Cluster.call_workers(edit self) {
+  for (to, reply) in @broker.call_workers(@now) {
+    if to < @workers.size { @replies.push(SentReply { to, reply }) }
+  }
+}
+
 pub fn Cluster.release(edit self, group: GroupId, message: Size, edit log: List<Event>) -> Bool {
-  @broker.release(group, message, edit log)
+  @broker.release(group, message, @now, edit log)
 }

@@ -13,6 +13,7 @@ type Step =
   | restart_worker(Who)
   | restart_broker
   | reclaim
+  | call_workers
 
 // A worker reports if it's due to, and hears the answer at once.
 fn Cluster.exchange(edit self, id: WorkerId, edit log: List<Event>) {
@@ -39,6 +40,7 @@ fn Cluster.perform(edit self, step: Step) {
     :restart_worker(id) => @restart_worker(id)
     :restart_broker => @restart_broker()
     :reclaim => @reclaim(edit log)
+    :call_workers => @call_workers()
   }
 }
 

@@ -7,9 +7,9 @@ import ./network { Fault }
 import ./protocol { Batch, GroupId, WorkerId }
 import ./scenario { Scenario }
 
-// The longest that a worker with nothing to do goes without asking, up to this time.
+// The longest that a worker with nothing to do leaves a group waiting, up to this time.
 fn longest_pause(scenario: Scenario, now: Duration) -> Duration {
-  max(scenario.policy.lease / 3, now / 100)
+  (now / 100).clamp(scenario.policy.lease / 3, scenario.policy.lease)
 }
 
 // The longest from a loan to its worker's asking for the next, if only a fatal message goes wrong.

@@ -1,6 +1,7 @@
 // What the broker and the workers have to agree on. A worker keeps sending its status, and the
 // broker replies. Any report or reply may be lost, repeated or overtaken, so each is safe to get
-// twice, and a worker recovers from a loss by saying the same thing again.
+// twice, and a worker recovers from a loss by saying the same thing again. The only packet that
+// the broker sends unasked is a call, which makes an idle worker report.
 //
 // A time is a Duration since the start of the run.
 
@@ -43,3 +44,5 @@ pub type Reply =
   | lease(Batch, until: Duration)
   | noted(LoanId)      // The broker knows how this loan ended.
   | withdrawn(LoanId)  // The broker took this loan back before it knew that the worker had it.
+  // Work is waiting. The worker's last loan, or 0, is over, whether or not it has heard of it.
+  | call(last_loan: LoanId)

@@ -141,27 +141,33 @@ fn Simulation.release(edit self, release: Release) {
   @releases_left -= 1
   if not @is_up(:broker) {
     @log.push(:refused(Refusal { release, reason: :broker_down }))
-  } else if not @broker.release(release.group, release.message, edit @log) {
+  } else if not @broker.release(release.group, release.message, @now, edit @log) {
     @log.push(:refused(Refusal { release, reason: :not_set_aside }))
+  } else {
+    @wake_broker_by(@broker.pager.next_round)
   }
 }
 
 fn Simulation.deliver_report(edit self, report: Report) {
-  reply = @broker.receive(report, @now, edit @log) else return
-  for at in @network.arrivals(:broker, :worker(report.worker), @now) {
-    @plan(at, :deliver_reply(report.worker, reply))
-  }
+  if @broker.receive(report, @now, edit @log) is some(reply) { @send(report.worker, reply) }
+  @wake_broker_by(@broker.leases.get(report.worker)?.deadline)
+  @wake_broker_by(@broker.pager.next_round)
+}
 
-  if @broker.leases.get(report.worker) is some(lease) { @wake_broker_by(lease.deadline) }
+fn Simulation.send(edit self, id: WorkerId, reply: Reply) {
+  for at in @network.arrivals(:broker, :worker(id), @now) { @plan(at, :deliver_reply(id, reply)) }
 }
 
 fn Simulation.wake_broker(edit self) {
   @broker.reclaim(@now, edit @log)
+  for (id, call) in @broker.call_workers(@now) { @send(id, call) }
   _ = @alarms.swap_remove(:broker)
-  if @broker.next_deadline() is some(deadline) { @wake_broker_by(deadline) }
+  @wake_broker_by(@broker.next_deadline())
+  @wake_broker_by(@broker.pager.next_round)
 }
 
-fn Simulation.wake_broker_by(edit self, at: Duration) {
+fn Simulation.wake_broker_by(edit self, deadline: Duration?) {
+  at = deadline else return
   if @alarms.get(:broker) is some(alarm) and alarm <= at { return }
   @alarms[:broker] = at
   @plan(at, :wake_broker)

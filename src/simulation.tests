@@ -126,3 +126,28 @@ test "a worker that can ask for work but can't hear the answer doesn't keep its 
   scenario = Scenario { ..with_groups([".."]), faults: [cut(:to(:worker(0)), 0s, 24h)] }
   expect outcome(scenario, 5s) == ["cc"]
 }
+
+test "a call that's lost in a short fault is made again, however long the run has been quiet" {
+  at = 900 * network.year
+  scenario = Scenario {
+    ..with_groups(["x."]),
+    faults: [cut(each<Link>(:from(:broker), :to(:broker)), at, 10s)],
+    releases: [Release { group: 0, message: 0, at }],
+  }
+
+  expect outcome(scenario, at + 10s) == ["r."]
+  expect outcome(scenario, at + 13s) == ["rc"]
+}
+
+test "a sleeping worker that misses its loan is called again" {
+  scenario = Scenario {
+    ..with_groups(["x."]),
+    workers: ["a"],
+    policy: Policy { crashes_to_blame: 1 },
+    faults: [cut(:from(:broker), 24h + 1010ms, 1s)],  // This spares the call, but not the lease.
+    releases: [Release { group: 0, message: 0, at: 24h }],
+  }
+
+  expect outcome(scenario, 24h + 4s) == ["r."]
+  expect outcome(scenario, 24h + 7s) == ["rc"]
+}

@@ -120,7 +120,10 @@ pub fn Worker.receive(edit self, reply: Reply, now: Duration, edit log: List<Eve
   }
 
   // It owns up to a loan that it missed, so that the broker will lend to it again.
-  claim if old @task is :idle and reply is :withdrawn(loan) { @last_loan >= loan }
+  claim if old @task is :idle and reply is :withdrawn(loan) | :call(loan) { @last_loan >= loan }
+
+  // However long it has been idle, it asks for work as soon as it's called.
+  claim if old @task is :idle and reply is :call(_) { @task is :idle and @wake_time() == now }
 
   match (@task, reply) {
     (:idle, :lease(batch, until)) if batch.loan > @last_loan and now < until => {
@@ -132,6 +135,12 @@ pub fn Worker.receive(edit self, reply: Reply, now: Duration, edit log: List<Eve
     (:idle, :withdrawn(loan)) if loan > @last_loan => {
       @last_loan = loan
       @next_report = now
+    }
+    // The broker calls until it's answered, so the worker asks just once, and doesn't speed up.
+    (:idle, :call(loan)) => {
+      @last_loan = max(@last_loan, loan)
+      @next_report = now
+      return
     }
     (:running(batch, until), :lease(renewed, later)) if renewed == batch => {
       @task = :running(batch, max(until, later))

@@ -79,3 +79,14 @@ test "an idle worker owns up to a withdrawn loan at once, but a crash is still r
   worker.hear(:withdrawn(second.loan), 9s)  // This answers a late copy of its request.
   expect worker.says(9s) == :ended(second, :crashed)
 }
+
+test "a call makes an idle worker ask once, and own up to a loan that it missed" {
+  var worker = Worker.new(0, heartbeat: 1s)
+  expect worker.says(1000s) == :idle(0)
+  worker.hear(:call(first.loan), 1001s)
+  expect worker.says(1001s) == :idle(first.loan) and worker.wake_time() == 1011010ms
+
+  worker.hear(:lease(second, 1005s), 1002s)
+  worker.hear(:call(first.loan), 1002s)  // This is a late copy.
+  expect worker.batch() == second
+}
