@@ -1,7 +1,7 @@
 // The broker's rules: who gets which group, for how long, and whose word counts.
 import ./events { Event }
 import ./group { Group }
-import ./pager { Pager }
+import ./pager { Backlog, Pager }
 import ./protocol { Batch, GroupId, LoanId, Policy, Reply, Report, WorkerId }
 
 pub data Lease { batch: Batch, deadline: Duration }
@@ -443,14 +443,13 @@ pub fn Broker.reclaim(edit self, now: Duration, edit log: List<Event>) {
 
 // Calls idle workers if a group has been left waiting. It's due at the pager's `next_round`.
 pub fn Broker.call_workers(edit self, now: Duration) -> List<(WorkerId, Reply)> {
-  called = @pager.round(now, @waiting_since())
+  called = @pager.round(now, @backlog())
   called.filter(id => not @leases.has(id)).map(id => (id, Reply.call(@last_lent_to(id))))
 }
 
-// When the first group that's waiting joined the line.
-fn Broker.waiting_since(self) -> Duration? {
+fn Broker.backlog(self) -> Backlog? {
   for turn in @line {
-    if @groups[turn.group].is_ready() { return turn.since }
+    if @groups[turn.group].is_ready() { return Backlog { size: @line.size, since: turn.since } }
   }
 
   none

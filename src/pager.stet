@@ -1,6 +1,7 @@
 // Which idle workers the broker calls, and when. An idle worker asks for work less and less often,
-// so if a group is left waiting, the broker calls the workers to make them ask. Any of them may be
-// dead or cut off, and any call may be lost, so it calls them all, and again until they answer.
+// so if a group is left waiting, the broker calls workers to make them ask. It starts with one for
+// each group. But those may be dead or cut off, and any call may be lost, so it goes on to call
+// them all, and again until they answer.
 import ./protocol { WorkerId }
 
 data Idler {
@@ -8,6 +9,23 @@ data Idler {
   unanswered: Duration = 0s,         // How long the broker has spent calling it in vain.
   next_call: Duration = 0s,
 }
+
+// Whether the worker has been turned away since this work came, so that it's no use calling it.
+fn Idler.has_seen(self, work_added_at: Duration) -> Bool {
+  @turned_away_at is some(at) and at > work_added_at
+}
+
+// Calls slow down, so that years of them are only thousands. One may then wait as long again for a
+// round, so they're at most a hundredth of the time apart, like a worker's reports.
+fn Idler.pause(self) -> Duration { @unanswered / 200 }
+
+fn Idler.note_call(edit self, now: Duration, shortest_pause: Duration) {
+  @next_call = now + @pause()
+  @unanswered += max(shortest_pause, @pause())
+}
+
+// How many groups are in line, and since when the first has waited.
+pub data Backlog { size: Size, since: Duration }
 
 pub type Pager {
   lease: Duration,
@@ -36,37 +54,56 @@ pub fn Pager.note_work(edit self, now: Duration) {
   @plan_round(now + @grace())
 }
 
-// How long a group is left to the workers that ask by themselves. A call and its answer take less
-// than half a lease, so the group is still lent within one.
+// How long a group is left to the workers that ask by themselves.
 fn Pager.grace(self) -> Duration { @lease / 3 }
 
 fn Pager.plan_round(edit self, at: Duration) { @next_round = min(@next_round else at, at) }
 
-// Returns the workers to call now. `waiting_since` is for the group that has waited longest.
-pub fn Pager.round(edit self, now: Duration, waiting_since: Duration?) -> List<WorkerId> {
+// Returns the workers to call now, if a round is due.
+pub fn Pager.round(edit self, now: Duration, backlog: Backlog?) -> List<WorkerId> {
   due = @next_round else return []
   if now < due { return [] }
   @next_round = none
-  since = waiting_since else return []
+  Backlog { since, size } = backlog else return []
   if now < since + @grace() {
     @plan_round(since + @grace())
     return []
   }
 
-  var called = List<WorkerId>(), next_call: Duration? = none
+  // A call and its answer take less than half a lease, so this is still in time.
+  last_chance = since + @lease / 2
+  if now >= last_chance { return @call_all(now) }
+  @plan_round(last_chance)
+  @call_some(size, now)
+}
+
+// Calls up to `count` workers that have left no call unanswered.
+fn Pager.call_some(edit self, count: Size, now: Duration) -> List<WorkerId> {
+  var called = List<WorkerId>()
   grace = @grace()
   for worker, edit idler in @idlers {
-    if idler.turned_away_at is some(at) and at > @work_added_at { continue }
-    if idler.next_call <= now {
-      // The calls slow down as a worker's reports do, so that years of them are only thousands.
-      called.push(worker)
-      idler.next_call = now + idler.unanswered / 100
-      idler.unanswered += max(grace, idler.unanswered / 100)
-    }
-
-    next_call = min(next_call else idler.next_call, idler.next_call)
+    if called.size == count { break }
+    if idler.has_seen(@work_added_at) or idler.unanswered > 0s { continue }
+    idler.note_call(now, grace)
+    called.push(worker)
   }
 
-  if next_call is some(at) { @plan_round(max(at, now + grace)) }
+  called
+}
+
+// The next round comes after the shortest of the workers' pauses, so that they share their rounds.
+fn Pager.call_all(edit self, now: Duration) -> List<WorkerId> {
+  var called = List<WorkerId>(), shortest: Duration? = none
+  grace = @grace()
+  for worker, edit idler in @idlers {
+    if idler.has_seen(@work_added_at) { continue }
+    shortest = min(shortest else idler.pause(), idler.pause())
+    if idler.next_call <= now {
+      idler.note_call(now, grace)
+      called.push(worker)
+    }
+  }
+
+  if shortest is some(pause) { @plan_round(now + max(pause, grace)) }
   called
 }

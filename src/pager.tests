@@ -9,31 +9,41 @@ fn with_work() -> Pager {
 // Runs the next round, while that group is still waiting.
 fn Pager.next(edit self) -> (Duration, List<WorkerId>) {
   now = @next_round else panic("no round is planned")
-  (now, @round(now, waiting_since: 1h))
+  (now, @round(now, Backlog { size: 1, since: 1h }))
 }
 
 test "nobody is called if workers take each group soon enough by themselves" {
   var pager = with_work()
-  expect pager.round(1h + 999ms, waiting_since: 1h).is_empty()
-  expect pager.round(1h + 1s, waiting_since: 1h + 500ms).is_empty()
-  expect pager.round(1h + 1500ms, waiting_since: none).is_empty() and pager.next_round is none
+  expect pager.round(1h + 999ms, Backlog { size: 1, since: 1h }).is_empty()
+  expect pager.round(1h + 1s, Backlog { size: 1, since: 1h + 500ms }).is_empty()
+  expect pager.round(1h + 1500ms, none).is_empty() and pager.next_round is none
 }
 
 test "a worker is called until it's at work, or has been turned away again" {
   var pager = with_work()
-  expect pager.next() == (1h + 1s, [0, 1])
-  pager.note_idle(0, got_reply: false, 1h + 1020ms)
-  pager.note_idle(1, got_reply: true, 1h + 1020ms)
-  expect pager.next() == (1h + 2s, [1])
+  expect pager.next() == (1h + 1s, [0])
+  expect pager.next() == (1h + 1500ms, [0, 1])
+  pager.note_idle(0, got_reply: false, 1h + 1520ms)
+  pager.note_idle(1, got_reply: true, 1h + 1520ms)
+  expect pager.next() == (1h + 2500ms, [1])
   pager.note_busy(1)
-  expect pager.next() == (1h + 3s, []) and pager.next_round is none
+  expect pager.next() == (1h + 3500ms, []) and pager.next_round is none
 }
 
-test "years of calls are only thousands, even to a worker that asks but can't hear" {
+test "a worker that didn't answer isn't the first to be called next time" {
+  var pager = with_work()
+  expect pager.next() == (1h + 1s, [0])
+  expect pager.round(1h + 1500ms, none).is_empty()
+  pager.note_work(2h)
+  expect pager.round(2h + 1s, Backlog { size: 1, since: 2h }) == [1]
+}
+
+test "years of rounds are only thousands, with workers that are out of step or ask but can't hear" {
   var pager = with_work(), rounds = 0
   while pager.next().0 < 1_000_000h {
     pager.note_idle(0, got_reply: true, 1h)
+    if rounds < 1000 { pager.note_idle(2 + rounds / 10, got_reply: true, 1h) }
     rounds += 1
-    expect rounds < 2000
+    expect rounds < 5000
   }
 }

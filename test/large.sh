@@ -34,3 +34,16 @@ healthy=$(seq -s ' ' 1 100)
 # The same, but there's only one worker left, which is a witness against everything in line.
 { echo 'workers a b'; echo 'at 0s crash b'; groups 10000 'm!'; } |
   expect_lines 'Set aside: 0' 'Unfinished: 10,000'
+
+# Each release comes after a quiet hour, and wakes one worker of a thousand. Only if its group is
+# tried at once is the next message set aside in time for its own release.
+{
+  echo "workers $(seq -s ' ' 1 1000)"
+  echo 'blame 1'
+  groups 5000 'a! b! c'
+  awk 'BEGIN { for (g = 0; g < 5000; g++) print "at " g + 1 "h release g" g " a\nat " g + 1 "h30s release g" g " b" }'
+} | expect_lines 'Completed: 5,000' 'Released by the operator: 10,000'
+
+# Thousands of messages are held back at once.
+{ echo "workers $(seq -s ' ' 1 10000)"; echo 'restart 10m'; groups 3000 'a b x! c'; } |
+  expect_lines 'Completed: 6,000' 'Set aside: 3,000'
