@@ -1,6 +1,6 @@
 // The broker's rules: who gets which group, for how long, and whose word counts.
 import ./events { Event }
-import ./group { Group }
+import ./group { Absence, Group }
 import ./pager { Backlog, Pager }
 import ./protocol { Batch, GroupId, LoanId, Policy, Reply, Report, WorkerId }
 
@@ -51,6 +51,17 @@ pub type Broker {
     }
   }
 
+  // Nor is one that's held back: it has a time to stop waiting for the first of its workers.
+  claim every id, group in @groups {
+    @holds.get(id)
+      == if group.is_held_back() {
+        some(group.missing[0].since + @policy.longest_absence())
+      } else {
+        none
+      }
+  }
+
+  claim every id, _ in @holds { id < @groups.size }
   claim @line.all(turn => turn.group < @groups.size)
 
   // No group has two places in line, or one while it's on loan, so none gets extra turns.
@@ -83,6 +94,13 @@ pub type Broker {
     every id in 0..@groups.size { holds_still((old @groups)[id], @groups[id]) }
   }
 
+  // Unless the group gets past its batch, only a report or the time ends a worker's absence.
+  claim every pub method except [receive, reclaim, end_overdue_holds] {
+    every id in 0..@groups.size {
+      every absence in (old @groups)[id].missing { accounts_for(@groups[id], absence) }
+    }
+  }
+
   // Only its holder's report or its deadline ends a lease.
   claim every pub method except [receive, reclaim] {
     every worker: WorkerId {
@@ -95,6 +113,18 @@ pub type Broker {
 
 spec fn holds_still(was: Group, now: Group) -> Bool {
   now.history == was.history and now.witnesses == was.witnesses
+}
+
+spec fn only_absences_ended(was: Group, now: Group) -> Bool {
+  holds_still(was, now) and now.lent == was.lent and now.missing.size <= was.missing.size
+}
+
+spec fn accounts_for(group: Group, absence: Absence) -> Bool {
+  group.missing.has(absence) or absence.batch.end() <= group.next()
+}
+
+pub spec fn is_overdue(absence: Absence, policy: Policy, now: Duration) -> Bool {
+  now >= absence.since + (policy.restart + policy.lease)
 }
 
 // `sizes` has the number of messages in each group.
@@ -219,6 +249,14 @@ pub fn Broker.receive(edit self, report: Report, now: Duration, edit log: List<E
     }
   }
 
+  // A report only ends its own sender's absence, and not if it was sent before the reclaim.
+  claim every id in 0..@groups.size {
+    every absence in (old @groups)[id].missing {
+      accounts_for(@groups[id], absence)
+        or (absence.worker == report.worker and absence.since <= report.sent_at)
+    }
+  }
+
   // A worker is only let off reporting an outcome once that outcome has been heard.
   claim if result is some(:noted(loan)) { report.status is :ended(batch, _) and batch.loan == loan }
 
@@ -234,6 +272,23 @@ pub fn Broker.receive(edit self, report: Report, now: Duration, edit log: List<E
 }
 
 fn Broker.answer(edit self, report: Report, now: Duration, edit log: List<Event>) -> Reply? {
+  claim every id in 0..@groups.size {
+    every absence in (old @groups)[id].missing { accounts_for(@groups[id], absence) }
+  }
+
+  claim every id in 0..@groups.size {
+    @groups[id].next() > (old @groups)[id].next()
+      or (old @groups)[id].witnesses.is_prefix_of(@groups[id].witnesses)
+  }
+
+  claim if report.status is :idle(heard_of) and heard_of >= (old self).last_lent_to(report.worker) {
+    every group in old @groups {
+      if group.is_ready() and not group.witnesses.has(report.worker) {
+        result is some(:lease(_, _))
+      }
+    }
+  }
+
   worker = report.worker
   match report.status {
     :ended(batch, outcome) => {
@@ -269,20 +324,23 @@ fn Broker.last_lent_to(self, worker: WorkerId) -> LoanId { @last_lent.get(worker
 // Any report shows that a missing worker is up, unless it was sent before the reclaim. A worker is
 // heard from before it gets another loan, so it can only be missing with its last.
 fn Broker.hear_from_missing(edit self, report: Report, now: Duration, edit log: List<Event>) {
-  id = @last_lent.get(report.worker)?.group else return
-  if @groups[id].missing.any(it => it.worker == report.worker and it.since <= report.sent_at) {
-    @end_absence(id, report.worker, now, edit log)
+  claim identical(@leases, old @leases) and identical(@last_lent, old @last_lent)
+  claim every id in 0..@groups.size { only_absences_ended((old @groups)[id], @groups[id]) }
+  claim every id in 0..@groups.size {
+    every absence in (old @groups)[id].missing {
+      @groups[id].missing.has(absence)
+        or (absence.worker == report.worker and absence.since <= report.sent_at)
+    }
   }
+
+  id = @last_lent.get(report.worker)?.group else return
+  absence = @groups[id].missing.first_where(it => it.worker == report.worker) else return
+  if absence.since <= report.sent_at { @end_absence(absence, now, edit log) }
 }
 
-fn Broker.end_absence(
-  edit self,
-  id: GroupId,
-  worker: WorkerId,
-  now: Duration,
-  edit log: List<Event>,
-) {
-  @groups[id].end_absence(worker)
+fn Broker.end_absence(edit self, absence: Absence, now: Duration, edit log: List<Event>) {
+  id = absence.batch.group
+  @groups[id].end_absence(absence)
   if @holds.swap_remove(id) is none { return }
   log.push(:hold_ended(id))
   offer(@groups[id], now, edit @line, edit @is_in_line, edit @pager)
@@ -391,6 +449,24 @@ fn Broker.end_lease(
   // The group can only join the back of the line.
   claim every place, turn in old @line { @line.get(place) == turn }
 
+  // It changes no other group or lease, and a reclaim leaves the worker missing.
+  spec ended = (old @leases)[worker].batch
+  claim every id in 0..@groups.size {
+    id == ended.group or identical(@groups[id], (old @groups)[id])
+  }
+
+  claim every other: WorkerId {
+    @leases.get(other) == if other == worker { none } else { (old @leases).get(other) }
+  }
+
+  claim if how is :reclaimed {
+    holds_still((old @groups)[ended.group], @groups[ended.group])
+      and @groups[ended.group].missing.has(Absence { worker, batch: ended, since: now })
+      and every absence in (old @groups)[ended.group].missing {
+        @groups[ended.group].missing.has(absence) or is_overdue(absence, @policy, now)
+      }
+  }
+
   batch = @leases[worker].batch
   _ = @leases.swap_remove(worker)
   edit group = @groups[batch.group]
@@ -411,13 +487,14 @@ fn Broker.end_lease(
   offer(group, now, edit @line, edit @is_in_line, edit @pager)
 }
 
-// When `reclaim` next has something to do, unless a report comes first.
+// When `reclaim` or `end_overdue_holds` next has something to do, unless a report comes first.
 pub fn Broker.next_deadline(self) -> Duration? {
+  claim every _, until in @holds { result is some(at) and at <= until }
+
   (@leases.map((_, lease) => lease.deadline) + @holds.values()).min()
 }
 
-// Takes back the batches of the workers that have been silent for a whole lease, and stops waiting
-// for those that have been missing too long.
+// Takes back the batches of the workers that have been silent for a whole lease.
 pub fn Broker.reclaim(edit self, now: Duration, edit log: List<Event>) {
   // Silence completes nothing and blames nothing.
   claim every id in 0..@groups.size { holds_still((old @groups)[id], @groups[id]) }
@@ -426,8 +503,16 @@ pub fn Broker.reclaim(edit self, now: Duration, edit log: List<Event>) {
   claim every worker, lease in old @leases { @leases.has(worker) == (now < lease.deadline) }
   claim every worker, lease in @leases { (old @leases).get(worker) == lease }
 
-  for id, _ in @holds.filter((_, until) => until <= now) {
-    @end_absence(id, @groups[id].missing[0].worker, now, edit log)
+  // A silent worker is missing from now on, and stays so for a restart and a lease.
+  claim every worker, lease in old @leases {
+    now < lease.deadline
+      or @groups[lease.batch.group].missing.has(Absence { worker, batch: lease.batch, since: now })
+  }
+
+  claim every id in 0..@groups.size {
+    every absence in (old @groups)[id].missing {
+      @groups[id].missing.has(absence) or is_overdue(absence, @policy, now)
+    }
   }
 
   expired = @leases.filter((_, held) => held.deadline <= now)
@@ -436,13 +521,60 @@ pub fn Broker.reclaim(edit self, now: Duration, edit log: List<Event>) {
       @leases.has(other) == (_rest.has(other) or not expired.has(other))
     }
 
+    invariant every id in 0..@groups.size { holds_still((old @groups)[id], @groups[id]) }
+    invariant every other, held in @leases { (old @leases).get(other) == held }
+    invariant every other, held in old @leases {
+      @leases.has(other) or @groups[held.batch.group].missing.has(Absence {
+        worker: other,
+        batch: held.batch,
+        since: now,
+      })
+    }
+
+    invariant every id in 0..@groups.size {
+      every absence in (old @groups)[id].missing {
+        @groups[id].missing.has(absence) or is_overdue(absence, @policy, now)
+      }
+    }
+
     log.push(:reclaimed(worker, lease.batch))
     @end_lease(worker, :reclaimed, now, edit log)
   }
 }
 
+// Stops holding groups back for workers that have been missing for a restart and a lease.
+pub fn Broker.end_overdue_holds(edit self, now: Duration, edit log: List<Event>) {
+  // No hold outlasts its first worker's time, and no worker's time is cut short.
+  claim every group in @groups {
+    not group.is_held_back() or not is_overdue(group.missing[0], @policy, now)
+  }
+
+  claim every id in 0..@groups.size {
+    every absence in (old @groups)[id].missing {
+      @groups[id].missing.has(absence) or is_overdue(absence, @policy, now)
+    }
+  }
+
+  claim identical(@leases, old @leases)
+  claim every id in 0..@groups.size { only_absences_ended((old @groups)[id], @groups[id]) }
+
+  overdue = @holds.filter((_, until) => until <= now)
+  for id, _ in overdue {
+    invariant every other: GroupId {
+      @holds.get(other)
+        == if overdue.has(other) and not _rest.has(other) { none } else { (old @holds).get(other) }
+    }
+
+    @end_absence(@groups[id].missing[0], now, edit log)
+  }
+}
+
 // Calls idle workers if a group has been left waiting. It's due at the pager's `next_round`.
 pub fn Broker.call_workers(edit self, now: Duration) -> List<(WorkerId, Reply)> {
+  // A call gives no permission, and never tells a worker that a loan is over while it has a lease.
+  claim every call in result { call.1 is :call(_) and not @leases.has(call.0) }
+  claim @groups == old @groups and @leases == old @leases
+
   called = @pager.round(now, @backlog())
   called.filter(id => not @leases.has(id)).map(id => (id, Reply.call(@last_lent_to(id))))
 }

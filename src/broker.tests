@@ -75,6 +75,7 @@ test "a set-aside message holds its group until it's released" {
 
 fn Broker.reclaimed_at(edit self, now: Duration) -> List<Event> {
   var log = List<Event>()
+  @end_overdue_holds(now, edit log)
   @reclaim(now, edit log)
   log
 }

@@ -203,9 +203,14 @@ pub fn Cluster.restart_broker(edit self) { @broker.restart(@now) }
 
 pub fn Cluster.reclaim(edit self, edit log: List<Event>) { @broker.reclaim(@now, edit log) }
 
+pub fn Cluster.end_overdue_holds(edit self, edit log: List<Event>) {
+  @broker.end_overdue_holds(@now, edit log)
+}
+
 pub fn Cluster.call_workers(edit self) {
   for (to, reply) in @broker.call_workers(@now) {
-    if to < @workers.size { @replies.push(SentReply { to, reply }) }
+    if to >= @workers.size { panic("only a worker that has reported is called") }
+    @replies.push(SentReply { to, reply })
   }
 }
 

@@ -13,6 +13,7 @@ type Step =
   | restart_worker(Who)
   | restart_broker
   | reclaim
+  | end_overdue_holds
   | call_workers
 
 // A worker reports if it's due to, and hears the answer at once.
@@ -40,6 +41,7 @@ fn Cluster.perform(edit self, step: Step) {
     :restart_worker(id) => @restart_worker(id)
     :restart_broker => @restart_broker()
     :reclaim => @reclaim(edit log)
+    :end_overdue_holds => @end_overdue_holds(edit log)
     :call_workers => @call_workers()
   }
 }
@@ -64,6 +66,7 @@ test "whatever has happened, healthy nodes go on to finish the work" (steps: Lis
 
   for _ in 0..100 {
     cluster.wait(1s)
+    cluster.end_overdue_holds(edit log)
     cluster.reclaim(edit log)
     for id in 0..3 {
       cluster.exchange(id, edit log)

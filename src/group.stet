@@ -68,6 +68,12 @@ pub type Group {
 
   claim @witnesses.is_empty() or @history.size < @size
 
+  // No more than two workers have the next message or are missing with it.
+  claim @missing.size <= (if @lent is none { 2 } else { 1 })
+  claim every absence in @missing {
+    absence.batch.group == @id and absence.batch.first <= @history.size < absence.batch.end()
+  }
+
 spec fn are_different(workers: [WorkerId]) -> Bool {
   every i in 0..workers.size {
     every j in 0..i { workers[i] != workers[j] }
@@ -153,14 +159,24 @@ pub fn Group.take_back(edit self, batch: Batch) {
 // Takes back the batch that's on loan from a silent worker, which is now missing with it.
 pub fn Group.reclaim(edit self, batch: Batch, worker: WorkerId, now: Duration) {
   require @lent == batch
+  claim @history == old @history and @witnesses == old @witnesses
+  claim @lent is none and @suspects == batch.size
+  claim @missing.has(Absence { worker, batch, since: now })
+  claim every absence in old @missing {
+    @missing.has(absence) or now >= absence.since + @policy.longest_absence()
+  }
 
   @take_back(batch)
   @missing.retain(absence => now < absence.since + @policy.longest_absence())
   @missing.push(Absence { worker, batch, since: now })
 }
 
-pub fn Group.end_absence(edit self, worker: WorkerId) {
-  @missing.retain(absence => absence.worker != worker)
+pub fn Group.end_absence(edit self, absence: Absence) {
+  require @missing.has(absence)
+  claim not @is_held_back() and not @missing.has(absence)
+  claim every other in old @missing { other == absence or @missing.has(other) }
+
+  @missing.retain(other => other != absence)
 }
 
 // Notes that a worker crashed while it held a batch, which may have been reclaimed long ago.

@@ -159,6 +159,7 @@ fn Simulation.send(edit self, id: WorkerId, reply: Reply) {
 }
 
 fn Simulation.wake_broker(edit self) {
+  @broker.end_overdue_holds(@now, edit @log)
   @broker.reclaim(@now, edit @log)
   for (id, call) in @broker.call_workers(@now) { @send(id, call) }
   _ = @alarms.swap_remove(:broker)
