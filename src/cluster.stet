@@ -2,8 +2,8 @@
 //
 // A Cluster holds the real nodes, and has a method for each thing that can happen to one. Its
 // claims hold after any calls in any order. Every packet that was ever sent is kept, and may be
-// delivered at any later time, again and again, or never. A node that's down is one that gets no
-// calls.
+// delivered at any later time, again and again, or never. A node that's down is one that does
+// nothing, and the Cluster only records that for a worker that a message has crashed.
 import ./broker { Broker }
 import ./events { Event }
 import ./protocol { Batch, GroupId, Outcome, Policy, Reply, Report, WorkerId }
@@ -11,6 +11,9 @@ import ./worker { Worker }
 
 pub data SentReply { to: WorkerId, reply: Reply }
 pub data Attempt { worker: WorkerId, batch: Batch }
+
+// A worker reached a fatal message in this batch.
+pub data Poisoning { batch: Batch, message: Size, at: Duration }
 
 pub type Cluster {
   pub readonly broker: Broker,
@@ -22,6 +25,7 @@ pub type Cluster {
   // What really happened on the workers, whatever they've said.
   pub readonly finished: List<Attempt> = [],
   pub readonly crashed: List<Attempt> = [],
+  pub readonly poisoned: Map<WorkerId, Poisoning> = Map(),  // Until each has restarted.
 }
   // Two workers never have permission to work on the same group at once.
   claim every one in 0..@workers.size {
@@ -62,6 +66,19 @@ pub type Cluster {
     }
   }
 
+  // One message never has three workers down at once.
+  claim every one, first in @poisoned {
+    every two, second in @poisoned {
+      every three, third in @poisoned {
+        if one < two < three and has_same_cause(first, second) and has_same_cause(first, third) {
+          not (keeps_down(first, @broker.policy, @now)
+            and keeps_down(second, @broker.policy, @now)
+            and keeps_down(third, @broker.policy, @now))
+        }
+      }
+    }
+  }
+
   // The rest say why. What a worker reports is true.
   claim every id, worker in @workers {
     if worker.task is :reporting(batch, outcome) {
@@ -95,6 +112,24 @@ pub type Cluster {
     report.worker < @workers.size
       and report.sent_at <= @now
       and if report.status is :ended(batch, _) { is_done_with(@workers[report.worker], batch) }
+  }
+
+  // The broker keeps track of each worker that a message has down, and nothing that the worker has
+  // sent can make it seem to be up.
+  claim every id, it in @poisoned {
+    id < @workers.size
+      and @workers[id].batch() == it.batch
+      and it.batch.group < @broker.groups.size
+      and it.message < it.batch.end()
+      and @broker.policy.lease > 0s
+  }
+
+  claim every id, it in @poisoned {
+    if keeps_down(it, @broker.policy, @now) { keeps_track(@broker, id, it) }
+  }
+
+  claim every report in @reports {
+    if @poisoned.get(report.worker) is some(it) { report.sent_at <= it.at }
   }
 
   // A renewal or a restart never brings a deadline forward.
@@ -142,6 +177,24 @@ spec fn stands_behind(broker: Broker, id: Int, batch: Batch, until: Duration) ->
   broker.leases.get(id) is some(lease) and lease.batch == batch and until <= lease.deadline
 }
 
+spec fn has_same_cause(one: Poisoning, other: Poisoning) -> Bool {
+  one.batch.group == other.batch.group and one.message == other.message
+}
+
+// A message keeps a worker down for `restart`. Any longer has some other cause.
+spec fn keeps_down(it: Poisoning, policy: Policy, now: Duration) -> Bool {
+  now < it.at + policy.restart
+}
+
+// The worker still has its lease or is missing, unless its batch will never be lent again.
+spec fn keeps_track(broker: Broker, id: Int, it: Poisoning) -> Bool {
+  (broker.leases.get(id) is some(lease) and lease.batch == it.batch and it.at < lease.deadline)
+    or (broker.groups.get(it.batch.group) is some(group)
+      and (it.batch.end() <= group.next() or any absence in group.missing {
+        absence.worker == id and absence.batch == it.batch and it.at < absence.since
+      }))
+}
+
 spec fn is_done_with(worker: Worker, batch: Batch) -> Bool {
   batch.loan <= worker.last_loan and worker.batch() != batch
 }
@@ -166,6 +219,7 @@ pub fn Cluster.wait(edit self, length: Duration) {
 }
 
 pub fn Cluster.tick(edit self, id: WorkerId, edit log: List<Event>) {
+  if @poisoned.has(id) { return }
   if @workers[id].tick(@now, edit log) is some(report) { @reports.push(report) }
 }
 
@@ -183,19 +237,30 @@ pub fn Cluster.deliver_report(edit self, index: Size, edit log: List<Event>) {
 
 pub fn Cluster.deliver_reply(edit self, index: Size, edit log: List<Event>) {
   sent = @replies[index]
+  if @poisoned.has(sent.to) { return }
   @workers[sent.to].receive(sent.reply, @now, edit log)
 }
 
 // A worker gets to the end of the batch that it's running, if there is one.
 pub fn Cluster.finish(edit self, id: WorkerId, edit log: List<Event>) {
+  if @poisoned.has(id) { return }
   batch = @workers[id].batch() else return
   @finished.push(Attempt { worker: id, batch })
   @workers[id].finish(batch, @now, edit log)
 }
 
+// A worker that has permission to work reaches a fatal message in its batch, and goes down.
+pub fn Cluster.poison(edit self, id: WorkerId, message: Size) {
+  :running(batch, until) = @workers[id].task else return
+  if @now < until and batch.first <= message < batch.end() and not @poisoned.has(id) {
+    @poisoned[id] = Poisoning { batch, message, at: @now }
+  }
+}
+
 // A worker comes back from a crash, which may have had any cause.
 pub fn Cluster.restart_worker(edit self, id: WorkerId) {
   if @workers[id].batch() is some(batch) { @crashed.push(Attempt { worker: id, batch }) }
+  _ = @poisoned.swap_remove(id)
   @workers[id].restart(@now)
 }
 

@@ -10,6 +10,7 @@ type Step =
   | deliver_report(age: u8)
   | deliver_reply(age: u8)
   | finish(Who)
+  | poison(Who, message: u8)
   | restart_worker(Who)
   | restart_broker
   | reclaim
@@ -38,6 +39,7 @@ fn Cluster.perform(edit self, step: Step) {
       @deliver_reply(@replies.size - 1 - age, edit log)
     }
     :finish(id) => @finish(id, edit log)
+    :poison(id, message) => @poison(id, message % 5)
     :restart_worker(id) => @restart_worker(id)
     :restart_broker => @restart_broker()
     :reclaim => @reclaim(edit log)
@@ -63,6 +65,7 @@ test "a group goes to a second worker only when the first one's time is up" {
 test "whatever has happened, healthy nodes go on to finish the work" (steps: List<Step>) {
   var cluster = Cluster.new([5, 1], Policy {}, worker_count: 3, heartbeat: 1s), log = List<Event>()
   for step in steps { cluster.perform(step) }
+  for id in cluster.poisoned.keys() { cluster.restart_worker(id) }
 
   for _ in 0..100 {
     cluster.wait(1s)
@@ -92,4 +95,19 @@ test "a message is set aside by crashes that really happened, however often they
 
   for step in [Step.exchange(1), :restart_worker(1), :exchange(1)] { cluster.perform(step) }
   expect cluster.broker.groups[0].is_set_aside() and cluster.crashed.map(it => it.worker) == [0, 1]
+}
+
+test "a message can take two workers down, and a third only once the first has had time" {
+  var cluster = Cluster.new([1], Policy { restart: 10s }, worker_count: 3, heartbeat: 1s)
+  for id in 0..3 {
+    for step in [Step.exchange(id), :poison(id, 0), :wait(30), :reclaim] { cluster.perform(step) }
+  }
+
+  expect cluster.poisoned.keys() == [0, 1]
+
+  for step in [Step.wait(70), :end_overdue_holds, :exchange(2), :poison(2, 0)] {
+    cluster.perform(step)
+  }
+
+  expect cluster.poisoned.values().map(it => it.at) == [0s, 3s, 16s]
 }
