@@ -151,3 +151,17 @@ test "a sleeping worker that misses its loan is called again" {
   expect outcome(scenario, 24h + 4s) == ["r."]
   expect outcome(scenario, 24h + 7s) == ["rc"]
 }
+
+test "two sleeping workers that missed a loan are called, so that they don't hold its group back" {
+  // Each cut spares a call, but not the lease that follows it.
+  scenario = Scenario {
+    ..with_groups(["x."]),
+    workers: ["a", "b"],
+    policy: Policy { crashes_to_blame: 1, restart: 10m },
+    faults: [24h + 1010ms, 24h + 5030ms].map(start => cut(:from(:broker), start, 1s)),
+    releases: [Release { group: 0, message: 0, at: 24h }],
+  }
+
+  expect outcome(scenario, 24h + 8s) == ["r."]
+  expect outcome(scenario, 24h + 11s) == ["rc"]
+}

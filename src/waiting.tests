@@ -83,7 +83,7 @@ type Queue {
   left: List<Int>,  // How many messages each group has yet to pass.
   loans: Map<WorkerId, GroupId> = Map(),
   down: Set<Node> = Set(),
-  held_back: Set<GroupId> = Set(),
+  held_back: Map<GroupId, [WorkerId; 2]> = Map(),
   set_aside: Set<GroupId> = Set(),
   witnesses: Set<(GroupId, WorkerId)> = Set(),
 }
@@ -105,7 +105,7 @@ fn Queue.see(edit self, event: Event) {
     :released(group, _) => @pass(group, 1)
     :witnessed(worker, batch) => _ = @witnesses.add((batch.group, worker))
     :set_aside(group, _) => _ = @set_aside.add(group)
-    :held_back(batch, _, _) => _ = @held_back.add(batch.group)
+    :held_back(batch, one, other) => @held_back[batch.group] = [one, other]
     :hold_ended(group) => _ = @held_back.swap_remove(group)
     :crashed(node) => _ = @down.add(node)
     :poisoned(worker, _, _) => _ = @down.add(:worker(worker))
@@ -125,21 +125,31 @@ fn Queue.could_lend(self, group: GroupId, worker: WorkerId) -> Bool {
     and not @witnesses.has((group, worker))
 }
 
+// Whether the group is held back for this worker, though it's up.
+fn Queue.could_end_hold(self, group: GroupId, worker: WorkerId) -> Bool {
+  @held_back.get(group) is some(missing) and missing.has(worker) and not @down.has(:worker(worker))
+}
+
 fn expect_no_idle_waits(scenario: Scenario, run: Run) {
   trouble = outages(scenario)
   var queue = Queue { left: scenario.customers.map(it => it.messages.size) }
-  var waits = Map<(GroupId, WorkerId), Duration>()  // Since when each loan has been possible.
+  var waits = Map<(GroupId, WorkerId, Bool), Duration>()  // When each began, and if it's a hold.
   var since = 0s
 
   // The last entry only marks the end of the run.
   for (now, event) in run.events + [(stop, :crashed(:broker))] {
     for group in 0..scenario.customers.size {
       for worker in 0..scenario.workers.size {
-        if queue.could_lend(group, worker) {
-          began = waits.get_or_insert((group, worker), since)
-          expect longest_in_touch(trouble, worker, began, now) <= scenario.policy.lease
-        } else {
-          _ = waits.swap_remove((group, worker))
+        for (is_hold, is_waiting) in [
+          (false, queue.could_lend(group, worker)),
+          (true, queue.could_end_hold(group, worker)),
+        ] {
+          if is_waiting {
+            began = waits.get_or_insert((group, worker, is_hold), since)
+            expect longest_in_touch(trouble, worker, began, now) <= scenario.policy.lease
+          } else {
+            _ = waits.swap_remove((group, worker, is_hold))
+          }
         }
       }
     }
@@ -174,4 +184,17 @@ test "one idle worker with a healthy link is enough, and a fault is soon got ove
 
     expect_no_idle_waits(scenario, audit.audit(scenario, seed, stop))
   }
+}
+
+test "a lossy spell at each release holds nothing up for long" (seed: u32) {
+  var rng = random.new(seed)
+  var scenario = Scenario { ..any_quiet_scenario(edit rng), faults: [], crashes: [] }
+  lease = scenario.policy.lease
+  scenario.policy.restart = draws.any_time(edit rng, lease * 1000)
+  for release in scenario.releases {
+    link: Link = :from(:broker)
+    scenario.faults.push(Fault { trouble: :drop(50), link, start: release.at, length: lease * 5 })
+  }
+
+  expect_no_idle_waits(scenario, audit.audit(scenario, seed, stop))
 }
