@@ -30,7 +30,7 @@
 - Only a worker that's at work renews its lease. One that missed a loan is told that it was withdrawn, and gets no other until it answers.
 - A broker that crashes loses only its leases' deadlines, and gives each a new term when it restarts. It remembers who's missing and since when, so a hold lasts longer only if the broker is down when it would have ended.
 - A worker reports three times in a lease. After a long time with no answer, it waits a hundredth of that time between reports. A request gets no answer when there's no work.
-- If a group is left waiting for a third of a lease, the broker calls an idle worker, which then asks at once. At half a lease it calls them all. It repeats an unanswered call three times in a lease, and slows down as a worker does. Calls aren't shown by `--trace`.
+- If a group is left waiting for a third of a lease, the broker calls an idle worker, which then asks at once. At half a lease it calls them all. While a message is held back, it calls any worker that may have missed a loan. It repeats an unanswered call three times in a lease, and slows down as a worker does. Calls aren't shown by `--trace`.
 - A network fault affects the packets that are sent while it lasts, and not those already on their way. All clocks agree.
 - A run ends when every group is finished or has a message set aside, and no release is still to come. If it hasn't after 10,000 simulated years, it's reported as stuck for good.
 - A time in a script is at most 1,000 years, and is rounded down to a microsecond. `--trace` shows whole milliseconds.

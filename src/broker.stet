@@ -479,6 +479,7 @@ fn Broker.end_lease(
   if group.is_held_back() {
     earlier = group.missing[0]
     @holds[group.id] = earlier.since + @policy.longest_absence()
+    @pager.note_hold(now)
     in_both = Batch { ..batch, size: min(batch.end(), earlier.batch.end()) - batch.first }
     log.push(:held_back(in_both, earlier.worker, worker))
   }
@@ -569,13 +570,13 @@ pub fn Broker.end_overdue_holds(edit self, now: Duration, edit log: List<Event>)
   }
 }
 
-// Calls idle workers if a group has been left waiting. It's due at the pager's `next_round`.
+// Calls idle workers if a group is left waiting or held back. It's due at the pager's `next_round`.
 pub fn Broker.call_workers(edit self, now: Duration) -> List<(WorkerId, Reply)> {
   // A call gives no permission, and never tells a worker that a loan is over while it has a lease.
   claim every call in result { call.1 is :call(_) and not @leases.has(call.0) }
   claim @groups == old @groups and @leases == old @leases
 
-  called = @pager.round(now, @backlog())
+  called = @pager.round(now, @backlog(), has_holds: not @holds.is_empty())
   called.filter(id => not @leases.has(id)).map(id => (id, Reply.call(@last_lent_to(id))))
 }
 

@@ -54,27 +54,36 @@ pub fn Pager.note_work(edit self, now: Duration) {
   @plan_round(now + @grace())
 }
 
+// Notes that a group is held back. Its missing workers may just have slept through their loans.
+pub fn Pager.note_hold(edit self, now: Duration) { @plan_round(now + @grace()) }
+
 // How long a group is left to the workers that ask by themselves.
 fn Pager.grace(self) -> Duration { @lease / 3 }
 
 fn Pager.plan_round(edit self, at: Duration) { @next_round = min(@next_round else at, at) }
 
 // Returns the workers to call now, if a round is due.
-pub fn Pager.round(edit self, now: Duration, backlog: Backlog?) -> List<WorkerId> {
+pub fn Pager.round(edit self, now: Duration, backlog: Backlog?, has_holds: Bool) -> List<WorkerId> {
   due = @next_round else return []
   if now < due { return [] }
   @next_round = none
-  Backlog { since, size } = backlog else return []
-  if now < since + @grace() {
-    @plan_round(since + @grace())
-    return []
+
+  var called = List<WorkerId>()
+  if backlog is some(Backlog { since, size }) {
+    // A call and its answer take less than half a lease, so this is still in time.
+    last_chance = since + @lease / 2
+    if now >= last_chance { return @call_all(now, @work_added_at) }
+    if now < since + @grace() {
+      @plan_round(since + @grace())
+    } else {
+      @plan_round(last_chance)
+      called = @call_some(size, now)
+    }
   }
 
-  // A call and its answer take less than half a lease, so this is still in time.
-  last_chance = since + @lease / 2
-  if now >= last_chance { return @call_all(now) }
-  @plan_round(last_chance)
-  @call_some(size, now)
+  // A worker that's been turned away isn't missing, whenever that was.
+  if has_holds { called.append(@call_all(now, work_added_at: 0s)) }
+  called
 }
 
 // Calls up to `count` workers that have left no call unanswered.
@@ -91,12 +100,13 @@ fn Pager.call_some(edit self, count: Size, now: Duration) -> List<WorkerId> {
   called
 }
 
-// The next round comes after the shortest of the workers' pauses, so that they share their rounds.
-fn Pager.call_all(edit self, now: Duration) -> List<WorkerId> {
+// Calls each worker that's due, unless it has seen the work that was added by then. The next round
+// comes after the shortest of their pauses, so that they share their rounds.
+fn Pager.call_all(edit self, now: Duration, work_added_at: Duration) -> List<WorkerId> {
   var called = List<WorkerId>(), shortest: Duration? = none
   grace = @grace()
   for worker, edit idler in @idlers {
-    if idler.has_seen(@work_added_at) { continue }
+    if idler.has_seen(work_added_at) { continue }
     shortest = min(shortest else idler.pause(), idler.pause())
     if idler.next_call <= now {
       idler.note_call(now, grace)

@@ -9,14 +9,14 @@ fn with_work() -> Pager {
 // Runs the next round, while that group is still waiting.
 fn Pager.next(edit self) -> (Duration, List<WorkerId>) {
   now = @next_round else panic("no round is planned")
-  (now, @round(now, Backlog { size: 1, since: 1h }))
+  (now, @round(now, Backlog { size: 1, since: 1h }, has_holds: false))
 }
 
 test "nobody is called if workers take each group soon enough by themselves" {
   var pager = with_work()
-  expect pager.round(1h + 999ms, Backlog { size: 1, since: 1h }).is_empty()
-  expect pager.round(1h + 1s, Backlog { size: 1, since: 1h + 500ms }).is_empty()
-  expect pager.round(1h + 1500ms, none).is_empty() and pager.next_round is none
+  expect pager.round(1h + 999ms, Backlog { size: 1, since: 1h }, has_holds: false).is_empty()
+  expect pager.round(1h + 1s, Backlog { size: 1, since: 1h + 500ms }, has_holds: false).is_empty()
+  expect pager.round(1h + 1500ms, none, has_holds: false).is_empty() and pager.next_round is none
 }
 
 test "a worker is called until it's at work, or has been turned away again" {
@@ -33,9 +33,9 @@ test "a worker is called until it's at work, or has been turned away again" {
 test "a worker that didn't answer isn't the first to be called next time" {
   var pager = with_work()
   expect pager.next() == (1h + 1s, [0])
-  expect pager.round(1h + 1500ms, none).is_empty()
+  expect pager.round(1h + 1500ms, none, has_holds: false).is_empty()
   pager.note_work(2h)
-  expect pager.round(2h + 1s, Backlog { size: 1, since: 2h }) == [1]
+  expect pager.round(2h + 1s, Backlog { size: 1, since: 2h }, has_holds: false) == [1]
 }
 
 test "years of rounds are only thousands, with workers that are out of step or ask but can't hear" {
@@ -46,4 +46,12 @@ test "years of rounds are only thousands, with workers that are out of step or a
     rounds += 1
     expect rounds < 5000
   }
+}
+
+test "a hold is a reason to call only the workers that may have missed a loan" {
+  var pager = Pager.new(lease: 3s)
+  for worker in 0..2 { pager.note_idle(worker, got_reply: worker == 1, 10ms) }
+  pager.note_hold(1h)
+  expect pager.round(1h + 1s, none, has_holds: true) == [1]
+  expect pager.round(1h + 2s, none, has_holds: false).is_empty() and pager.next_round is none
 }
