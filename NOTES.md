@@ -1,9 +1,10 @@
 # Notes
 
 ## Open questions
-- **Is silence a failure?** The spec doesn't say. Here it isn't, since a silent worker may never have received its batch. Silence makes the broker reclaim and split a batch, but only a worker's own report of a crash counts toward setting a message aside. So a worker that never comes back never counts.
-- **What if unrelated crashes keep hitting one innocent message?** If it's alone on the required number of different workers when they crash, no broker could tell it from a fatal one, and it's set aside. It's kept until an operator decides, and the report says that it isn't fatal.
-- **What does a release do?** Here it lets the group go on past the message, which is recorded as released and never as completed. It doesn't put the message back for another try.
+None. The owner has settled these three:
+- **Silence never counts against a message,** since a silent worker may never have received its batch. Silence makes the broker reclaim, split or hold back a batch, but only a worker's own report of a crash counts toward setting a message aside. So a worker that never comes back never counts.
+- **Unrelated crashes can frame an innocent message.** If it's alone on the required number of different workers when they crash, no broker could tell it from a fatal one, and it's set aside. It's kept until an operator decides, and the report says that it isn't fatal.
+- **A release skips its message.** The group goes on past it, and it's recorded as released and never as completed. It isn't put back for another try.
 
 ## Rules that must always hold
 1. A group's messages are completed in order, and none is completed twice.
@@ -22,7 +23,7 @@
 - Work that's reported after its lease was reclaimed doesn't count, and is done again. A crash counts however late it's reported.
 - A crash is reported only when the worker is back. Meanwhile the message goes to others unless it's held back, so a fatal one may crash more than `blame` workers. If it's on loan when the last report arrives, it's set aside only once that loan has failed too.
 - A worker is *missing with* each message of a batch from when the broker reclaims that batch. That ends when any report arrives that the worker sent at or after the reclaim, or `restart` plus one lease after the reclaim. Being missing is no evidence, and sets nothing aside.
-- While two workers are missing with a message, it's held back and lent to nobody, whatever `blame` is. Its group then goes to the back of the line. A worker that the broker can't hear looks just like one that's down, so two of those delay a healthy message too.
+- While two workers are missing with a message, it's held back and lent to nobody, whatever `blame` is. When that ends, its group goes to the back of the line. A worker that the broker can't hear looks just like one that's down, so two of those delay a healthy message too, but only for that long.
 - Waiting groups take turns, a batch at a time, and each has one place in line. A released group goes to the back, unless it was set aside while it waited and its turn still hasn't come. Then it keeps its place.
 - Batches stay small until every message of the last failed batch is completed, or one is released.
 - A worker passes over a message that it has crashed on alone. If no other worker takes it for four leases, it gets it again, and that wait doubles each time.

@@ -51,7 +51,7 @@ For a network fault in one direction, write `from w1` or `to w1`. Naming the `br
 | `blame 2` | How many different workers a message has to crash alone. It can't be more than there are. |
 | `lease 3s` | How long the broker waits for a silent worker. It has to be more than four times `latency`. |
 | `work 100ms` | How long a worker takes over each message. |
-| `restart 5s` | How long a worker is down after a fatal message. |
+| `restart 5s` | How long a worker is down after a fatal message. The broker knows this. |
 | `latency 10ms` | How long a packet takes. |
 
 ## How it works
@@ -71,25 +71,31 @@ src/simulation.stet runs the nodes over src/network.stet, and is the only one of
 - It does act on what it hears. Work that's finished under a lease is completed. A lone crash counts however late it's reported, unless that message is already passed or set aside.
 - No two workers have a lease on the same group. A lease lasts until its deadline, unless its worker says that the loan has ended.
 - It forgets no group: whenever it says that there's nothing left to do, each is finished or has a message set aside.
+- A worker is missing from when its batch is reclaimed, and a message that two are missing with is lent to nobody. Until the group is past that batch, only two things end an absence: a report that the worker sent at or after the reclaim, or `restart` plus one lease. A broker crash doesn't.
+- Every hold has a deadline, which is when its first worker's time is up, and it ends when the broker checks its holds at or after that.
 - Asking for work doesn't renew a lease, and a worker gets no new loan until it says that it has heard of its last.
-- Once it has, it always gets work when it asks, if a group is waiting whose next message it hasn't crashed on alone. No group has two places in line.
+- Once it has, it always gets work when it asks, if a group is waiting whose next message it hasn't crashed on alone and isn't held back. No group has two places in line.
 
 **Proved of a worker,** for any replies in any order:
 - It runs only a batch that a reply granted, with just the time that a reply granted, and it never starts the same loan twice.
 - Each outcome that it reports is for the batch that it was running. It says `finished` only after it's told that the work is done, and `crashed` only if it went down during that batch.
+- If it's idle, a call makes it due to ask for work at once.
 
 **Proved of the broker and the workers together** (src/cluster.stet), however packets are lost, repeated, delayed or reordered, and whenever nodes restart:
 - Two workers never have permission to work on the same group at once. A permission is always for the front of a group that has nothing set aside.
 - Each completed message was in a batch that a worker really finished.
 - Each worker that's counted against a message really crashed while it was running that message alone.
+- One message never has three workers down at once. Each counts as down for `restart`, or until it restarts if that's sooner.
 
-**Where the proofs stop.** The last three take it that the nodes' clocks agree, that no packet is forged or altered, and that a crash loses nothing that a node has saved. They're about the real broker and workers, but not about the simulator that the command runs them in. So it's only tested that the simulator stops a worker when its permission runs out, and tells it that a batch is done only when it is. No proof says that anything happens in time, or covers the script, the simulated network or the printed report.
+**Where the proofs stop.** The last four take it that the nodes' clocks agree, that no packet is forged or altered, and that a crash loses nothing that a node has saved. They're about the real broker and workers, but not about the simulator that the command runs them in. So it's only tested that the simulator stops a worker when its permission runs out, and tells it that a batch is done only when it is. No proof says that anything happens in time, or covers whom the pager calls, the script, the simulated network or the printed report.
 
 **Only tested,** by examples and on random scenarios, with any latency and with nodes that never come back:
 - The rules hold in the simulator's runs. Once the faults are over, the work gets done and fatal messages are set aside. With fewer than `blame` workers left, each group still gets as far as its first fatal message (src/audit.tests).
 - The report lists each message once, in the right section, with the right totals and only workers that it really crashed alone. That holds for a run that's stopped early too (src/audit.tests and src/main.tests).
-- While a healthy group waits, no other goes ahead of it twice, and once the faults are over it waits no longer than those turns take, plus the time until a worker next asks. A turn can include a whole `restart`, and an idle worker can take a hundredth of the run so far to ask (src/isolation.tests).
-- Once the faults are over, a fatal message costs at most one crash for each halving of `batch`, and then one for each worker, apart from retries whose waits double. That can be every worker, and not just `blame` of them (src/isolation.tests).
+- While a healthy group waits, no other goes ahead of it twice, and once the faults are over it waits no longer than those turns take, plus a lease. A turn can include a whole `restart`, and a group that's held back isn't counted as waiting (src/isolation.tests).
+- One fatal message has at most two workers down in the simulator's runs too. A message is only held back for two workers that it was reclaimed from, and only until one is heard from or its time is up (src/outages.tests).
+- After quiet spells of up to 900 years, no group waits more than a lease while a worker that could take it is up, idle and in touch. Nor is one held back longer than that for a worker that's up and in touch. After a fault, getting back in touch may take a lease, plus a hundredth of the faults' length (src/waiting.tests).
+- Once the faults are over, a fatal message costs at most one crash for each halving of `batch`, and then one for each worker, apart from retries whose waits double. That can be more than `blame` workers, though only two at a time (src/isolation.tests).
 - While some workers' links stay bad, `blame` healthy workers get everything done. A worker that's cut off, in either direction, is lent at most one more batch (src/isolation.tests).
 - A drawn scenario reads back from its script (src/script.tests), and test/large.sh runs a million messages through the built program.
 
