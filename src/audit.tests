@@ -36,11 +36,19 @@ type Auditor {
   lone_crashes: Set<(GroupId, Int, WorkerId)> = Set(),
   heard: List<(GroupId, Int, WorkerId)> = [],  // The lone crashes that the broker has learned of.
   released: Set<(GroupId, Int)> = Set(),
+  repaired: Set<(GroupId, Int)> = Set(),
   refusals: List<Text> = [],
 }
 
 fn Auditor.is_fatal(self, group: GroupId, message: Int) -> Bool {
   @scenario.customers[group].messages[message].is_fatal
+}
+
+// Whether a message crashes a worker that reaches it in this batch.
+fn Auditor.is_fatal_in(self, batch: Batch, message: Int) -> Bool {
+  repaired_at =
+    @scenario.repairs.get((batch.group, message)) else return @is_fatal(batch.group, message)
+  @started_at[batch] < repaired_at
 }
 
 fn Auditor.label(self, group: GroupId, message: Int) -> Text {
@@ -62,7 +70,7 @@ fn Auditor.expect_at_front(self, batch: Batch) {
 // fatal.
 fn Auditor.expect_reached(self, now: Duration, batch: Batch, count: Int) {
   expect 1 <= count <= batch.size and now == @started_at[batch] + @scenario.work * count
-  for offset in 0..count - 1 { expect not @is_fatal(batch.group, batch.first + offset) }
+  for offset in 0..count - 1 { expect not @is_fatal_in(batch, batch.first + offset) }
 }
 
 // A node that's down does nothing, and doesn't come back while the script keeps it down.
@@ -80,6 +88,7 @@ fn Auditor.see_downtime(edit self, now: Duration, event: Event) {
     }
     :started(worker, _) | :finished(worker, _) | :gave_up(worker, _) =>
       expect not @down.has(:worker(worker))
+    :repaired(_, _) => {}
     :refused(refusal) => expect @down.has(:broker) == (refusal.reason is :broker_down)
     :lent(_, _)
       | :completed(_, _)
@@ -105,7 +114,7 @@ fn Auditor.expect_heard(self, worker: WorkerId) {
 fn Auditor.see(edit self, now: Duration, event: Event) {
   @see_downtime(now, event)
   if event is :poisoned(worker, batch, message) {
-    expect @running.get(worker) == batch and @is_fatal(batch.group, message)
+    expect @running.get(worker) == batch and @is_fatal_in(batch, message)
     @expect_reached(now, batch, message - batch.first + 1)
   }
 
@@ -132,7 +141,7 @@ fn Auditor.see(edit self, now: Duration, event: Event) {
     :completed(worker, batch) => {
       @expect_at_front(batch)
       expect @finished.has((worker, batch))
-      for offset in 0..batch.size { expect not @is_fatal(batch.group, batch.first + offset) }
+      for offset in 0..batch.size { expect not @is_fatal_in(batch, batch.first + offset) }
       @next[batch.group] += batch.size
       @completed += batch.size
     }
@@ -154,6 +163,8 @@ fn Auditor.see(edit self, now: Duration, event: Event) {
       @released.add((group, message))
       @next[group] += 1
     }
+    :repaired(group, message) =>
+      expect @scenario.repairs.get((group, message)) == now and @repaired.add((group, message))
     :refused(refusal) => {
       Release { group, message, at } = refusal.release
       expect refusal.reason is :broker_down or not @set_aside.has((group, message))
@@ -169,6 +180,7 @@ fn Auditor.evidence(self, group: GroupId, message: Int) -> Text {
   crashes = @heard.filter(((id, position, _)) => id == group and position == message)
   expect crashes.size >= @scenario.policy.crashes_to_blame
   workers = crashes.map(((_, _, worker)) => @scenario.workers[worker]).join(", ")
+  if @repaired.has((group, message)) { return "failed alone on {workers} (now repaired)" }
   if @is_fatal(group, message) { return "failed alone on {workers}" }
   "failed alone on {workers} (it isn't fatal: the crashes were unrelated)"
 }
@@ -227,6 +239,7 @@ fn Auditor.expect_books_agree(self, ending: Ending) {
 
   // Each release that was due was either carried out or refused.
   expect @released.size + @refusals.size == @scenario.releases.count(it => it.at <= ending.at)
+  expect @repaired.size == @scenario.repairs.count((_, at) => at <= ending.at)
 }
 
 // With enough workers left, the run ended by itself and each group got as far as it may. With too
@@ -239,6 +252,7 @@ fn Auditor.expect_all_done(self, ended_at: Duration) {
     if @is_at_rest(group) { continue }
     expect not has_enough and ended_at == long_enough
     for worker in left {
+      expect not @repaired.has((group, next))
       expect @is_fatal(group, next) and @lone_crashes.has((group, next, worker))
     }
   }

@@ -37,6 +37,16 @@ fn any_latency(edit rng: Rng, lease: Duration) -> Duration {
   choices[rng.below(choices.size)]
 }
 
+fn add_repairs(edit rng: Rng, edit scenario: Scenario) {
+  for group, customer in scenario.customers {
+    for message, it in customer.messages {
+      if it.is_fatal and rng.below(2) == 0 {
+        scenario.repairs[(group, message)] = any_time(edit rng, 40s)
+      }
+    }
+  }
+}
+
 pub fn any_scenario(edit rng: Rng, most_crashes: Int, deaths: Int = 0) -> Scenario {
   worker_count = rng.between(1, 4)
   lease = 50ms + any_time(edit rng, 3s)
@@ -81,6 +91,7 @@ pub fn any_scenario(edit rng: Rng, most_crashes: Int, deaths: Int = 0) -> Scenar
     scenario.crashes.push(Crash { node, at: any_time(edit rng, 20s), downtime: none })
   }
 
+  if rng.below(2) == 0 { add_repairs(edit rng, edit scenario) }
   scenario
 }
 
@@ -92,6 +103,7 @@ pub fn any_busy_scenario(edit rng: Rng) -> Scenario {
     customers: [],
     faults: [],
     releases: [],
+    repairs: Map(),
   }
 
   scenario.policy.batch_size = rng.between(1, 16)
@@ -164,6 +176,10 @@ pub fn script_of(scenario: Scenario) -> Text {
     lines.push(
       "at {written(release.at)} release {customer.name} {customer.messages[release.message].name}"
     )
+  }
+
+  for (group, message), at in scenario.repairs {
+    lines.push("at {written(at)} repair {scenario.label(group, message)}")
   }
 
   lines.join("\n")

@@ -23,6 +23,7 @@ pub type Event =
   | crashed(Node)                             // This crash is in the script.
   | restarted(Node)
   | refused(Refusal)
+  | repaired(GroupId, message: Size)
 
 // A release that did nothing.
 pub data Refusal { release: Release, reason: RefusalReason }

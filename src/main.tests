@@ -365,3 +365,41 @@ test "a batch that's reclaimed after an hour goes to an idle worker at once" wit
 
   expect_report("", input, stdout)
 }
+
+test "a repair lifts nothing, and the run waits for it" with scenarios {
+  input = """
+    workers w1
+    blame 1
+    batch 1
+    work 10s
+    group g x! y
+    group h z!
+    at 5s repair g x
+    at 2m repair h z
+
+    """
+
+  (options, end, note) = each(("", "120s", " (now repaired)"), ("--until 119s", "119s", ""))
+  stdout = """
+    3 messages in 2 groups, after {end}.
+
+    Completed: 0
+
+    Set aside: 2
+      g x: failed alone on w1 (now repaired)
+      h z: failed alone on w1{note}
+
+    Waiting behind a set-aside message: 1
+      g, behind x: y
+
+    """
+
+  expect_report(options, input, stdout)
+}
+
+test "a repair of a message that isn't fatal is a wrong script" with scenarios {
+  with_tool(() => {
+    expect run_command("", input: "group g x! y\nat 1m repair g y\n")
+      == rejection("line 2: g y isn't fatal, so it can't be repaired")
+  })
+}

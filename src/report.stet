@@ -30,14 +30,14 @@ pub fn describe(scenario: Scenario, ending: Ending) -> Text {
       match passed.fate {
         :completed(_) => done.push(customer.messages[passed.message].name)
         :released(witnesses) =>
-          released.add(1, evidence(scenario, group, passed.message, witnesses))
+          released.add(1, evidence(scenario, group, passed.message, witnesses, ending.at))
       }
     }
 
     completed.add(done.size, "{customer.name}: {done.join(" ")}")
     rest = customer.messages[group.next()..]
     if group.is_set_aside() {
-      set_aside.add(1, evidence(scenario, group, group.next(), group.witnesses))
+      set_aside.add(1, evidence(scenario, group, group.next(), group.witnesses, ending.at))
       waiting.add(rest.size - 1, "{customer.name}, behind {rest[0].name}: {names(rest[1..])}")
     } else {
       unfinished.add(rest.size, "{customer.name}: {names(rest)}")
@@ -71,9 +71,22 @@ fn headline(scenario: Scenario, ending: Ending) -> Text {
 fn names(messages: [Message]) -> Text { messages.map(message => message.name).join(" ") }
 
 // The report knows what the broker couldn't, and owns up to a message that was blamed by bad luck.
-fn evidence(scenario: Scenario, group: Group, message: Size, witnesses: [WorkerId]) -> Text {
+fn evidence(
+  scenario: Scenario,
+  group: Group,
+  message: Size,
+  witnesses: [WorkerId],
+  now: Duration,
+) -> Text {
   workers = witnesses.map(id => scenario.workers[id]).join(", ")
   is_fatal = scenario.customers[group.id].messages[message].is_fatal
-  note = if is_fatal { "" } else { " (it isn't fatal: the crashes were unrelated)" }
+  note = if not is_fatal {
+    " (it isn't fatal: the crashes were unrelated)"
+  } else if scenario.is_repaired(group.id, message, now) {
+    " (now repaired)"
+  } else {
+    ""
+  }
+
   "{scenario.label(group.id, message)}: failed alone on {workers}{note}"
 }

@@ -1,6 +1,6 @@
 // Everything that the user supplies for a run.
 import ./network { Fault, Node, Span }
-import ./protocol { GroupId, Policy }
+import ./protocol { Batch, GroupId, Policy }
 
 // Only the simulation knows which messages are fatal. The broker and the workers aren't told.
 pub data Message { name: Text, is_fatal: Bool = false }
@@ -18,9 +18,24 @@ pub data Scenario {
   crashes: List<Crash> = [],
   faults: List<Fault> = [],
   releases: List<Release> = [],
+  repairs: Map<(GroupId, Size), Span> = Map(),  // When each of these fatal messages is repaired.
 }
 
 pub fn Scenario.heartbeat(self) -> Duration { @policy.lease / 3 }
+
+pub fn Scenario.is_repaired(self, group: GroupId, message: Size, now: Duration) -> Bool {
+  @repairs.get((group, message)) is some(at) and at <= now
+}
+
+// The first message that would crash a worker that started this batch now.
+pub fn Scenario.first_fatal(self, batch: Batch, now: Duration) -> Size? {
+  for message in batch.first..batch.end() {
+    is_fatal = @customers[batch.group].messages[message].is_fatal
+    if is_fatal and not @is_repaired(batch.group, message, now) { return message }
+  }
+
+  none
+}
 
 // A message's name, after its customer's.
 pub fn Scenario.label(self, group: GroupId, message: Size) -> Text {

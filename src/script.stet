@@ -122,10 +122,10 @@ fn Reader.schedule(edit self, words: [Str]) {
   action = words[2..]
   match action {
     ["release", customer, name] => {
-      group = @groups.get(customer) else fail mistake("there's no group named {customer}")
-      message = @positions[group].get(name) else fail mistake("{customer} has no message {name}")
+      (group, message) = @message(customer, name)
       @scenario.releases.push(Release { group, message, at })
     }
+    ["repair", customer, name] => @add_repair(customer, name, at)
     ["crash", node] => @scenario.crashes.push(Crash { node: @node(node), at, downtime: none })
     ["crash", node, "for", span] =>
       @scenario.crashes.push(Crash { node: @node(node), at, downtime: parse_span(span) })
@@ -133,12 +133,23 @@ fn Reader.schedule(edit self, words: [Str]) {
     ["drop", share, ..] => @add_fault(:drop(parse_percent(share)), at, action[2..])
     ["duplicate", share, ..] => @add_fault(:duplicate(parse_percent(share)), at, action[2..])
     ["delay", span, ..] => @add_fault(:delay(parse_span(span)), at, action[2..])
-    ["release", ..] => fail mistake("expected `release CUSTOMER MESSAGE`")
+    ["release" | "repair", ..] => fail mistake("expected `{action[0]} CUSTOMER MESSAGE`")
     ["crash", ..] => fail mistake("expected `crash NODE [for TIME]`")
     ["drop" | "duplicate"] => fail mistake("expected a percentage after `{action[0]}`")
     ["delay"] => fail mistake("expected a time after `delay`")
-    else => fail mistake("`{action[0]}` isn't crash, cut, drop, duplicate, delay or release")
+    else =>
+      fail mistake("`{action[0]}` isn't crash, cut, drop, duplicate, delay, release or repair")
   }
+}
+
+fn Reader.add_repair(edit self, customer: Str, name: Str, at: Span) {
+  (group, message) = @message(customer, name)
+  if not @scenario.customers[group].messages[message].is_fatal {
+    fail mistake("{customer} {name} isn't fatal, so it can't be repaired")
+  }
+
+  if @scenario.repairs.has((group, message)) { fail mistake("{customer} {name} is repaired twice") }
+  @scenario.repairs[(group, message)] = at
 }
 
 fn Reader.add_fault(edit self, trouble: Trouble, start: Span, words: [Str]) {
@@ -150,6 +161,12 @@ fn Reader.add_fault(edit self, trouble: Trouble, start: Span, words: [Str]) {
   }
 
   @scenario.faults.push(Fault { trouble, link, start, length: parse_span(words[words.size - 1]) })
+}
+
+fn Reader.message(self, customer: Str, name: Str) -> (GroupId, Size) {
+  group = @groups.get(customer) else fail mistake("there's no group named {customer}")
+  message = @positions[group].get(name) else fail mistake("{customer} has no message {name}")
+  (group, message)
 }
 
 fn Reader.node(self, name: Str) -> Node {

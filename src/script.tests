@@ -5,6 +5,7 @@ import ./protocol { Policy }
 const everything: Str = """
   # Timed lines may come first.
   at 1m release ann #2
+  at 50s repair ann #2
   at 2s crash bo for 500ms  # This is a comment.
   at 9s crash broker
   at 3s cut al for 1s
@@ -52,6 +53,7 @@ test "every kind of line is read" {
       Fault { trouble: :delay(250ms), link: :both_ways(:broker), start: 0s, length: 1h },
     ],
     releases: [Release { group: 0, message: 1, at: 1m }],
+    repairs: Map.of_pairs([((0, 1), 50s)]),
   }
 }
 
@@ -113,4 +115,12 @@ test "a script is either refused, or has a fatal message for each !" (seed: u32)
     expect scenario.customers.sum(it => it.messages.count(message => message.is_fatal))
       == line.count("!")
   }
+}
+
+test "only a fatal message can be repaired, and only once" {
+  start = "group g x! y\nat 1m repair g x\nat 2m repair g"
+  expect problem_with("{start} y") == "3: g y isn't fatal, so it can't be repaired"
+  expect problem_with("{start} x") == "3: g x is repaired twice"
+  expect problem_with("{start} z") == "3: g has no message z"
+  expect problem_with(start) == "3: expected `repair CUSTOMER MESSAGE`"
 }

@@ -3,7 +3,7 @@
 import ./broker { Broker }
 import ./events { Event, Refusal }
 import ./network { Network, Node, year }
-import ./protocol { Batch, Reply, Report, WorkerId }
+import ./protocol { Batch, GroupId, Reply, Report, WorkerId }
 import ./scenario { Crash, Release, Scenario }
 import ./worker { Worker }
 
@@ -13,6 +13,7 @@ pub const end_of_time = 10_000 * year
 type Step =
   | restart(Node)
   | crash(Crash)
+  | repair(GroupId, message: Size)
   | release(Release)
   | deliver_report(Report)
   | deliver_reply(WorkerId, Reply)
@@ -34,15 +35,15 @@ type Simulation {
   steps_planned: Int = 0,
   alarms: Map<Node, Duration> = Map(),      // When each node was last set to wake.
   down_until: Map<Node, Duration> = Map(),  // It only has the nodes that are down.
-  releases_left: Int,
-  log: List<Event> = [],  // The events of the current step.
+  actions_left: Int,                        // The operator's, in the script.
+  log: List<Event> = [],                    // The events of the current step.
 }
 
 // How a run ended. The broker's records say what became of each message.
 pub data Ending { at: Duration, broker: Broker, refusals: List<Refusal> }
 
-// Runs until every group is finished or held up by a set-aside message, and no release is still to
-// come, or else until `stop`. `observe` gets each event with its time.
+// Runs until every group is finished or held up by a set-aside message, and the operator has
+// nothing left to do, or else until `stop`. `observe` gets each event with its time.
 pub fn run<E>(
   scenario: Scenario,
   seed: Int,
@@ -56,15 +57,16 @@ pub fn run<E>(
     broker: Broker.new(scenario.customers.map(it => it.messages.size), scenario.policy),
     workers: List.filled_by(scenario.workers.size, id => Worker.new(id, scenario.heartbeat())),
     network: Network.new(scenario.latency, scenario.faults, seed),
-    releases_left: scenario.releases.size,
+    actions_left: scenario.repairs.size + scenario.releases.size,
   }
 
   for crash in scenario.crashes { world.plan(crash.at, :crash(crash)) }
+  for (group, message), at in scenario.repairs { world.plan(at, :repair(group, message)) }
   for release in scenario.releases { world.plan(release.at, :release(release)) }
   for id in 0..scenario.workers.size { world.plan(0s, :wake_worker(id)) }
 
   var refusals = List<Refusal>()
-  while world.releases_left > 0 or not world.broker.is_at_rest() {
+  while world.actions_left > 0 or not world.broker.is_at_rest() {
     next = world.agenda.pop(is_earlier) else panic("each worker is due to wake or to restart")
     if next.at > stop {
       return Ending { at: stop, broker: take world.broker, refusals }
@@ -99,6 +101,10 @@ fn Simulation.perform(edit self, step: Step) {
     :crash(crash) => {
       @log.push(:crashed(crash.node))
       @take_down(crash.node, crash.downtime else (2 * end_of_time))
+    }
+    :repair(group, message) => {
+      @actions_left -= 1
+      @log.push(:repaired(group, message))
     }
     :release(release) => @release(release)
     :deliver_report(report) => if @is_up(:broker) { @deliver_report(report) }
@@ -138,7 +144,7 @@ fn Simulation.restart(edit self, node: Node) {
 
 // The operator is at the broker's own console, so no network fault affects a release.
 fn Simulation.release(edit self, release: Release) {
-  @releases_left -= 1
+  @actions_left -= 1
   if not @is_up(:broker) {
     @log.push(:refused(Refusal { release, reason: :broker_down }))
   } else if not @broker.release(release.group, release.message, @now, edit @log) {
@@ -183,12 +189,9 @@ fn Simulation.deliver_reply(edit self, id: WorkerId, reply: Reply) {
 
 // The worker goes through its batch in order, as far as the end or the first fatal message.
 fn Simulation.start_work(edit self, id: WorkerId, batch: Batch) {
-  messages = @scenario.customers[batch.group].messages[batch.first..batch.first + batch.size]
-  match messages.find_where(message => message.is_fatal) {
-    some(offset) =>
-      @plan(@now + @scenario.work * (offset + 1), :end_work(id, batch, batch.first + offset))
-    none => @plan(@now + @scenario.work * batch.size, :end_work(id, batch, none))
-  }
+  fatal_message = @scenario.first_fatal(batch, @now)
+  count = if fatal_message is some(message) { message - batch.first + 1 } else { batch.size }
+  @plan(@now + @scenario.work * count, :end_work(id, batch, fatal_message))
 }
 
 fn Simulation.end_work(edit self, id: WorkerId, batch: Batch, fatal_message: Size?) {

@@ -165,3 +165,9 @@ test "two sleeping workers that missed a loan are called, so that they don't hol
   expect outcome(scenario, 24h + 8s) == ["r."]
   expect outcome(scenario, 24h + 11s) == ["rc"]
 }
+
+test "a repair spares a batch that starts at or after it, and none that started earlier" {
+  at = each(20ms, 20001us)  // The first batch starts at 20ms.
+  seen = events_of(Scenario { ..with_groups([".x"]), repairs: Map.of_pairs([((0, 1), at)]) })
+  expect seen.count(((_, event)) => event is :poisoned(_, _, _)) == if at == 20ms { 0 } else { 1 }
+}

@@ -11,7 +11,8 @@ pub fn line(scenario: Scenario, at: Duration, event: Event) -> Text {
   "{time.pad_start(9)}  {node_name(scenario, node).pad_end(6)}  {action}\n"
 }
 
-fn describe(scenario: Scenario, event: Event) -> (Node, Text) {
+// There's no node for what the operator does without the broker.
+fn describe(scenario: Scenario, event: Event) -> (Node?, Text) {
   workers = scenario.workers
   match event {
     :lent(id, batch) => (:broker, "lends {label(scenario, batch)} to {workers[id]}")
@@ -40,13 +41,15 @@ fn describe(scenario: Scenario, event: Event) -> (Node, Text) {
       (:worker(id), "crashes on {scenario.label(batch.group, message)}")
     :crashed(node) => (node, "crashes, as scripted")
     :restarted(node) => (node, "restarts")
+    :repaired(group, message) => (none, "repairs {scenario.label(group, message)}")
   }
 }
 
-fn node_name(scenario: Scenario, node: Node) -> Str {
+fn node_name(scenario: Scenario, node: Node?) -> Str {
   match node {
-    :broker => "broker"
-    :worker(id) => scenario.workers[id]
+    some(:broker) => "broker"
+    some(:worker(id)) => scenario.workers[id]
+    none => "operator"
   }
 }
 
