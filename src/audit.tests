@@ -98,7 +98,8 @@ fn Auditor.see_downtime(edit self, now: Duration, event: Event) {
       | :hold_ended(_)
       | :witnessed(_, _)
       | :set_aside(_, _)
-      | :released(_, _) => expect not @down.has(:broker)
+      | :released(_, _)
+      | :retried(_, _) => expect not @down.has(:broker)
   }
 }
 

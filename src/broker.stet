@@ -18,7 +18,7 @@ pub type Broker {
 
   // The groups that are waiting for a worker, in turn. A group goes to the back after each batch,
   // so that one that keeps failing can't starve the others. One that's set aside while it waits
-  // stays here until its turn comes, and keeps that place if it's released first.
+  // stays here until its turn comes, and keeps that place if it's released or retried first.
   line: Deque<Turn>,
   is_in_line: List<Bool>,                    // For each group.
   patience: Map<GroupId, Duration> = Map(),  // For the groups that were last lent to a witness.
@@ -81,7 +81,7 @@ pub type Broker {
   }
 
   // No report, timeout or restart moves a group that has a message set aside.
-  claim every method except [release] {
+  claim every method except [release, retry] {
     every id in 0..@groups.size {
       if (old @groups)[id].is_set_aside() {
         @groups[id].is_set_aside() and @groups[id].history == (old @groups)[id].history
@@ -89,8 +89,8 @@ pub type Broker {
     }
   }
 
-  // Only a worker's report or a release moves a group, or changes who has witnessed against it.
-  claim every pub method except [receive, release] {
+  // Only a worker's report or the operator moves a group, or changes who has witnessed against it.
+  claim every pub method except [receive, release, retry] {
     every id in 0..@groups.size { holds_still((old @groups)[id], @groups[id]) }
   }
 
@@ -165,7 +165,8 @@ pub fn Broker.receive(edit self, report: Report, now: Duration, edit log: List<E
         and @groups[id].next() == batch.first + batch.size)
   }
 
-  // A worker becomes a witness only by saying that it crashed with that message alone.
+  // A worker becomes a witness only by saying that it crashed with that message alone, in a batch
+  // that was lent since the last retry.
   claim every id in 0..@groups.size {
     @groups[id].witnesses == (old @groups)[id].witnesses
       or @groups[id].witnesses.is_empty()
@@ -173,6 +174,7 @@ pub fn Broker.receive(edit self, report: Report, now: Duration, edit log: List<E
         and batch.group == id
         and batch.size == 1
         and batch.first == @groups[id].next()
+        and batch.loan > @groups[id].retried_after
         and @groups[id].witnesses == (old @groups)[id].witnesses + [report.worker])
   }
 
@@ -209,9 +211,11 @@ pub fn Broker.receive(edit self, report: Report, now: Duration, edit log: List<E
       }
   }
 
-  // A lone crash always counts, however late, and no witness is forgotten until the group moves.
+  // A lone crash since the last retry always counts, however late, and a report makes the broker
+  // forget no witness unless the group moves.
   claim if report.status is :ended(batch, :crashed) and batch.size == 1 {
     @groups[batch.group].next() != batch.first
+      or batch.loan <= @groups[batch.group].retried_after
       or @groups[batch.group].witnesses.has(report.worker)
       or @groups[batch.group].is_set_aside()
   }
@@ -618,6 +622,30 @@ pub fn Broker.release(
     log.push(:hold_ended(id))
   }
 
+  offer(@groups[id], now, edit @line, edit @is_in_line, edit @pager)
+  true
+}
+
+// An operator's retry of one message. Returns false, and does nothing, unless it's set aside.
+pub fn Broker.retry(
+  edit self,
+  id: GroupId,
+  message: Size,
+  now: Duration,
+  edit log: List<Event>,
+) -> Bool {
+  claim result == ((old @groups)[id].is_set_aside() and (old @groups)[id].next() == message)
+  claim if not result { @groups == old @groups }
+  claim @groups[id].history == (old @groups)[id].history
+  claim if result {
+    @groups[id].witnesses.is_empty() and @groups[id].retried_after == @last_loan
+  }
+
+  claim every other in 0..@groups.size { other == id or @groups[other] == (old @groups)[other] }
+  claim every place, turn in old @line { @line.get(place) == turn }
+
+  if not @groups[id].retry(message, @last_loan) { return false }
+  log.push(:retried(id, message))
   offer(@groups[id], now, edit @line, edit @is_in_line, edit @pager)
   true
 }

@@ -211,3 +211,46 @@ test "a late witness can set aside a message that's held back, and its release e
   expect broker.is_at_rest() and broker.release(0, 0, 27s, edit log)
   expect log == [:released(0, 0), :hold_ended(0)] and broker.borrow(2, 27s).first == 1
 }
+
+test "after a retry, it takes `blame` workers afresh, and an old crash never counts" {
+  var broker = Broker.new([1], Policy {}), log = List<Event>()
+  earlier = [0, 1].map(worker => broker.attempt(worker, :crashed))
+  expect broker.retry(0, 0, 0s, edit log) and log == [:retried(0, 0)]
+  for worker, batch in earlier { _ = broker.hear(worker, :ended(batch, :crashed)) }
+  expect broker.groups[0].witnesses.is_empty()
+
+  _ = broker.attempt(1, :crashed)
+  expect not broker.is_at_rest()
+  _ = broker.attempt(0, :crashed)
+  expect broker.is_at_rest() and broker.groups[0].witnesses == [1, 0]
+}
+
+test "a retried group goes to the back of the line, unless it still has a place" {
+  var broker = Broker.new([9, 9, 9], Policy { batch_size: 1, crashes_to_blame: 1 })
+  var log = List<Event>()
+  late = broker.borrow(0)
+  keeps_place = each(true, false)
+  if keeps_place { _ = broker.reclaimed_at(3s) }
+  _ = broker.hear(0, :ended(late, :crashed), 5s)
+  expect broker.attempt(0, :finished).group == 1 and broker.retry(0, 0, 5s, edit log)
+  for group in if keeps_place { [2, 0, 1, 2] } else { [2, 1, 0, 2] } {
+    expect broker.attempt(0, :finished).group == group
+  }
+}
+
+test "a retry doesn't end a hold" {
+  var broker = Broker.new([1], Policy { crashes_to_blame: 1 }), log = List<Event>()
+  var batches = List<Batch>()
+  for (worker, at) in [(0, 0s), (1, 20s), (2, 23s)] {
+    batches.push(broker.borrow(worker, at))
+    _ = broker.reclaimed_at(at + 3s)
+  }
+
+  _ = broker.hear(0, :ended(batches[0], :crashed), 27s)
+  expect broker.retry(0, 0, 27s, edit log)
+  expect broker.ask(0, 27s) is none and not broker.is_at_rest()
+
+  // This crash is too old to count, but its report shows that the worker is up.
+  _ = broker.hear(1, :ended(batches[1], :crashed), 28s)
+  expect broker.borrow(1, 28s).first == 0
+}

@@ -282,3 +282,7 @@ pub fn Cluster.call_workers(edit self) {
 pub fn Cluster.release(edit self, group: GroupId, message: Size, edit log: List<Event>) -> Bool {
   @broker.release(group, message, @now, edit log)
 }
+
+pub fn Cluster.retry(edit self, group: GroupId, message: Size, edit log: List<Event>) -> Bool {
+  @broker.retry(group, message, @now, edit log)
+}

@@ -16,6 +16,7 @@ type Step =
   | reclaim
   | end_overdue_holds
   | call_workers
+  | retry(group: u8)
 
 // A worker reports if it's due to, and hears the answer at once.
 fn Cluster.exchange(edit self, id: WorkerId, edit log: List<Event>) {
@@ -45,6 +46,7 @@ fn Cluster.perform(edit self, step: Step) {
     :reclaim => @reclaim(edit log)
     :end_overdue_holds => @end_overdue_holds(edit log)
     :call_workers => @call_workers()
+    :retry(group) => _ = @retry(group % 2, @broker.groups[group % 2].next(), edit log)
   }
 }
 

@@ -14,6 +14,7 @@ pub type Event =
   | witnessed(WorkerId, Batch)
   | set_aside(GroupId, message: Size)
   | released(GroupId, message: Size)
+  | retried(GroupId, message: Size)
   // A worker's.
   | started(WorkerId, Batch)
   | finished(WorkerId, Batch)

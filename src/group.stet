@@ -19,8 +19,11 @@ pub type Group {
   // How many messages at the front were in the last batch that failed, and aren't cleared yet.
   pub readonly suspects: Size = 0,
 
-  // The workers that crashed while they held the next message alone.
+  // The workers that crashed while they held the next message alone, since its last retry.
   pub readonly witnesses: List<WorkerId> = [],
+
+  // The broker's last loan before the group's latest retry. No crash up to that one counts.
+  pub readonly retried_after: LoanId = 0,
 
   // The workers that are missing with the next message, earliest first. Every batch starts at the
   // front, so no later message has more. One whose time is up may stay until the next reclaim.
@@ -48,8 +51,12 @@ pub type Group {
     @history.size == (old @history).size or @witnesses.is_empty()
   }
 
-  // Nothing but a release passes a set-aside message, or passes a message without completing it.
-  claim every method except [release] {
+  // Only a retry makes a crash too old to count.
+  claim every method except [retry] { @retried_after == old @retried_after }
+
+  // Nothing but a release or a retry lifts a set-aside message, and only a release passes a message
+  // without completing it.
+  claim every method except [release, retry] {
     if (old self).is_set_aside() { @is_set_aside() and @history == old @history }
   }
 
@@ -188,11 +195,13 @@ pub fn Group.record_crash(edit self, batch: Batch, worker: WorkerId) -> Bool {
   claim result
     == (batch.size == 1
       and batch.first == @next()
+      and batch.loan > @retried_after
       and not (old @witnesses).has(worker)
       and not (old self).is_set_aside())
 
   held_next_alone = batch.size == 1 and batch.first == @next()
-  if not held_next_alone or @witnesses.has(worker) or @is_set_aside() { return false }
+  if not held_next_alone or batch.loan <= @retried_after { return false }
+  if @witnesses.has(worker) or @is_set_aside() { return false }
   @witnesses.push(worker)
   true
 }
@@ -212,5 +221,26 @@ pub fn Group.release(edit self, message: Size) -> Bool {
   @history.push(Passed { message, fate: :released(replace(edit @witnesses, [])) })
   @suspects = 0
   @missing.retain(absence => absence.batch.end() > message + 1)
+  true
+}
+
+// Gives a message another try, if that very message is set aside. Returns whether it was.
+// `last_loan` is the latest that the broker has made.
+pub fn Group.retry(edit self, message: Size, last_loan: LoanId) -> Bool {
+  claim result == ((old self).is_set_aside() and message == (old self).next())
+  claim if not result { identical(self, old self) }
+
+  // It passes nothing, and workers that are missing stay missing.
+  claim @history == old @history and @missing == old @missing and @lent == old @lent
+
+  // The message goes out alone, with a clean record.
+  claim if result {
+    @suspects == 1 and @witnesses.is_empty() and @retried_after == last_loan
+  }
+
+  if not @is_set_aside() or message != @next() { return false }
+  @suspects = 1
+  @witnesses.clear()
+  @retried_after = last_loan
   true
 }

@@ -89,3 +89,13 @@ test "a worker that has the message is heard before a late witness sets it aside
     expect group.is_set_aside()
   }
 }
+
+test "a retried message goes out alone, and then batches are full again" {
+  var group = group_of(10)
+  expect not group.retry(0, last_loan: 1)
+  for worker in [0, 0, 0, 0, 1] { _ = group.crash(worker) }
+  expect not group.retry(1, last_loan: 1)
+  expect group.retry(0, last_loan: 1) and not group.retry(0, last_loan: 1)
+  expect group.history.is_empty() and group.witnesses.is_empty()
+  for expected in [(0, 1), (1, 8)] { expect group.attempt(goes_well: true) == expected }
+}

@@ -30,6 +30,8 @@ fn describe(scenario: Scenario, event: Event) -> (Node?, Text) {
     :set_aside(group, message) => (:broker, "sets aside {scenario.label(group, message)}")
     :released(group, message) =>
       (:broker, "passes {scenario.label(group, message)}, which the operator released")
+    :retried(group, message) =>
+      (:broker, "retries {scenario.label(group, message)} for the operator")
     :refused(refusal) => {
       subject = scenario.label(refusal.release.group, refusal.release.message)
       (:broker, "doesn't release {subject}: {refusal.reason.message}")
