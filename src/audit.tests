@@ -7,7 +7,7 @@ import ./network { Node }
 import ./printed { Entry }
 import ./protocol { Batch, GroupId, WorkerId }
 import ./report
-import ./scenario { Release, Scenario }
+import ./scenario { Command, Scenario }
 import ./simulation { Ending }
 
 fn survives(scenario: Scenario, node: Node) -> Bool {
@@ -159,7 +159,7 @@ fn Auditor.see(edit self, now: Duration, event: Event) {
       expect @running.all((_, batch) => batch.group != group)
     }
     :released(group, message) => {
-      expect @scenario.releases.has(Release { group, message, at: now })
+      expect @scenario.commands.has(Command { action: :release, group, message, at: now })
       expect @set_aside.swap_remove((group, message))
       @released.add((group, message))
       @next[group] += 1
@@ -167,7 +167,7 @@ fn Auditor.see(edit self, now: Duration, event: Event) {
     :repaired(group, message) =>
       expect @scenario.repairs.get((group, message)) == now and @repaired.add((group, message))
     :refused(refusal) => {
-      Release { group, message, at } = refusal.release
+      Command { action: _, group, message, at } = refusal.command
       expect refusal.reason is :broker_down or not @set_aside.has((group, message))
       reason = if @down.has(:broker) { "the broker was down" } else { "it wasn't set aside" }
       expect at == now
@@ -239,7 +239,7 @@ fn Auditor.expect_books_agree(self, ending: Ending) {
   expect recorded == @completed
 
   // Each release that was due was either carried out or refused.
-  expect @released.size + @refusals.size == @scenario.releases.count(it => it.at <= ending.at)
+  expect @released.size + @refusals.size == @scenario.commands.count(it => it.at <= ending.at)
   expect @repaired.size == @scenario.repairs.count((_, at) => at <= ending.at)
 }
 

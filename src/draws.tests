@@ -2,7 +2,7 @@
 import random { Rng }
 import ./network { Fault, Link, Node, Trouble }
 import ./protocol { Policy }
-import ./scenario { Crash, Customer, Message, Release, Scenario }
+import ./scenario { Command, Crash, Customer, Message, Scenario }
 
 pub fn any_time(edit rng: Rng, limit: Duration) -> Duration {
   rng.between(0, limit / 10ms) * 10ms  // Round times make for many ties.
@@ -68,7 +68,12 @@ pub fn any_scenario(edit rng: Rng, most_crashes: Int, deaths: Int = 0) -> Scenar
       is_fatal = rng.below(6) == 0
       messages.push(Message { name: "m{message}", is_fatal })
       if rng.below(if is_fatal { 2 } else { 8 }) == 0 {
-        scenario.releases.push(Release { group, message, at: any_time(edit rng, 1m) })
+        scenario.commands.push(Command {
+          action: :release,
+          group,
+          message,
+          at: any_time(edit rng, 1m),
+        })
       }
     }
 
@@ -102,7 +107,7 @@ pub fn any_busy_scenario(edit rng: Rng) -> Scenario {
     ..any_scenario(edit rng, most_crashes: 0),
     customers: [],
     faults: [],
-    releases: [],
+    commands: [],
     repairs: Map(),
   }
 
@@ -116,7 +121,12 @@ pub fn any_busy_scenario(edit rng: Rng) -> Scenario {
     for message, it in messages {
       if not it.is_fatal { continue }
       for _ in 0..30 {
-        scenario.releases.push(Release { group, message, at: any_time(edit rng, 2m) })
+        scenario.commands.push(Command {
+          action: :release,
+          group,
+          message,
+          at: any_time(edit rng, 2m),
+        })
       }
     }
 
@@ -171,11 +181,9 @@ pub fn script_of(scenario: Scenario) -> Text {
   }
 
   for fault in scenario.faults { lines.push(fault_line(scenario, fault)) }
-  for release in scenario.releases {
-    customer = scenario.customers[release.group]
-    lines.push(
-      "at {written(release.at)} release {customer.name} {customer.messages[release.message].name}"
-    )
+  for command in scenario.commands {
+    label = scenario.label(command.group, command.message)
+    lines.push("at {written(command.at)} {command.action.name} {label}")
   }
 
   for (group, message), at in scenario.repairs {

@@ -1,7 +1,7 @@
 // What happens in a run. The nodes only write these, and never act on them.
 import ./network { Node }
 import ./protocol { Batch, GroupId, WorkerId }
-import ./scenario { Release }
+import ./scenario { Command }
 
 pub type Event =
   // The broker's.
@@ -26,8 +26,8 @@ pub type Event =
   | refused(Refusal)
   | repaired(GroupId, message: Size)
 
-// A release that did nothing.
-pub data Refusal { release: Release, reason: RefusalReason }
+// A scripted release or retry that did nothing.
+pub data Refusal { command: Command, reason: RefusalReason }
 
 pub table RefusalReason | message: Str {
   not_set_aside         | "it wasn't set aside"

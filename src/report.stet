@@ -1,7 +1,7 @@
 // Says what became of every message, from the broker's records.
 import ./group { Group }
 import ./protocol { WorkerId }
-import ./scenario { Message, Scenario }
+import ./scenario { Command, Message, Scenario }
 import ./simulation { Ending }
 
 // A heading with a total, and the lines below it.
@@ -20,8 +20,10 @@ pub fn describe(scenario: Scenario, ending: Ending) -> Text {
   var set_aside = Section { title: "Set aside" }
   var waiting = Section { title: "Waiting behind a set-aside message" }
   var released = Section { title: "Released by the operator" }
+  var retried = Section { title: "Retried by the operator" }
   var unfinished = Section { title: "Unfinished" }
-  var refused = Section { title: "Releases that were refused" }
+  var refused_releases = Section { title: "Releases that were refused" }
+  var refused_retries = Section { title: "Retries that were refused" }
 
   for group in ending.broker.groups {
     customer = scenario.customers[group.id]
@@ -44,13 +46,23 @@ pub fn describe(scenario: Scenario, ending: Ending) -> Text {
     }
   }
 
+  for (id, message) in ending.retries.keys().sorted() {
+    count = ending.retries[(id, message)].with_noun("retry", "retries")
+    state = state_of(ending.broker.groups[id], message)
+    retried.add(1, "{scenario.label(id, message)}: {count}, {state}")
+  }
+
   for refusal in ending.refusals {
-    label = scenario.label(refusal.release.group, refusal.release.message)
-    refused.add(1, "{label} at {refusal.release.at}: {refusal.reason.message}")
+    Command { action, group, message, at } = refusal.command
+    line = "{scenario.label(group, message)} at {at}: {refusal.reason.message}"
+    match action {
+      :release => refused_releases.add(1, line)
+      :retry => refused_retries.add(1, line)
+    }
   }
 
   var report = "{headline(scenario, ending)}\n{completed.text()}{set_aside.text()}"
-  for section in [waiting, released, unfinished, refused] {
+  for section in [waiting, released, retried, unfinished, refused_releases, refused_retries] {
     if section.total > 0 { report.add(section.text()) }
   }
 
@@ -66,6 +78,18 @@ fn headline(scenario: Scenario, ending: Ending) -> Text {
   }
 
   "{subject}, stopped at {ending.at} with work still to do."
+}
+
+// What became of a message that its group has reached.
+fn state_of(group: Group, message: Size) -> Str {
+  if message == group.next() {
+    return if group.is_set_aside() { "set aside" } else { "unfinished" }
+  }
+
+  match group.history[message].fate {
+    :completed(_) => "completed"
+    :released(_) => "released"
+  }
 }
 
 fn names(messages: [Message]) -> Text { messages.map(message => message.name).join(" ") }

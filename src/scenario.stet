@@ -7,7 +7,10 @@ pub data Message { name: Text, is_fatal: Bool = false }
 pub data Customer { name: Text, messages: List<Message> }
 
 pub data Crash { node: Node, at: Span, downtime: Span? }  // With no downtime, it's for good.
-pub data Release { group: GroupId, message: Size, at: Span }
+
+// What the operator can tell the broker to do with a set-aside message.
+pub type Action = release | retry
+pub data Command { action: Action, group: GroupId, message: Size, at: Span }
 
 pub data Scenario {
   workers: List<Text> = ["w1", "w2", "w3"],
@@ -17,7 +20,7 @@ pub data Scenario {
   latency: Span = 10ms,  // How long a packet takes on a healthy network.
   crashes: List<Crash> = [],
   faults: List<Fault> = [],
-  releases: List<Release> = [],
+  commands: List<Command> = [],                 // In the script's order.
   repairs: Map<(GroupId, Size), Span> = Map(),  // When each of these fatal messages is repaired.
 }
 

@@ -2,7 +2,7 @@
 import time
 import ./network { Fault, Link, Node, Percent, Span, Trouble }
 import ./protocol { Count, GroupId, WorkerId }
-import ./scenario { Crash, Customer, Message, Release, Scenario }
+import ./scenario { Action, Command, Crash, Customer, Message, Scenario }
 
 // `line` is none if the fault is in the settings as a whole.
 pub data Invalid { line: Int?, problem: Text }
@@ -121,10 +121,8 @@ fn Reader.schedule(edit self, words: [Str]) {
   at = parse_span(when)
   action = words[2..]
   match action {
-    ["release", customer, name] => {
-      (group, message) = @message(customer, name)
-      @scenario.releases.push(Release { group, message, at })
-    }
+    ["release", customer, name] => @add_command(:release, customer, name, at)
+    ["retry", customer, name] => @add_command(:retry, customer, name, at)
     ["repair", customer, name] => @add_repair(customer, name, at)
     ["crash", node] => @scenario.crashes.push(Crash { node: @node(node), at, downtime: none })
     ["crash", node, "for", span] =>
@@ -133,13 +131,19 @@ fn Reader.schedule(edit self, words: [Str]) {
     ["drop", share, ..] => @add_fault(:drop(parse_percent(share)), at, action[2..])
     ["duplicate", share, ..] => @add_fault(:duplicate(parse_percent(share)), at, action[2..])
     ["delay", span, ..] => @add_fault(:delay(parse_span(span)), at, action[2..])
-    ["release" | "repair", ..] => fail mistake("expected `{action[0]} CUSTOMER MESSAGE`")
+    ["release" | "retry" | "repair", ..] => fail mistake("expected `{action[0]} CUSTOMER MESSAGE`")
     ["crash", ..] => fail mistake("expected `crash NODE [for TIME]`")
     ["drop" | "duplicate"] => fail mistake("expected a percentage after `{action[0]}`")
     ["delay"] => fail mistake("expected a time after `delay`")
-    else =>
-      fail mistake("`{action[0]}` isn't crash, cut, drop, duplicate, delay, release or repair")
+    else => fail mistake(
+      "`{action[0]}` isn't crash, cut, drop, duplicate, delay, release, retry or repair"
+    )
   }
+}
+
+fn Reader.add_command(edit self, action: Action, customer: Str, name: Str, at: Span) {
+  (group, message) = @message(customer, name)
+  @scenario.commands.push(Command { action, group, message, at })
 }
 
 fn Reader.add_repair(edit self, customer: Str, name: Str, at: Span) {

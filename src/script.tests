@@ -5,6 +5,7 @@ import ./protocol { Policy }
 const everything: Str = """
   # Timed lines may come first.
   at 1m release ann #2
+  at 1m retry ann #3
   at 50s repair ann #2
   at 2s crash bo for 500ms  # This is a comment.
   at 9s crash broker
@@ -52,7 +53,10 @@ test "every kind of line is read" {
       Fault { trouble: :duplicate(100), link: :to(:worker(1)), start: 5s, length: 3s },
       Fault { trouble: :delay(250ms), link: :both_ways(:broker), start: 0s, length: 1h },
     ],
-    releases: [Release { group: 0, message: 1, at: 1m }],
+    commands: [
+      Command { action: :release, group: 0, message: 1, at: 1m },
+      Command { action: :retry, group: 0, message: 2, at: 1m },
+    ],
     repairs: Map.of_pairs([((0, 1), 50s)]),
   }
 }
@@ -77,6 +81,7 @@ test problem_with {
   "at 1s"                        => "1: expected `at TIME ACTION...`"
   "at 1s release a m"            => "1: there's no group named a"
   "group a m\nat 1s release a n" => "2: a has no message n"
+  "at 1s retry a"                => "1: expected `retry CUSTOMER MESSAGE`"
   "at 1s crash w4 for 1s"        => "1: there's no worker named w4"
   "at 1s drop 101% w1 for 1s"    => "1: `101%` isn't a whole percentage from 0% to 100%"
   "at 1s cut w1"                 => "1: expected the fault to end with `[from|to] NODE for TIME`"

@@ -4,7 +4,7 @@ import ./broker { Broker }
 import ./events { Event, Refusal }
 import ./network { Network, Node, year }
 import ./protocol { Batch, GroupId, Reply, Report, WorkerId }
-import ./scenario { Crash, Release, Scenario }
+import ./scenario { Action, Command, Crash, Scenario }
 import ./worker { Worker }
 
 // This is long after any time that a script can name. Only a run that's stuck gets here.
@@ -14,7 +14,7 @@ type Step =
   | restart(Node)
   | crash(Crash)
   | repair(GroupId, message: Size)
-  | release(Release)
+  | command(Command)
   | deliver_report(Report)
   | deliver_reply(WorkerId, Reply)
   | wake_broker
@@ -40,7 +40,12 @@ type Simulation {
 }
 
 // How a run ended. The broker's records say what became of each message.
-pub data Ending { at: Duration, broker: Broker, refusals: List<Refusal> }
+pub data Ending {
+  at: Duration,
+  broker: Broker,
+  refusals: List<Refusal>,
+  retries: Map<(GroupId, Size), Int>,  // How many times each of these messages was retried.
+}
 
 // Runs until every group is finished or held up by a set-aside message, and the operator has
 // nothing left to do, or else until `stop`. `observe` gets each event with its time.
@@ -57,32 +62,33 @@ pub fn run<E>(
     broker: Broker.new(scenario.customers.map(it => it.messages.size), scenario.policy),
     workers: List.filled_by(scenario.workers.size, id => Worker.new(id, scenario.heartbeat())),
     network: Network.new(scenario.latency, scenario.faults, seed),
-    actions_left: scenario.repairs.size + scenario.releases.size,
+    actions_left: scenario.repairs.size + scenario.commands.size,
   }
 
   for crash in scenario.crashes { world.plan(crash.at, :crash(crash)) }
   for (group, message), at in scenario.repairs { world.plan(at, :repair(group, message)) }
-  for release in scenario.releases { world.plan(release.at, :release(release)) }
+  for command in scenario.commands { world.plan(command.at, :command(command)) }
   for id in 0..scenario.workers.size { world.plan(0s, :wake_worker(id)) }
 
-  var refusals = List<Refusal>()
+  var refusals = List<Refusal>(), retries = Map<(GroupId, Size), Int>()
   while world.actions_left > 0 or not world.broker.is_at_rest() {
     next = world.agenda.pop(is_earlier) else panic("each worker is due to wake or to restart")
     if next.at > stop {
-      return Ending { at: stop, broker: take world.broker, refusals }
+      return Ending { at: stop, broker: take world.broker, refusals, retries }
     }
 
     world.now = next.at
     world.perform(next.step)
     for event in world.log {
       if event is :refused(refusal) { refusals.push(refusal) }
+      if event is :retried(group, message) { retries.increment((group, message)) }
       observe(world.now, event)
     }
 
     world.log.clear()
   }
 
-  Ending { at: world.now, broker: take world.broker, refusals }
+  Ending { at: world.now, broker: take world.broker, refusals, retries }
 }
 
 // Steps at the same time happen in the order they were planned, except that restarts come first, so
@@ -106,7 +112,7 @@ fn Simulation.perform(edit self, step: Step) {
       @actions_left -= 1
       @log.push(:repaired(group, message))
     }
-    :release(release) => @release(release)
+    :command(command) => @command(command)
     :deliver_report(report) => if @is_up(:broker) { @deliver_report(report) }
     :deliver_reply(id, reply) => if @is_up(:worker(id)) { @deliver_reply(id, reply) }
     :wake_broker => if @is_up(:broker) and @alarms.get(:broker) == @now { @wake_broker() }
@@ -142,16 +148,25 @@ fn Simulation.restart(edit self, node: Node) {
   }
 }
 
-// The operator is at the broker's own console, so no network fault affects a release.
-fn Simulation.release(edit self, release: Release) {
+// The operator is at the broker's own console, so no network fault affects a command.
+fn Simulation.command(edit self, command: Command) {
   @actions_left -= 1
   if not @is_up(:broker) {
-    @log.push(:refused(Refusal { release, reason: :broker_down }))
-  } else if not @broker.release(release.group, release.message, @now, edit @log) {
-    @log.push(:refused(Refusal { release, reason: :not_set_aside }))
-  } else {
-    @wake_broker_by(@broker.pager.next_round)
+    @log.push(:refused(Refusal { command, reason: :broker_down }))
+  } else if not @tell_broker(command.action, command.group, command.message) {
+    @log.push(:refused(Refusal { command, reason: :not_set_aside }))
   }
+}
+
+// Returns whether the broker accepted it.
+fn Simulation.tell_broker(edit self, action: Action, group: GroupId, message: Size) -> Bool {
+  is_accepted = match action {
+    :release => @broker.release(group, message, @now, edit @log)
+    :retry => @broker.retry(group, message, @now, edit @log)
+  }
+
+  if is_accepted { @wake_broker_by(@broker.pager.next_round) }
+  is_accepted
 }
 
 fn Simulation.deliver_report(edit self, report: Report) {

@@ -45,10 +45,10 @@ test "a run can be stopped early" { expect outcome(with_groups(["......"]), 500m
 test "a release passes one message, and only once it's set aside" {
   scenario = Scenario {
     ..with_groups([".x.x."]),
-    releases: [
-      Release { group: 0, message: 1, at: 1s },
-      Release { group: 0, message: 3, at: 1m },
-      Release { group: 0, message: 1, at: 2m },
+    commands: [
+      Command { action: :release, group: 0, message: 1, at: 1s },
+      Command { action: :release, group: 0, message: 3, at: 1m },
+      Command { action: :release, group: 0, message: 1, at: 2m },
     ],
   }
 
@@ -61,7 +61,7 @@ test "a release is refused while the broker is down, but not as it comes back" {
   scenario = Scenario {
     ..with_groups(["x."]),
     crashes: [Crash { node: :broker, at: 60s, downtime: 10s }],
-    releases: [Release { group: 0, message: 0, at }],
+    commands: [Command { action: :release, group: 0, message: 0, at }],
   }
 
   expect outcome(scenario) == [if at == 70s { "rc" } else { "!." }]
@@ -107,7 +107,7 @@ test "centuries of waiting pass quickly" {
   scenario = Scenario {
     ..with_groups(["x.."]),
     faults: [cut(each<Link>(:from(:broker), :to(:broker)), 0s, ages / 2)],
-    releases: [Release { group: 0, message: 0, at: ages }],
+    commands: [Command { action: :release, group: 0, message: 0, at: ages }],
   }
 
   expect outcome(scenario, 2 * ages) == ["rcc"]
@@ -132,7 +132,7 @@ test "a call that's lost in a short fault is made again, however long the run ha
   scenario = Scenario {
     ..with_groups(["x."]),
     faults: [cut(each<Link>(:from(:broker), :to(:broker)), at, 10s)],
-    releases: [Release { group: 0, message: 0, at }],
+    commands: [Command { action: :release, group: 0, message: 0, at }],
   }
 
   expect outcome(scenario, at + 10s) == ["r."]
@@ -145,7 +145,7 @@ test "a sleeping worker that misses its loan is called again" {
     workers: ["a"],
     policy: Policy { crashes_to_blame: 1 },
     faults: [cut(:from(:broker), 24h + 1010ms, 1s)],  // This spares the call, but not the lease.
-    releases: [Release { group: 0, message: 0, at: 24h }],
+    commands: [Command { action: :release, group: 0, message: 0, at: 24h }],
   }
 
   expect outcome(scenario, 24h + 4s) == ["r."]
@@ -159,7 +159,7 @@ test "two sleeping workers that missed a loan are called, so that they don't hol
     workers: ["a", "b"],
     policy: Policy { crashes_to_blame: 1, restart: 10m },
     faults: [24h + 1010ms, 24h + 5030ms].map(start => cut(:from(:broker), start, 1s)),
-    releases: [Release { group: 0, message: 0, at: 24h }],
+    commands: [Command { action: :release, group: 0, message: 0, at: 24h }],
   }
 
   expect outcome(scenario, 24h + 8s) == ["r."]
@@ -170,4 +170,11 @@ test "a repair spares a batch that starts at or after it, and none that started 
   at = each(20ms, 20001us)  // The first batch starts at 20ms.
   seen = events_of(Scenario { ..with_groups([".x"]), repairs: Map.of_pairs([((0, 1), at)]) })
   expect seen.count(((_, event)) => event is :poisoned(_, _, _)) == if at == 20ms { 0 } else { 1 }
+}
+
+test "of a release and a retry at the same time, the first in the script is accepted" {
+  (first, second, expected) =
+    each<(Action, Action, Str)>((:release, :retry, "rc"), (:retry, :release, "!."))
+  commands = [first, second].map(action => Command { action, group: 0, message: 0, at: 1m })
+  expect outcome(Scenario { ..with_groups(["x."]), commands }) == [expected]
 }

@@ -33,8 +33,8 @@ fn describe(scenario: Scenario, event: Event) -> (Node?, Text) {
     :retried(group, message) =>
       (:broker, "retries {scenario.label(group, message)} for the operator")
     :refused(refusal) => {
-      subject = scenario.label(refusal.release.group, refusal.release.message)
-      (:broker, "doesn't release {subject}: {refusal.reason.message}")
+      subject = scenario.label(refusal.command.group, refusal.command.message)
+      (:broker, "doesn't {refusal.command.action.name} {subject}: {refusal.reason.message}")
     }
     :started(id, batch) => (:worker(id), "starts {label(scenario, batch)}")
     :finished(id, batch) => (:worker(id), "finishes {label(scenario, batch)}")

@@ -6,7 +6,7 @@ import ./draws
 import ./events { Event }
 import ./network { Fault, Link, Node, year }
 import ./protocol { GroupId, WorkerId }
-import ./scenario { Release, Scenario }
+import ./scenario { Command, Scenario }
 
 const stop = 1000 * year
 
@@ -24,13 +24,15 @@ fn any_quiet_scenario(edit rng: Rng) -> Scenario {
   bursts = [0s, 1h, 24h, year, 900 * year].map(limit => draws.any_time(edit rng, limit))
   for edit crash in scenario.crashes { crash.at += bursts[rng.below(bursts.size)] }
   for edit fault in scenario.faults { fault.start += bursts[rng.below(bursts.size)] }
-  scenario.releases.clear()
+  scenario.commands.clear()
   for group, customer in scenario.customers {
     for message, it in customer.messages {
       if not it.is_fatal { continue }
       for burst in bursts {
         at = burst + draws.any_time(edit rng, 20s)
-        if rng.below(3) > 0 { scenario.releases.push(Release { group, message, at }) }
+        if rng.below(3) > 0 {
+          scenario.commands.push(Command { action: :release, group, message, at })
+        }
       }
     }
   }
@@ -191,7 +193,7 @@ test "a lossy spell at each release holds nothing up for long" (seed: u32) {
   var scenario = Scenario { ..any_quiet_scenario(edit rng), faults: [], crashes: [] }
   lease = scenario.policy.lease
   scenario.policy.restart = draws.any_time(edit rng, lease * 1000)
-  for release in scenario.releases {
+  for release in scenario.commands {
     link: Link = :from(:broker)
     scenario.faults.push(Fault { trouble: :drop(50), link, start: release.at, length: lease * 5 })
   }
