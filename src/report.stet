@@ -72,11 +72,8 @@ pub fn describe(scenario: Scenario, ending: Ending) -> Text {
 fn headline(scenario: Scenario, ending: Ending) -> Text {
   messages = scenario.customers.sum(customer => customer.messages.size).with_noun("message")
   subject = "{messages} in {scenario.customers.size.with_noun("group")}"
+  if ending.is_stuck { return "{subject}, stuck for good with work still to do." }
   if ending.broker.is_at_rest() { return "{subject}, after {ending.at}." }
-  if ending.at == simulation.end_of_time {
-    return "{subject}, stuck for good with work still to do."
-  }
-
   "{subject}, stopped at {ending.at} with work still to do."
 }
 

@@ -16,8 +16,9 @@ pub data Scenario {
   workers: List<Text> = ["w1", "w2", "w3"],
   customers: List<Customer> = [],  // Each customer's messages are one group.
   policy: Policy = Policy {},
-  work: Span = 100ms,    // How long a worker takes over each message.
-  latency: Span = 10ms,  // How long a packet takes on a healthy network.
+  work: Span = 100ms,                 // How long a worker takes over each message.
+  latency: Span = 10ms,               // How long a packet takes on a healthy network.
+  standing_retries: List<Span> = [],  // The wait before each of a message's unasked retries.
   crashes: List<Crash> = [],
   faults: List<Fault> = [],
   commands: List<Command> = [],                 // In the script's order.

@@ -56,8 +56,10 @@ fn Reader.declare(edit self, words: [Str]) {
     ["work", span] => @scenario.work = parse_span(span)
     ["restart", span] => @scenario.policy.restart = parse_span(span)
     ["latency", span] => @scenario.latency = parse_span(span)
+    ["retries", _, ..] => @scenario.standing_retries = words[1..].map(word => parse_span(word))
     ["group"] => fail mistake("expected `group CUSTOMER MESSAGE...`")
     ["workers"] => fail mistake("expected `workers NAME...`")
+    ["retries"] => fail mistake("expected `retries TIME...`")
     ["batch" | "blame", ..] => fail mistake("expected `{words[0]} NUMBER`")
     ["lease" | "work" | "restart" | "latency", ..] => fail mistake("expected `{words[0]} TIME`")
     else => fail mistake("`{words[0]}` isn't `group`, `at` or a setting")

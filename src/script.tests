@@ -21,6 +21,7 @@ const everything: Str = """
   work 0s
   restart 1m30s
   latency 5ms
+  retries 1m 0s 1h
   group ann #1 #2!
   group zoë
   group ann #3
@@ -43,6 +44,7 @@ test "every kind of line is read" {
     policy: Policy { batch_size: 8, crashes_to_blame: 1, lease: 2s, restart: 90s },
     work: 0s,
     latency: 5ms,
+    standing_retries: [1m, 0s, 1h],
     crashes: [
       Crash { node: :worker(1), at: 2s, downtime: 500ms },
       Crash { node: :broker, at: 9s, downtime: none },
@@ -73,6 +75,8 @@ test problem_with {
   "batch 0"                      => "1: `0` isn't a number from 1 to 4294967296"
   "blame"                        => "1: expected `blame NUMBER`"
   "work 1s\nwork 2s"             => "2: `work` is set twice"
+  "retries"                      => "1: expected `retries TIME...`"
+  "retries 1s\nretries 2s"       => "2: `retries` is set twice"
   "workers a b a"                => "1: two workers have the same name"
   "workers a broker"             => "1: a worker can't be named broker"
   "group a m\ngroup a m!"        => "2: a has two messages named m"

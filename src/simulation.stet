@@ -5,9 +5,10 @@ import ./events { Event, Refusal }
 import ./network { Network, Node, year }
 import ./protocol { Batch, GroupId, Reply, Report, WorkerId }
 import ./scenario { Action, Command, Crash, Scenario }
+import ./standing { StandingOrders }
 import ./worker { Worker }
 
-// This is long after any time that a script can name. Only a run that's stuck gets here.
+// This is long after any time that a script can name. A run that gets here counts as stuck.
 pub const end_of_time = 10_000 * year
 
 type Step =
@@ -15,6 +16,8 @@ type Step =
   | crash(Crash)
   | repair(GroupId, message: Size)
   | command(Command)
+  | retry_falls_due(GroupId)
+  | make_standing_retries
   | deliver_report(Report)
   | deliver_reply(WorkerId, Reply)
   | wake_broker
@@ -36,12 +39,15 @@ type Simulation {
   alarms: Map<Node, Duration> = Map(),      // When each node was last set to wake.
   down_until: Map<Node, Duration> = Map(),  // It only has the nodes that are down.
   actions_left: Int,                        // The operator's, in the script.
-  log: List<Event> = [],                    // The events of the current step.
+  standing: StandingOrders,
+  fallen_due: List<GroupId> = [],  // Their standing retries wait here while the broker is down.
+  log: List<Event> = [],           // The events of the current step.
 }
 
 // How a run ended. The broker's records say what became of each message.
 pub data Ending {
   at: Duration,
+  is_stuck: Bool,
   broker: Broker,
   refusals: List<Refusal>,
   retries: Map<(GroupId, Size), Int>,  // How many times each of these messages was retried.
@@ -63,6 +69,7 @@ pub fn run<E>(
     workers: List.filled_by(scenario.workers.size, id => Worker.new(id, scenario.heartbeat())),
     network: Network.new(scenario.latency, scenario.faults, seed),
     actions_left: scenario.repairs.size + scenario.commands.size,
+    standing: StandingOrders.new(scenario.standing_retries),
   }
 
   for crash in scenario.crashes { world.plan(crash.at, :crash(crash)) }
@@ -71,14 +78,18 @@ pub fn run<E>(
   for id in 0..scenario.workers.size { world.plan(0s, :wake_worker(id)) }
 
   var refusals = List<Refusal>(), retries = Map<(GroupId, Size), Int>()
-  while world.actions_left > 0 or not world.broker.is_at_rest() {
+  while world.actions_left > 0
+      or world.standing.has_retry_to_come()
+      or not world.broker.is_at_rest() {
     next = world.agenda.pop(is_earlier) else panic("each worker is due to wake or to restart")
     if next.at > stop {
-      return Ending { at: stop, broker: take world.broker, refusals, retries }
+      is_stuck = stop == end_of_time
+      return Ending { at: stop, is_stuck, broker: take world.broker, refusals, retries }
     }
 
     world.now = next.at
     world.perform(next.step)
+    world.plan_standing_retries()
     for event in world.log {
       if event is :refused(refusal) { refusals.push(refusal) }
       if event is :retried(group, message) { retries.increment((group, message)) }
@@ -88,7 +99,7 @@ pub fn run<E>(
     world.log.clear()
   }
 
-  Ending { at: world.now, broker: take world.broker, refusals, retries }
+  Ending { at: world.now, is_stuck: false, broker: take world.broker, refusals, retries }
 }
 
 // Steps at the same time happen in the order they were planned, except that restarts come first, so
@@ -113,6 +124,11 @@ fn Simulation.perform(edit self, step: Step) {
       @log.push(:repaired(group, message))
     }
     :command(command) => @command(command)
+    :retry_falls_due(group) => {
+      @fallen_due.push(group)
+      @make_standing_retries()
+    }
+    :make_standing_retries => @make_standing_retries()
     :deliver_report(report) => if @is_up(:broker) { @deliver_report(report) }
     :deliver_reply(id, reply) => if @is_up(:worker(id)) { @deliver_reply(id, reply) }
     :wake_broker => if @is_up(:broker) and @alarms.get(:broker) == @now { @wake_broker() }
@@ -140,6 +156,9 @@ fn Simulation.restart(edit self, node: Node) {
     :broker => {
       @broker.restart(@now)
       @wake_broker()
+
+      // This is a step of its own, so that what's scripted for this moment goes first.
+      @plan(@now, :make_standing_retries)
     }
     :worker(id) => {
       @workers[id].restart(@now)
@@ -153,8 +172,29 @@ fn Simulation.command(edit self, command: Command) {
   @actions_left -= 1
   if not @is_up(:broker) {
     @log.push(:refused(Refusal { command, reason: :broker_down }))
-  } else if not @tell_broker(command.action, command.group, command.message) {
+  } else if @tell_broker(command.action, command.group, command.message) {
+    @standing.cancel(command.group)
+  } else {
     @log.push(:refused(Refusal { command, reason: :not_set_aside }))
+  }
+}
+
+// The operator sees each message that the current step has set aside.
+fn Simulation.plan_standing_retries(edit self) {
+  for index in 0..@log.size {
+    :set_aside(group, message) = @log[index] else continue
+    at = @standing.note_set_aside(group, message, @now) else continue
+    @plan(at, :retry_falls_due(group))
+  }
+}
+
+fn Simulation.make_standing_retries(edit self) {
+  if not @is_up(:broker) { return }
+  for group in replace(edit @fallen_due, []) {
+    message = @standing.take_due(group, @now) else continue  // It was canceled.
+    if not @tell_broker(:retry, group, message) {
+      panic("only a command lifts a set-aside message, and that cancels its standing retry")
+    }
   }
 }
 

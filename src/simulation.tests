@@ -178,3 +178,47 @@ test "of a release and a retry at the same time, the first in the script is acce
   commands = [first, second].map(action => Command { action, group: 0, message: 0, at: 1m })
   expect outcome(Scenario { ..with_groups(["x."]), commands }) == [expected]
 }
+
+// One worker has one fatal message, which is first set aside at 5.13s, and so is due at 65.13s.
+fn with_standing_retry() -> Scenario {
+  Scenario {
+    ..with_groups(["x"]),
+    workers: ["a"],
+    policy: Policy { crashes_to_blame: 1 },
+    standing_retries: [1m],
+  }
+}
+
+test "a scripted release goes before a standing retry, even one that waited for the broker" {
+  (at, downtime) = each((1m, 0s), (65130ms, 0s), (2m, 90s))
+  scenario = Scenario {
+    ..with_standing_retry(),
+    crashes: [Crash { node: :broker, at: 30s, downtime }],
+    commands: [Command { action: :release, group: 0, message: 0, at }],
+  }
+
+  ending = run(scenario, 1, 1h, (_, _) => {})
+  expect ending.at == at and ending.retries.is_empty() and ending.refusals.is_empty()
+}
+
+test "a scripted retry puts off the standing one, and doesn't use it up" {
+  commands = [Command { action: :retry, group: 0, message: 0, at: each(30s, 65130ms) }]
+  seen = events_of(Scenario { ..with_standing_retry(), commands })
+  set_aside = seen.filter(((_, event)) => event is :set_aside(_, _)).map(it => it.0)
+  retried = seen.filter(((_, event)) => event is :retried(_, _)).map(it => it.0)
+  expect set_aside.size == 3 and set_aside[0] == 5130ms
+  expect retried == [commands[0].at, set_aside[1] + 1m]
+}
+
+test "standing retries that waited for the broker are made in the order that they fell due" {
+  // The second crash comes just as the broker is back from the first.
+  crashes = [30s, 2m].map(at => Crash { node: :broker, at, downtime: 90s })
+  seen = events_of(Scenario {
+    ..with_standing_retry(),
+    customers: with_groups([".x", "x"]).customers,
+    crashes,
+  })
+
+  expect seen.filter(((_, event)) => event is :retried(_, _))
+    == [(210s, :retried(1, 0)), (210s, :retried(0, 1))]
+}
