@@ -4,6 +4,7 @@ import random
 import ./draws { any_scenario }
 import ./events { Event }
 import ./network { Node }
+import ./operator { Operator }
 import ./printed { Entry }
 import ./protocol { Batch, GroupId, WorkerId }
 import ./report
@@ -37,7 +38,11 @@ type Auditor {
   heard: List<(GroupId, Int, WorkerId)> = [],  // The lone crashes that the broker has learned of.
   released: Set<(GroupId, Int)> = Set(),
   repaired: Set<(GroupId, Int)> = Set(),
-  refusals: List<Text> = [],
+  retries: Map<(GroupId, Int), Int> = Map(),
+  loans: Set<Batch> = Set(),      // Those that each group has had since its last retry.
+  cleared: Set<GroupId> = Set(),  // The groups whose last batch completed a retried message.
+  refused_releases: List<Text> = [],
+  refused_retries: List<Text> = [],
 }
 
 fn Auditor.is_fatal(self, group: GroupId, message: Int) -> Bool {
@@ -120,6 +125,14 @@ fn Auditor.see(edit self, now: Duration, event: Event) {
   }
 
   match event {
+    :lent(_, batch) => {
+      @loans.add(batch)
+      if @retries.has((batch.group, batch.first)) { expect batch.size == 1 }
+      if @cleared.swap_remove(batch.group) {
+        left = @scenario.customers[batch.group].messages.size - batch.first
+        expect batch.size == min(left, @scenario.policy.batch_size)
+      }
+    }
     :started(worker, batch) => {
       @expect_at_front(batch)
       expect @running.all((_, other) => other.group != batch.group)
@@ -145,10 +158,11 @@ fn Auditor.see(edit self, now: Duration, event: Event) {
       for offset in 0..batch.size { expect not @is_fatal_in(batch, batch.first + offset) }
       @next[batch.group] += batch.size
       @completed += batch.size
+      if @retries.has((batch.group, batch.first)) { @cleared.add(batch.group) }
     }
     :witnessed(worker, batch) => {
       crash = (batch.group, batch.first, worker)
-      expect @lone_crashes.has(crash) and not @heard.has(crash)
+      expect @loans.has(batch) and @lone_crashes.has(crash) and not @heard.has(crash)
       @heard.push(crash)
     }
     :set_aside(group, message) => {
@@ -164,14 +178,22 @@ fn Auditor.see(edit self, now: Duration, event: Event) {
       @released.add((group, message))
       @next[group] += 1
     }
+    :retried(group, message) => {
+      expect @set_aside.swap_remove((group, message))
+      @retries.increment((group, message))
+      @loans.retain(batch => batch.group != group)
+      @lone_crashes.retain(((id, position, _)) => (id, position) != (group, message))
+      @heard.retain(((id, position, _)) => (id, position) != (group, message))
+    }
     :repaired(group, message) =>
       expect @scenario.repairs.get((group, message)) == now and @repaired.add((group, message))
     :refused(refusal) => {
-      Command { action: _, group, message, at } = refusal.command
+      Command { action, group, message, at } = refusal.command
       expect refusal.reason is :broker_down or not @set_aside.has((group, message))
       reason = if @down.has(:broker) { "the broker was down" } else { "it wasn't set aside" }
       expect at == now
-      @refusals.push("{@label(group, message)} at {now}: {reason}")
+      row = "{@label(group, message)} at {now}: {reason}"
+      if action is :release { @refused_releases.push(row) } else { @refused_retries.push(row) }
     }
     else => {}
   }
@@ -203,20 +225,28 @@ fn Auditor.entry(self, group: GroupId, message: Int) -> Entry {
   }
 }
 
+fn Auditor.retry_row(self, group: GroupId, message: Int) -> Text? {
+  count = try @retries.get((group, message))
+  state = @entry(group, message).section.lower_ascii().replace(" by the operator", "")
+  "{@label(group, message)}: {count} {if count == 1 { "retry" } else { "retries" }}, {state}"
+}
+
 // The report lists every message once, in the right section, and nothing else.
 fn Auditor.expect_report(self, text: Str, ended_at: Duration) {
   shown = printed.read_report(text)
-  var total = 0, has_work_left = false
+  var total = 0, has_work_left = false, retried = List<Text>()
   for group, customer in @scenario.customers {
     for message in 0..customer.messages.size {
       expect shown.messages.get(@label(group, message)) == @entry(group, message)
+      if @retry_row(group, message) is some(row) { retried.push(row) }
     }
 
     total += customer.messages.size
     if not @is_at_rest(group) { has_work_left = true }
   }
 
-  expect shown.messages.size == total and shown.refusals == @refusals
+  expect shown.messages.size == total and shown.retried == retried
+  expect shown.refused_releases == @refused_releases and shown.refused_retries == @refused_retries
 
   subject = "{total.with_noun("message")} in {@scenario.customers.size.with_noun("group")}"
   end = if has_work_left {
@@ -238,8 +268,9 @@ fn Auditor.expect_books_agree(self, ending: Ending) {
     ending.broker.groups.sum(it => it.history.count(passed => passed.fate is :completed(_)))
   expect recorded == @completed
 
-  // Each release that was due was either carried out or refused.
-  expect @released.size + @refusals.size == @scenario.commands.count(it => it.at <= ending.at)
+  // Each release that was due was either carried out or refused, and each repair was made.
+  releases = @scenario.commands.count(it => it.action is :release and it.at <= ending.at)
+  expect @released.size + @refused_releases.size == releases
   expect @repaired.size == @scenario.repairs.count((_, at) => at <= ending.at)
 }
 
@@ -267,11 +298,18 @@ pub data Run { events: List<(Duration, Event)>, report: Text }
 // Runs a scenario, and checks each event and then the report.
 pub fn audit(scenario: Scenario, seed: Int, stop: Duration = long_enough) -> Run {
   var auditor = Auditor { scenario, next: List.filled(scenario.customers.size, 0) }
-  var events = List<(Duration, Event)>()
+  var operator = Operator.new(scenario), events = List<(Duration, Event)>()
   ending = simulation.run(scenario, seed, stop, (now, event) => {
     auditor.see(now, event)
+    operator.see(now, event)
     events.push((now, event))
   })
+
+  // A run goes on while the operator has something to do, and ends with the last thing that
+  // happens.
+  has_more = operator.expect_done_by(ending.at) or auditor.repaired.size < scenario.repairs.size
+  if has_more { expect ending.at == stop }
+  if not has_more and ending.broker.is_at_rest() { expect ending.at == (events.last()?.0 else 0s) }
 
   expect ending.at <= stop
   if stop == long_enough { auditor.expect_all_done(ending.at) }

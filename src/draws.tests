@@ -1,6 +1,6 @@
 // Draws random scenarios for the other tests, and writes them out as scripts.
 import random { Rng }
-import ./network { Fault, Link, Node, Trouble }
+import ./network { Fault, Link, Node, Span, Trouble }
 import ./protocol { Policy }
 import ./scenario { Command, Crash, Customer, Message, Scenario }
 
@@ -45,6 +45,32 @@ fn add_repairs(edit rng: Rng, edit scenario: Scenario) {
       }
     }
   }
+}
+
+// Often 0s, so that a message is retried while its workers are still down or unheard.
+pub fn any_waits(edit rng: Rng, limit: Duration) -> List<Span> {
+  var waits = List<Span>()
+  for _ in 0..rng.below(4) { waits.push(rng.below(2) * any_time(edit rng, limit)) }
+  waits
+}
+
+// Some come at the same time as another command, or just as a node is back from a crash.
+fn add_retries(edit rng: Rng, edit scenario: Scenario) {
+  scenario.standing_retries = any_waits(edit rng, 20s)
+  ties = scenario.commands.map(it => it.at + 0s)
+    + scenario.crashes.map(it => it.at + (it.downtime else 0s))
+  for group, customer in scenario.customers {
+    for message, it in customer.messages {
+      if not it.is_fatal and rng.below(4) > 0 { continue }
+      for _ in 0..rng.below(4) {
+        var at = any_time(edit rng, 1m)
+        if rng.below(3) == 0 and rng.choice(ties) is some(tie) { at = tie }
+        scenario.commands.push(Command { action: :retry, group, message, at })
+      }
+    }
+  }
+
+  rng.shuffle(edit scenario.commands)
 }
 
 pub fn any_scenario(edit rng: Rng, most_crashes: Int, deaths: Int = 0) -> Scenario {
@@ -97,6 +123,7 @@ pub fn any_scenario(edit rng: Rng, most_crashes: Int, deaths: Int = 0) -> Scenar
   }
 
   if rng.below(2) == 0 { add_repairs(edit rng, edit scenario) }
+  if rng.below(2) == 0 { add_retries(edit rng, edit scenario) }
   scenario
 }
 
@@ -169,6 +196,10 @@ pub fn script_of(scenario: Scenario) -> Text {
     "restart {written(scenario.policy.restart)}",
     "latency {written(scenario.latency)}",
   ]
+
+  if not scenario.standing_retries.is_empty() {
+    lines.push("retries {scenario.standing_retries.map(wait => written(wait)).join(" ")}")
+  }
 
   for customer in scenario.customers {
     words = customer.messages.map(it => "{it.name}{if it.is_fatal { "!" } else { "" }}")

@@ -62,8 +62,8 @@ fn expect_turns(scenario: Scenario, run: Run) {
         witnesses[batch.group].clear()
         waits[batch.group] = Wait { since: now }
       }
-      :released(group, _) => {
-        left[group] -= 1
+      :released(group, _) | :retried(group, _) => {
+        if event is :released(_, _) { left[group] -= 1 }
         witnesses[group].clear()
         set_aside.swap_remove(group)
         if not held_back.has(group) { waits[group] = Wait { since: now } }
@@ -102,7 +102,8 @@ data Toll {
 
 // Once the faults are over, only a batch with a fatal message fails. Each crash halves the batch
 // until that message is alone, and then it crashes each worker once. Any more crashes are retries,
-// after waits that start at four leases and double until a new worker takes it.
+// after waits that start at four leases and double until a new worker takes it. An operator's
+// retry starts the count again.
 fn expect_few_crashes(scenario: Scenario, run: Run) {
   calm = calm_from(scenario)
   var loans = Set<Batch>(), poisoned = Set<Batch>(), tolls = Map<(GroupId, Int), Toll>()
@@ -111,6 +112,7 @@ fn expect_few_crashes(scenario: Scenario, run: Run) {
       :lent(_, batch) => if now >= calm { loans.add(batch) }
       :returned(_, batch) | :reclaimed(_, batch) =>
         expect poisoned.has(batch) or not loans.has(batch)
+      :retried(group, message) => _ = tolls.swap_remove((group, message))
       :poisoned(worker, batch, message) if loans.has(batch) => {
         poisoned.add(batch)
         edit toll = tolls.get_or_insert((batch.group, message), Toll { first_at: now })

@@ -36,6 +36,15 @@ test "one fatal message never has more than two workers down, whatever the fault
   }
 }
 
+test "nor does one that's retried as soon as it's set aside, again and again" (seed: u32) {
+  var rng = random.new(seed)
+  for _ in 0..3 {
+    var scenario = with_slow_restarts(edit rng)
+    scenario.standing_retries.grow_to(6, 0s)
+    expect_two_down_at_most(scenario, audit.audit(scenario, seed))
+  }
+}
+
 // A reclaim. `up_at` is the first time from then on that its worker was up.
 data Loss { batch: Batch, written_off_at: Duration, up_at: Duration? }
 

@@ -7,7 +7,13 @@ pub data Entry { section: Text, detail: Text = "" }
 pub data Printed {
   headline: Text,
   messages: Map<Text, Entry> = Map(),  // By customer and name, as in "alice a3".
-  refusals: List<Text> = [],
+  retried: List<Text> = [],
+  refused_releases: List<Text> = [],
+  refused_retries: List<Text> = [],
+}
+
+fn Printed.size(self) -> Int {
+  @messages.size + @retried.size + @refused_releases.size + @refused_retries.size
 }
 
 fn Printed.add(edit self, label: Str, take entry: Entry) {
@@ -16,7 +22,9 @@ fn Printed.add(edit self, label: Str, take entry: Entry) {
 }
 
 fn Printed.read_line(edit self, section: Str, line: Str) {
-  if section == "Releases that were refused" { return @refusals.push(line) }
+  if section == "Releases that were refused" { return @refused_releases.push(line) }
+  if section == "Retries that were refused" { return @refused_retries.push(line) }
+  if section == "Retried by the operator" { return @retried.push(line) }
 
   (subject, some(rest)) = line.cut_text(": ") else panic("a line has no colon")
   if section is "Set aside" | "Released by the operator" {
@@ -38,9 +46,9 @@ pub fn read_report(report: Str) -> Printed {
     (title, some(total)) = lines[0].cut_text(": ") else panic("a heading has no total")
     expect titles.add(title)
 
-    listed_before = printed.messages.size + printed.refusals.size
+    listed_before = printed.size()
     for line in lines[1..] { printed.read_line(title, line.trim()) }
-    expect total == (printed.messages.size + printed.refusals.size - listed_before).with_commas()
+    expect total == (printed.size() - listed_before).with_commas()
   }
 
   expect titles.has("Completed") and titles.has("Set aside")

@@ -24,13 +24,21 @@ fn any_quiet_scenario(edit rng: Rng) -> Scenario {
   bursts = [0s, 1h, 24h, year, 900 * year].map(limit => draws.any_time(edit rng, limit))
   for edit crash in scenario.crashes { crash.at += bursts[rng.below(bursts.size)] }
   for edit fault in scenario.faults { fault.start += bursts[rng.below(bursts.size)] }
+  for _, edit at in scenario.repairs { at += bursts[rng.below(bursts.size)] }
+  has_retries = rng.below(2) == 0
+  if has_retries {
+    scenario.standing_retries = draws.any_waits(edit rng, bursts[rng.below(bursts.size)])
+  }
+
   scenario.commands.clear()
   for group, customer in scenario.customers {
     for message, it in customer.messages {
       if not it.is_fatal { continue }
       for burst in bursts {
         at = burst + draws.any_time(edit rng, 20s)
-        if rng.below(3) > 0 {
+        if has_retries and rng.below(2) == 0 {
+          scenario.commands.push(Command { action: :retry, group, message, at })
+        } else if rng.below(3) > 0 {
           scenario.commands.push(Command { action: :release, group, message, at })
         }
       }
@@ -105,6 +113,7 @@ fn Queue.see(edit self, event: Event) {
     }
     :returned(worker, _) | :reclaimed(worker, _) => _ = @loans.swap_remove(worker)
     :released(group, _) => @pass(group, 1)
+    :retried(group, _) => @pass(group, 0)
     :witnessed(worker, batch) => _ = @witnesses.add((batch.group, worker))
     :set_aside(group, _) => _ = @set_aside.add(group)
     :held_back(batch, one, other) => @held_back[batch.group] = [one, other]
@@ -188,14 +197,14 @@ test "one idle worker with a healthy link is enough, and a fault is soon got ove
   }
 }
 
-test "a lossy spell at each release holds nothing up for long" (seed: u32) {
+test "a lossy spell at each release or retry holds nothing up for long" (seed: u32) {
   var rng = random.new(seed)
   var scenario = Scenario { ..any_quiet_scenario(edit rng), faults: [], crashes: [] }
   lease = scenario.policy.lease
   scenario.policy.restart = draws.any_time(edit rng, lease * 1000)
-  for release in scenario.commands {
+  for command in scenario.commands {
     link: Link = :from(:broker)
-    scenario.faults.push(Fault { trouble: :drop(50), link, start: release.at, length: lease * 5 })
+    scenario.faults.push(Fault { trouble: :drop(50), link, start: command.at, length: lease * 5 })
   }
 
   expect_no_idle_waits(scenario, audit.audit(scenario, seed, stop))
