@@ -22,7 +22,7 @@ pub type Broker {
   line: Deque<Turn>,
   is_in_line: List<Bool>,                    // For each group.
   patience: Map<GroupId, Duration> = Map(),  // For the groups that were last lent to a witness.
-  last_loan: LoanId = 0,
+  pub readonly last_loan: LoanId = 0,
 
   // The groups that are held back, with the time when that ends at the latest. They aren't in line.
   holds: Map<GroupId, Duration> = Map(),
@@ -106,6 +106,15 @@ pub type Broker {
     every worker: WorkerId {
       @leases.get(worker)?.batch == (old @leases).get(worker)?.batch
     }
+  }
+
+  // Loans are numbered in order, so a group's `retried_after` parts those from before its last
+  // retry from those since.
+  claim every method { @last_loan >= old @last_loan }
+  claim every _, lease in @leases { lease.batch.loan <= @last_loan }
+  claim every group in @groups { group.retried_after <= @last_loan }
+  claim every method except [retry] {
+    every id in 0..@groups.size { @groups[id].retried_after == (old @groups)[id].retried_after }
   }
 
   // Only a worker's report leads to a loan.
@@ -248,6 +257,7 @@ pub fn Broker.receive(edit self, report: Report, now: Duration, edit log: List<E
         and heard_of >= (old self).last_lent_to(id)
         and lease.deadline == now + @policy.lease
         and lease.batch.loan == @last_lent_to(id)
+        and lease.batch.loan > old @last_loan
     } else {
       @last_lent_to(id) == (old self).last_lent_to(id)
     }
@@ -637,6 +647,8 @@ pub fn Broker.retry(
   claim result == ((old @groups)[id].is_set_aside() and (old @groups)[id].next() == message)
   claim if not result { @groups == old @groups }
   claim @groups[id].history == (old @groups)[id].history
+  claim @groups[id].missing == (old @groups)[id].missing
+  claim if result { not @groups[id].is_set_aside() and @groups[id].suspects == 1 }
   claim if result {
     @groups[id].witnesses.is_empty() and @groups[id].retried_after == @last_loan
   }

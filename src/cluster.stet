@@ -66,7 +66,20 @@ pub type Cluster {
     }
   }
 
-  // One message never has three workers down at once.
+  // And that was in a batch that was lent since the message's last retry, which `retry` marks.
+  claim every id, group in @broker.groups {
+    every worker in group.witnesses {
+      held_alone_after(@crashed, worker, id, group.next(), group.retried_after)
+    }
+  }
+
+  claim every method {
+    every id, group in (old @broker).groups {
+      @broker.groups[id].retried_after >= group.retried_after
+    }
+  }
+
+  // One message never has three workers down at once, however often it's retried.
   claim every one, first in @poisoned {
     every two, second in @poisoned {
       every three, third in @poisoned {
@@ -132,6 +145,11 @@ pub type Cluster {
     if @poisoned.get(report.worker) is some(it) { report.sent_at <= it.at }
   }
 
+  // No reply names a loan that the broker has yet to make.
+  claim every sent in @replies {
+    if sent.reply is :lease(batch, _) { batch.loan <= @broker.last_loan }
+  }
+
   // A renewal or a restart never brings a deadline forward.
   claim every _, lease in @broker.leases { lease.deadline <= @now + @broker.policy.lease }
 
@@ -156,6 +174,22 @@ spec fn held_alone(attempts: [Attempt], worker: Int, group: Int, message: Int) -
       and it.batch.group == group
       and it.batch.first == message
       and it.batch.size == 1
+  }
+}
+
+spec fn held_alone_after(
+  attempts: [Attempt],
+  worker: Int,
+  group: Int,
+  message: Int,
+  loan: Int,
+) -> Bool {
+  any it in attempts {
+    it.worker == worker
+      and it.batch.group == group
+      and it.batch.first == message
+      and it.batch.size == 1
+      and it.batch.loan > loan
   }
 }
 
@@ -284,5 +318,12 @@ pub fn Cluster.release(edit self, group: GroupId, message: Size, edit log: List<
 }
 
 pub fn Cluster.retry(edit self, group: GroupId, message: Size, edit log: List<Event>) -> Bool {
+  // No batch that a worker has been granted so far can count against the message again.
+  claim if result {
+    every sent in @replies {
+      if sent.reply is :lease(batch, _) { batch.loan <= @broker.groups[group].retried_after }
+    }
+  }
+
   @broker.retry(group, message, @now, edit log)
 }
