@@ -222,3 +222,14 @@ test "standing retries that waited for the broker are made in the order that the
   expect seen.filter(((_, event)) => event is :retried(_, _))
     == [(210s, :retried(1, 0)), (210s, :retried(0, 1))]
 }
+
+test "standing retries go on for thousands of years, but not past the end of time" {
+  count = each(9, 10)
+  scenario = Scenario {
+    ..with_standing_retry(),
+    standing_retries: List.filled(count, 1000 * network.year),
+  }
+
+  ending = run(scenario, 1, end_of_time, (_, _) => {})
+  expect ending.retries[(0, 0)] == 9 and ending.is_stuck == (count == 10)
+}

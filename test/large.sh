@@ -47,3 +47,18 @@ healthy=$(seq -s ' ' 1 100)
 # Thousands of messages are held back at once.
 { echo "workers $(seq -s ' ' 1 10000)"; echo 'restart 10m'; groups 3000 'a b x! c'; } |
   expect_lines 'Completed: 6,000' 'Set aside: 3,000'
+
+# Every message uses up its standing retries, and the first of each waits for the broker.
+{ echo 'retries 100d 0s 1h'; echo 'at 50d crash broker for 100d'; groups 100000 'm!'; } |
+  expect_lines 'Set aside: 100,000' 'Retried by the operator: 100,000' '  g99999 m: 3 retries, set aside'
+
+# Every message is repaired and retried by the script, which cancels its standing retry.
+{
+  echo 'retries 1y'
+  groups 100000 'a m! z'
+  awk 'BEGIN { for (g = 0; g < 100000; g++) print "at 100d repair g" g " m\nat 100d retry g" g " m" }'
+} | expect_lines 'Completed: 300,000' 'Retried by the operator: 100,000' '  g99999 m: 1 retry, completed'
+
+# One message has a very long list.
+{ echo "retries $(seq -s ' ' -f '%gus' 1 100000)"; echo 'group g x!'; } |
+  expect_lines '  g x: 100,000 retries, set aside'
