@@ -41,6 +41,8 @@ Lines may come in any order. A line that starts with `#` is a comment, and so is
 | `at 2s duplicate 30% w1 for 5s` | Delivers some of them twice. |
 | `at 2s delay 800ms w1 for 5s` | Holds each for up to that long, which also reorders them. |
 | `at 1m release alice a2` | The operator lets alice's group go on past a2, if it's set aside by then. |
+| `at 5m repair alice a2` | The operator fixes a fatal message, which is harmless in every batch that starts from then on. The broker isn't told. |
+| `at 6m retry alice a2` | The operator has a2 tried again, alone and with a clean record, if it's set aside by then. |
 
 For a network fault in one direction, write `from w1` or `to w1`. Naming the `broker` covers the whole network.
 
@@ -54,27 +56,33 @@ For a network fault in one direction, write `from w1` or `to w1`. Naming the `br
 | `restart 5s` | How long a worker is down after a fatal message. The broker knows this. |
 | `latency 10ms` | How long a packet takes. |
 
+The setting `retries 1m 10m 1h` gives the operator standing orders, and without it there are none. Every message is then retried unasked: 1m after it's set aside, 10m after it's set aside again, and so on until the list is used up. A scripted retry or release that comes first cancels the one that was due.
+
+    printf 'retries 1m 10m\ngroup ann a b! c\nat 5m repair ann b\n' | tmp/poison
+
+The report counts each message's retries, and says how it ended up. A set-aside or released message names only the workers since its last retry, and is marked `(now repaired)` if it has been.
+
 ## How it works
 The **broker** (src/broker.stet and src/group.stet) lends the front of a group to one worker at a time, and the groups take turns. If the worker goes silent or doesn't finish, it takes the batch back and lends half of it. A **worker** (src/worker.stet) keeps reporting to renew its lease, and stops if that runs out. It saves which batch it holds, so after a crash it can say what it had, though not which message was to blame. Only those reports count against a message.
 
 A worker whose batch was reclaimed is *missing with* those messages until the broker hears that it's up, or for `restart` plus one lease. While two workers are missing with a message, it's held back and the other groups go past it, as `--trace` shows. So one fatal message has at most two workers down at once. Several fatal messages, or fewer than three workers, can still leave none up.
 
-Idle workers ask for work less and less often, so that quiet years are quick to simulate. If a group is left waiting, the broker's **pager** (src/pager.stet) sends them a call, and it's lent within one lease. That takes one idle worker that's up, has a healthy link and hasn't crashed on that message alone. Faults hit calls like any other packet, and both sides slow down while they get no answer. So after a long network fault or broker crash, a worker can take about a hundredth of that time to get back in touch: a quarter of an hour after a day.
+Idle workers ask for work less and less often, so that quiet years are quick to simulate. If a group is left waiting, the broker's **pager** (src/pager.stet) sends them a call, and it's lent within one lease. That takes one idle worker that's up, has a healthy link and hasn't crashed on that message alone since it was last retried. Faults hit calls like any other packet, and both sides slow down while they get no answer. So after a long network fault or broker crash, a worker can take about a hundredth of that time to get back in touch: a quarter of an hour after a day.
 
-src/simulation.stet runs the nodes over src/network.stet, and is the only one of these that knows which messages are fatal. src/cluster.stet is only there for the proofs. NOTES.md has the rules, and the choices that the spec left open.
+src/simulation.stet runs the nodes over src/network.stet, and is the only one of these that knows which messages are fatal or repaired. It also plays the operator, whose standing orders are in src/standing.stet. src/cluster.stet is only there for the proofs. NOTES.md has the rules, and the choices that the spec left open.
 
 ## What's proved, and what's only tested
 **Proved of the broker,** for any reports in any order:
 - It starts with every message that it's given, and drops none. It passes a group's messages in order, once each and with no gaps, and never takes one back. Each is either completed by the worker that has its lease, or released.
-- Nothing but a release of that very message gets a group past a set-aside message.
-- A message is set aside only after `blame` different workers have each reported a crash with it alone in the batch. Silence never counts, and nor does a crash in a larger batch.
-- It does act on what it hears. Work that's finished under a lease is completed. A lone crash counts however late it's reported, unless that message is already passed or set aside.
+- Nothing but a release or a retry of that very message lifts a set-aside message. A retry passes nothing, wipes the message's record and leaves its missing workers missing.
+- A message is set aside only after `blame` different workers have each reported a crash with it alone in the batch, and that batch was lent since its last retry. Silence never counts, and nor does a crash in a larger batch.
+- It does act on what it hears. Work that's finished under a lease is completed. A lone crash counts however late it's reported, unless that message is already passed or set aside, or has been retried since the loan.
 - No two workers have a lease on the same group. A lease lasts until its deadline, unless its worker says that the loan has ended.
 - It forgets no group: whenever it says that there's nothing left to do, each is finished or has a message set aside.
 - A worker is missing from when its batch is reclaimed, and a message that two are missing with is lent to nobody. Until the group is past that batch, only two things end an absence: a report that the worker sent at or after the reclaim, or `restart` plus one lease. A broker crash doesn't.
 - Every hold has a deadline, which is when its first worker's time is up, and it ends when the broker checks its holds at or after that.
 - Asking for work doesn't renew a lease, and a worker gets no new loan until it says that it has heard of its last.
-- Once it has, it always gets work when it asks, if a group is waiting whose next message it hasn't crashed on alone and isn't held back. No group has two places in line.
+- Once it has, it always gets work when it asks, if a group is waiting whose next message isn't held back and has no crash of that worker on its record. No group has two places in line.
 
 **Proved of a worker,** for any replies in any order:
 - It runs only a batch that a reply granted, with just the time that a reply granted, and it never starts the same loan twice.
@@ -84,18 +92,20 @@ src/simulation.stet runs the nodes over src/network.stet, and is the only one of
 **Proved of the broker and the workers together** (src/cluster.stet), however packets are lost, repeated, delayed or reordered, and whenever nodes restart:
 - Two workers never have permission to work on the same group at once. A permission is always for the front of a group that has nothing set aside.
 - Each completed message was in a batch that a worker really finished.
-- Each worker that's counted against a message really crashed while it was running that message alone.
-- One message never has three workers down at once. Each counts as down for `restart`, or until it restarts if that's sooner.
+- Each worker that's counted against a message really crashed while it was running that message alone. No batch that was granted before a retry counts after it.
+- One message never has three workers down at once, however often it's retried. Each counts as down for `restart`, or until it restarts if that's sooner.
 
-**Where the proofs stop.** The last four take it that the nodes' clocks agree, that no packet is forged or altered, and that a crash loses nothing that a node has saved. They're about the real broker and workers, but not about the simulator that the command runs them in. So it's only tested that the simulator stops a worker when its permission runs out, and tells it that a batch is done only when it is. No proof says that anything happens in time, or covers whom the pager calls, the script, the simulated network or the printed report.
+**Where the proofs stop.** The last four take it that the nodes' clocks agree, that no packet is forged or altered, and that a crash loses nothing that a node has saved. They're about the real broker and workers, but not about the simulator that the command runs them in. So it's only tested that the simulator stops a worker when its permission runs out, and tells it that a batch is done only when it is. No proof says that anything happens in time, or covers whom the pager calls, the script, repairs, standing orders, the simulated network or the printed report.
 
 **Only tested,** by examples and on random scenarios, with any latency and with nodes that never come back:
-- The rules hold in the simulator's runs. Once the faults are over, the work gets done and fatal messages are set aside. With fewer than `blame` workers left, each group still gets as far as its first fatal message (src/audit.tests).
-- The report lists each message once, in the right section, with the right totals and only workers that it really crashed alone. That holds for a run that's stopped early too (src/audit.tests and src/main.tests).
+- The rules hold in the simulator's runs. Once the faults are over, the work gets done and fatal messages are set aside, unless they're repaired in time. With fewer than `blame` workers left, each group still gets as far as its first fatal message (src/audit.tests).
+- A repair spares just the batches that start at or after it. A retried message is lent alone, and a full batch follows once it's completed (src/audit.tests).
+- Scripted releases and retries happen in order, each standing retry is made at just the right time unless it's canceled, and a run waits for them all and no longer (src/operator.tests).
+- The report lists each message once, in the right section, with the right totals and only workers that it really crashed alone since its last retry. It counts every retry and refusal too. That holds for a run that's stopped early too (src/audit.tests and src/main.tests).
 - While a healthy group waits, no other goes ahead of it twice, and once the faults are over it waits no longer than those turns take, plus a lease. A turn can include a whole `restart`, and a group that's held back isn't counted as waiting (src/isolation.tests).
 - One fatal message has at most two workers down in the simulator's runs too. A message is only held back for two workers that it was reclaimed from, and only until one is heard from or its time is up (src/outages.tests).
 - After quiet spells of up to 900 years, no group waits more than a lease while a worker that could take it is up, idle and in touch. Nor is one held back longer than that for a worker that's up and in touch. After a fault, getting back in touch may take a lease, plus a hundredth of the faults' length (src/waiting.tests).
-- Once the faults are over, a fatal message costs at most one crash for each halving of `batch`, and then one for each worker, apart from retries whose waits double. That can be more than `blame` workers, though only two at a time (src/isolation.tests).
+- Once the faults are over, a fatal message costs at most one crash for each halving of `batch`, and then one for each worker, apart from repeats whose waits double. That can be more than `blame` workers, though only two at a time, and an operator's retry starts the count again (src/isolation.tests).
 - While some workers' links stay bad, `blame` healthy workers get everything done. A worker that's cut off, in either direction, is lent at most one more batch (src/isolation.tests).
 - A drawn scenario reads back from its script (src/script.tests), and test/large.sh runs a million messages through the built program.
 
