@@ -1,12 +1,11 @@
 # Notes
 
 ## Open questions
-- **What should a run say if a standing retry can never be made?** That happens if the broker never comes back, or if the retry is due after the 10,000 years that a run may last. For now the run waits for it like any other, and is reported as stuck for good, with the message still set aside.
-
-The owner has settled these three:
+None. The owner has settled these four:
 - **Silence never counts against a message,** since a silent worker may never have received its batch. Silence makes the broker reclaim, split or hold back a batch, but only a worker's own report of a crash counts toward setting a message aside. So a worker that never comes back never counts.
 - **Unrelated crashes can frame an innocent message.** If it's alone on the required number of different workers when they crash, no broker could tell it from a fatal one, and it's set aside. It's kept until an operator decides, and the report says that it isn't fatal.
 - **A release skips its message.** The group goes on past it, and it's recorded as released and never as completed. Only a retry puts a message back for another try.
+- **A run whose standing retry can never be made is stuck for good,** with the message still set aside. That happens if the broker never comes back, or if the retry is due after the 10,000 years that a run may last.
 
 ## Rules that must always hold
 1. A group's messages are completed in order, and none is completed twice.
@@ -16,16 +15,17 @@ The owner has settled these three:
 5. With three or more otherwise healthy workers, one bad message holds up only its own group. Once the faults are over, all other work gets done.
 6. Two workers never work on the same group at once, even if one is cut off from the broker.
 7. A worker that's cut off, even in one direction, doesn't keep a group from the healthy workers.
-8. One fatal message never has more than two workers down at once, whatever the network does and however often it's retried.
+8. One fatal message never has more than two workers down at once, whatever the network does, however often it's retried and however their restart times differ.
 9. Once the faults are over, no message is held back for good by workers that never return.
 10. On a healthy network, a group that's free to lend never waits more than a lease while a worker that could take it is idle. A worker could take it unless it has crashed on the next message alone, in a batch lent since that message's last retry.
+11. A worker that a fatal message crashes is down for exactly its restart time, unless a scripted crash keeps it down longer. That's the time on the `restart` line that names it, or else the plain `restart`.
 
 ## Other rules that a user would notice
 - A batch holds messages of one group, and is all or nothing. A message is completed when the broker accepts the worker's report, so a worker may handle it more than once before that.
 - Work that's reported after its lease was reclaimed doesn't count, and is done again. A crash counts however late it's reported, unless its batch was lent before the message's last retry.
 - A crash is reported only when the worker is back. Meanwhile the message goes to others unless it's held back, so a fatal one may crash more than `blame` workers. If it's on loan when the last report arrives, it's set aside only once that loan has failed too.
-- A worker is *missing with* each message of a batch from when the broker reclaims that batch. That ends when any report arrives that the worker sent at or after the reclaim, or `restart` plus one lease after the reclaim. Being missing is no evidence, and sets nothing aside.
-- While two workers are missing with a message, it's held back and lent to nobody, whatever `blame` is. When that ends, its group goes to the back of the line. A worker that the broker can't hear looks just like one that's down, so two of those delay a healthy message too, but only for that long.
+- A worker is *missing with* each message of a batch from when the broker reclaims that batch. That ends when any report arrives that the worker sent at or after the reclaim, or that worker's restart time plus one lease after the reclaim. Being missing is no evidence, and sets nothing aside.
+- While two workers are missing with a message, it's held back and lent to nobody, whatever `blame` is. That ends as soon as either stops being missing, even the one that went missing later, and its group then goes to the back of the line. A worker that the broker can't hear looks just like one that's down, so two of those delay a healthy message too, but only for that long.
 - Waiting groups take turns, a batch at a time, and each has one place in line. After a release or a retry, a group goes to the back, unless it was set aside while it waited and its turn still hasn't come. Then it keeps its place.
 - Batches stay small until every message of the last failed batch is completed, or one is released. A retried message is lent alone, and full batches follow once it's completed.
 - A worker passes over a message that it has crashed on alone. If no other worker takes it for four leases, it gets it again, and that wait doubles each time.
