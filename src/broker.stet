@@ -51,11 +51,11 @@ pub type Broker {
     }
   }
 
-  // Nor is one that's held back: it has a time to stop waiting for the first of its workers.
+  // Nor is one that's held back: it has a time to stop waiting, when either worker's time is up.
   claim every id, group in @groups {
     @holds.get(id)
       == if group.is_held_back() {
-        some(group.missing[0].since + @policy.longest_absence())
+        some(min(group.missing[0].deadline(@policy), group.missing[1].deadline(@policy)))
       } else {
         none
       }
@@ -133,7 +133,9 @@ spec fn accounts_for(group: Group, absence: Absence) -> Bool {
 }
 
 pub spec fn is_overdue(absence: Absence, policy: Policy, now: Duration) -> Bool {
-  now >= absence.since + (policy.restart + policy.lease)
+  now
+    >= absence.since
+      + ((policy.own_restarts.get(absence.worker) else policy.restart) + policy.lease)
 }
 
 // `sizes` has the number of messages in each group.
@@ -492,7 +494,7 @@ fn Broker.end_lease(
 
   if group.is_held_back() {
     earlier = group.missing[0]
-    @holds[group.id] = earlier.since + @policy.longest_absence()
+    @holds[group.id] = group.first_to_expire().deadline(@policy)
     @pager.note_hold(now)
     in_both = Batch { ..batch, size: min(batch.end(), earlier.batch.end()) - batch.first }
     log.push(:held_back(in_both, earlier.worker, worker))
@@ -518,7 +520,7 @@ pub fn Broker.reclaim(edit self, now: Duration, edit log: List<Event>) {
   claim every worker, lease in old @leases { @leases.has(worker) == (now < lease.deadline) }
   claim every worker, lease in @leases { (old @leases).get(worker) == lease }
 
-  // A silent worker is missing from now on, and stays so for a restart and a lease.
+  // A silent worker is missing from now on, and stays so for its restart time and a lease.
   claim every worker, lease in old @leases {
     now < lease.deadline
       or @groups[lease.batch.group].missing.has(Absence { worker, batch: lease.batch, since: now })
@@ -557,11 +559,12 @@ pub fn Broker.reclaim(edit self, now: Duration, edit log: List<Event>) {
   }
 }
 
-// Stops holding groups back for workers that have been missing for a restart and a lease.
+// Stops holding groups back for workers that have been missing for their restart time and a lease.
 pub fn Broker.end_overdue_holds(edit self, now: Duration, edit log: List<Event>) {
-  // No hold outlasts its first worker's time, and no worker's time is cut short.
+  // No hold outlasts either worker's time, and no worker's time is cut short.
   claim every group in @groups {
-    not group.is_held_back() or not is_overdue(group.missing[0], @policy, now)
+    not group.is_held_back()
+      or every absence in group.missing { not is_overdue(absence, @policy, now) }
   }
 
   claim every id in 0..@groups.size {
@@ -580,7 +583,7 @@ pub fn Broker.end_overdue_holds(edit self, now: Duration, edit log: List<Event>)
         == if overdue.has(other) and not _rest.has(other) { none } else { (old @holds).get(other) }
     }
 
-    @end_absence(@groups[id].missing[0], now, edit log)
+    @end_absence(@groups[id].first_to_expire(), now, edit log)
   }
 }
 

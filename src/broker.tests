@@ -175,6 +175,42 @@ test "a message that two workers are missing with waits until the first one's ti
   expect broker.borrow(2, 66s).first == 0
 }
 
+// The other workers take a minute.
+fn with_own_restarts(times: [(WorkerId, Duration)]) -> Broker {
+  Broker.new([1], Policy { restart: 1m, own_restarts: Frozen.of(Map.of_pairs(times)) })
+}
+
+// Lends to a worker that stays silent for its whole lease.
+fn Broker.lose(edit self, worker: WorkerId, now: Duration) {
+  _ = @borrow(worker, now)
+  _ = @reclaimed_at(now + 3s)
+}
+
+test "a hold ends when either worker's own time is up, and the other stays missing" {
+  (first, second, ends_at, left) = each<(Duration, Duration, Duration, WorkerId)>(
+    (10s, 2m, 16s, 1),
+    (2m, 10s, 19s, 0),
+    (2m, 0s, 9s, 0),
+    (2m, 5m, 126s, 1),
+    (13s, 10s, 19s, 1),
+  )
+
+  var broker = with_own_restarts([(0, first), (1, second)])
+  for worker in 0..2 { broker.lose(worker, worker * 3s) }
+  expect broker.next_deadline() == ends_at and broker.reclaimed_at(ends_at - 1us).is_empty()
+  expect broker.ask(2, ends_at - 1us) is none
+  expect broker.reclaimed_at(ends_at) == [:hold_ended(0)]
+  expect broker.groups[0].missing.map(it => it.worker) == [left]
+}
+
+test "a slow worker is still missing after the plain time, and a fast one isn't" {
+  (own, next_at, is_held_back) = each((1h, 10m, true), (0s, 3s, false))
+  var broker = with_own_restarts([(0, own)])
+  broker.lose(0, 0s)
+  broker.lose(1, next_at)
+  expect broker.groups[0].is_held_back() == is_held_back
+}
+
 test "a missing worker is up if it has sent something since the reclaim, and not otherwise" {
   var broker = with_two_missing(size: 4), log = List<Event>()
   status = each<Status>(:idle(0), :working, :ended(broker.last_lent[1], :gave_up))

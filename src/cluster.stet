@@ -84,9 +84,9 @@ pub type Cluster {
     every two, second in @poisoned {
       every three, third in @poisoned {
         if one < two < three and has_same_cause(first, second) and has_same_cause(first, third) {
-          not (keeps_down(first, @broker.policy, @now)
-            and keeps_down(second, @broker.policy, @now)
-            and keeps_down(third, @broker.policy, @now))
+          not (keeps_down(one, first, @broker.policy, @now)
+            and keeps_down(two, second, @broker.policy, @now)
+            and keeps_down(three, third, @broker.policy, @now))
         }
       }
     }
@@ -138,7 +138,7 @@ pub type Cluster {
   }
 
   claim every id, it in @poisoned {
-    if keeps_down(it, @broker.policy, @now) { keeps_track(@broker, id, it) }
+    if keeps_down(id, it, @broker.policy, @now) { keeps_track(@broker, id, it) }
   }
 
   claim every report in @reports {
@@ -215,9 +215,9 @@ spec fn has_same_cause(one: Poisoning, other: Poisoning) -> Bool {
   one.batch.group == other.batch.group and one.message == other.message
 }
 
-// A message keeps a worker down for `restart`. Any longer has some other cause.
-spec fn keeps_down(it: Poisoning, policy: Policy, now: Duration) -> Bool {
-  now < it.at + policy.restart
+// A message keeps a worker down for that worker's restart time. Any longer has some other cause.
+spec fn keeps_down(id: WorkerId, it: Poisoning, policy: Policy, now: Duration) -> Bool {
+  now < it.at + policy.restart_of(id)
 }
 
 // The worker still has its lease or is missing, unless its batch will never be lent again.

@@ -9,6 +9,11 @@ pub data Passed { message: Size, fate: Fate }
 // A worker that hasn't been heard from since this batch was reclaimed, and may be down.
 pub data Absence { worker: WorkerId, batch: Batch, since: Duration }
 
+// When the broker stops waiting to hear from the worker.
+pub fn Absence.deadline(self, policy: Policy) -> Duration {
+  @since + policy.longest_absence(@worker)
+}
+
 pub type Group {
   pub readonly id: GroupId,
   pub readonly size: Size,
@@ -113,6 +118,14 @@ pub fn Group.is_set_aside(self) -> Bool {
 // Whether the next message may have two workers down already, so that it mustn't have a third.
 pub fn Group.is_held_back(self) -> Bool { @missing.size >= 2 }
 
+// The absence whose time is up first. It's the later one if that worker restarts fast enough.
+pub fn Group.first_to_expire(self) -> Absence {
+  require @is_held_back()
+
+  (earlier, later) = (@missing[0], @missing[1])
+  if later.deadline(@policy) < earlier.deadline(@policy) { later } else { earlier }
+}
+
 // Whether the group is waiting for a worker.
 pub fn Group.is_ready(self) -> Bool {
   @lent is none and not @is_finished() and not @is_set_aside() and not @is_held_back()
@@ -169,12 +182,10 @@ pub fn Group.reclaim(edit self, batch: Batch, worker: WorkerId, now: Duration) {
   claim @history == old @history and @witnesses == old @witnesses
   claim @lent is none and @suspects == batch.size
   claim @missing.has(Absence { worker, batch, since: now })
-  claim every absence in old @missing {
-    @missing.has(absence) or now >= absence.since + @policy.longest_absence()
-  }
+  claim every absence in old @missing { @missing.has(absence) or now >= absence.deadline(@policy) }
 
   @take_back(batch)
-  @missing.retain(absence => now < absence.since + @policy.longest_absence())
+  @missing.retain(absence => now < absence.deadline(@policy))
   @missing.push(Absence { worker, batch, since: now })
 }
 

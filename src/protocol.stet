@@ -26,10 +26,17 @@ pub data Policy {
   crashes_to_blame: Count = 2,  // How many different workers a message has to crash alone.
   lease: Duration = 3s,         // How long the broker waits for a silent worker.
   restart: Duration = 5s,       // How long a worker is down after a fatal message.
+
+  // The workers that take some other time. Every group has the policy, so they share this.
+  own_restarts: Frozen<Map<WorkerId, Duration>> = Frozen.of(Map()),
+}
+
+pub fn Policy.restart_of(self, worker: WorkerId) -> Duration {
+  @own_restarts.get(worker) else @restart
 }
 
 // How long after a reclaim the broker stops waiting to hear that the worker is up.
-pub fn Policy.longest_absence(self) -> Duration { @restart + @lease }
+pub fn Policy.longest_absence(self, worker: WorkerId) -> Duration { @restart_of(worker) + @lease }
 
 // How a loan ended for its worker. A batch is all or nothing, so only `finished` completes
 // anything.
