@@ -56,6 +56,8 @@ For a network fault in one direction, write `from w1` or `to w1`. Naming the `br
 | `restart 5s` | How long a worker is down after a fatal message. The broker knows this. |
 | `latency 10ms` | How long a packet takes. |
 
+For a mixed fleet, `restart 2m w3 w4` gives those workers their own restart time, longer or shorter, and the rest keep the plain one. There can be any number of these lines, but a worker can be named only once. The broker knows these times too. A scripted crash still lasts for its own `for`.
+
 The setting `retries 1m 10m 1h` gives the operator standing orders, and without it there are none. Every message is then retried unasked: 1m after it's set aside, 10m after it's set aside again, and so on until the list is used up. A scripted retry or release that comes first cancels the one that was due.
 
     printf 'retries 1m 10m\ngroup ann a b! c\nat 5m repair ann b\n' | tmp/poison
@@ -65,7 +67,7 @@ The report counts each message's retries, and says how it ended up. A set-aside 
 ## How it works
 The **broker** (src/broker.stet and src/group.stet) lends the front of a group to one worker at a time, and the groups take turns. If the worker goes silent or doesn't finish, it takes the batch back and lends half of it. A **worker** (src/worker.stet) keeps reporting to renew its lease, and stops if that runs out. It saves which batch it holds, so after a crash it can say what it had, though not which message was to blame. Only those reports count against a message.
 
-A worker whose batch was reclaimed is *missing with* those messages until the broker hears that it's up, or for `restart` plus one lease. While two workers are missing with a message, it's held back and the other groups go past it, as `--trace` shows. So one fatal message has at most two workers down at once. Several fatal messages, or fewer than three workers, can still leave none up.
+A worker whose batch was reclaimed is *missing with* those messages until the broker hears that it's up, or for its restart time plus one lease. While two workers are missing with a message, it's held back and the other groups go past it, as `--trace` shows. So one fatal message has at most two workers down at once. Several fatal messages, or fewer than three workers, can still leave none up.
 
 Idle workers ask for work less and less often, so that quiet years are quick to simulate. If a group is left waiting, the broker's **pager** (src/pager.stet) sends them a call, and it's lent within one lease. That takes one idle worker that's up, has a healthy link and hasn't crashed on that message alone since it was last retried. Faults hit calls like any other packet, and both sides slow down while they get no answer. So after a long network fault or broker crash, a worker can take about a hundredth of that time to get back in touch: a quarter of an hour after a day.
 

@@ -25,14 +25,18 @@ pub fn parse(text: Str) -> Scenario {
   var reader = Reader {}
   lines = text.trim_prefix("\u{feff}").lines()
 
-  // The timed lines are read last, so that they can name what's declared below them.
-  for_each_line(lines, words => if words[0] != "at" { reader.declare(words) })
+  // Some lines are read last, so that they can name what's declared below them.
+  for_each_line(lines, words => if not uses_names(words) { reader.declare(words) })
   for id, name in reader.scenario.workers { reader.workers[name] = id }
-  for_each_line(lines, words => if words[0] == "at" { reader.schedule(words) })
+  for_each_line(lines, words => if uses_names(words) {
+    if words[0] == "at" { reader.schedule(words) } else { reader.add_own_restarts(words) }
+  })
 
   if reader.scenario.flaw() is some(flaw) { fail Invalid { line: none, problem: flaw.message } }
   take reader.scenario
 }
+
+fn uses_names(words: [Str]) -> Bool { words is ["at", ..] | ["restart", _, _, ..] }
 
 // Passes on the words of each line that has any, without its comment. Later in a line, only a # by
 // itself starts a comment, since a message may well be named #1001.
@@ -82,6 +86,15 @@ fn Reader.add_messages(edit self, customer: Str, words: [Str]) {
     if @positions[id].has(name) { fail mistake("{customer} has two messages named {name}") }
     @positions[id][name] = messages.size
     messages.push(Message { name, is_fatal: word.ends_with("!") })
+  }
+}
+
+fn Reader.add_own_restarts(edit self, words: [Str]) {
+  span = parse_span(words[1])
+  for name in words[2..] {
+    :worker(id) = @node(name) else fail mistake("only a worker can have its own restart time")
+    if @scenario.policy.own_restarts.has(id) { fail mistake("{name}'s restart time is set twice") }
+    @scenario.policy.own_restarts.edit_value(times => times[id] = span)
   }
 }
 

@@ -1,5 +1,6 @@
 import random
 import ./draws
+import ./network { year }
 import ./protocol { Policy }
 
 const everything: Str = """
@@ -132,4 +133,23 @@ test "only a fatal message can be repaired, and only once" {
   expect problem_with("{start} x") == "3: g x is repaired twice"
   expect problem_with("{start} z") == "3: g has no message z"
   expect problem_with(start) == "3: expected `repair CUSTOMER MESSAGE`"
+}
+
+test "`restart` may name workers, on any number of lines and in any place" {
+  script = "restart 0s c  # fast\nworkers a b c d\nrestart 9s\nrestart 1000y d a"
+  own_restarts =
+    Frozen.of(Map<WorkerId, Duration>.of_pairs([(0, 1000 * year), (2, 0s), (3, 1000 * year)]))
+  expect parse(script).policy == Policy { restart: 9s, own_restarts }
+  expect parse("restart 1m w2").policy.restart_of(each(0, 2)) == 5s
+}
+
+test "`restart` can name only workers, and each only once" {
+  expect problem_with("restart 1m w1 broker") == "1: only a worker can have its own restart time"
+  expect problem_with("restart 1m w1\nworkers a b") == "1: there's no worker named w1"
+  expect problem_with("restart 1m w1 w2 w1") == "1: w1's restart time is set twice"
+  expect problem_with("restart 5s w1\n\nrestart 5s w1") == "3: w1's restart time is set twice"
+  expect problem_with("restart 1s\nrestart 2s w1\nrestart 3s") == "3: `restart` is set twice"
+  expect problem_with("restart 1001y w1").starts_with("1: `1001y` isn't a time")
+  expect problem_with("restart w1 w2").starts_with("1: `w1` isn't a time")
+  expect problem_with("restart") == "1: expected `restart TIME`"
 }

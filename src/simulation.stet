@@ -252,7 +252,7 @@ fn Simulation.start_work(edit self, id: WorkerId, batch: Batch) {
 fn Simulation.end_work(edit self, id: WorkerId, batch: Batch, fatal_message: Size?) {
   if fatal_message is some(message) {
     @log.push(:poisoned(id, batch, message))
-    @take_down(:worker(id), @scenario.policy.restart)
+    @take_down(:worker(id), @scenario.policy.restart_of(id))
   } else {
     @workers[id].finish(batch, @now, edit @log)
     @wake_worker(id)
