@@ -8,7 +8,7 @@ import ./operator { Operator }
 import ./printed { Entry }
 import ./protocol { Batch, GroupId, WorkerId }
 import ./report
-import ./scenario { Command, Scenario }
+import ./scenario { Command, Crash, Scenario }
 import ./simulation { Ending }
 
 fn survives(scenario: Scenario, node: Node) -> Bool {
@@ -33,6 +33,8 @@ type Auditor {
   running: Map<WorkerId, Batch> = Map(),
   started_at: Map<Batch, Duration> = Map(),
   down: Set<Node> = Set(),
+  due_back: Map<Node, Duration> = Map(),  // For those that are down.
+  crashes_to_come: Deque<Crash>,
   finished: Set<(WorkerId, Batch)> = Set(),
   lone_crashes: Set<(GroupId, Int, WorkerId)> = Set(),
   heard: List<(GroupId, Int, WorkerId)> = [],  // The lone crashes that the broker has learned of.
@@ -108,6 +110,23 @@ fn Auditor.see_downtime(edit self, now: Duration, event: Event) {
   }
 }
 
+// A fatal message has a worker down for exactly its own restart time, and a scripted crash lasts
+// for exactly its `for`. If they overlap, the worker is back when the last one ends.
+fn Auditor.see_restart_times(edit self, now: Duration, event: Event) {
+  expect @due_back.all((_, at) => now <= at)
+  match event {
+    :poisoned(id, _, _) => @due_back[:worker(id)] = now + draws.restart_time(@scenario, id)
+    :crashed(node) => {
+      crash = @crashes_to_come.pop_front() else panic("the script has no more crashes")
+      expect crash.node == node and crash.at == now
+      ends_at = now + (crash.downtime else simulation.end_of_time)
+      @due_back[node] = max(ends_at, @due_back.get(node) else now)
+    }
+    :restarted(node) => expect @due_back.swap_remove(node) == now
+    else => {}
+  }
+}
+
 // A worker only takes new work once the broker knows of its crashes, if they still matter.
 fn Auditor.expect_heard(self, worker: WorkerId) {
   for (group, message, victim) in @lone_crashes {
@@ -119,6 +138,7 @@ fn Auditor.expect_heard(self, worker: WorkerId) {
 
 fn Auditor.see(edit self, now: Duration, event: Event) {
   @see_downtime(now, event)
+  @see_restart_times(now, event)
   if event is :poisoned(worker, batch, message) {
     expect @running.get(worker) == batch and @is_fatal_in(batch, message)
     @expect_reached(now, batch, message - batch.first + 1)
@@ -297,7 +317,12 @@ pub data Run { events: List<(Duration, Event)>, report: Text }
 
 // Runs a scenario, and checks each event and then the report.
 pub fn audit(scenario: Scenario, seed: Int, stop: Duration = long_enough) -> Run {
-  var auditor = Auditor { scenario, next: List.filled(scenario.customers.size, 0) }
+  var auditor = Auditor {
+    scenario,
+    next: List.filled(scenario.customers.size, 0),
+    crashes_to_come: Deque.of(scenario.crashes.sorted_by(it => it.at)),
+  }
+
   var operator = Operator.new(scenario), events = List<(Duration, Event)>()
   ending = simulation.run(scenario, seed, stop, (now, event) => {
     auditor.see(now, event)
@@ -311,7 +336,7 @@ pub fn audit(scenario: Scenario, seed: Int, stop: Duration = long_enough) -> Run
   if has_more { expect ending.at == stop }
   if not has_more and ending.broker.is_at_rest() { expect ending.at == (events.last()?.0 else 0s) }
 
-  expect ending.at <= stop
+  expect ending.at <= stop and auditor.due_back.all((_, at) => ending.at <= at)
   if stop == long_enough { auditor.expect_all_done(ending.at) }
   auditor.expect_books_agree(ending)
 

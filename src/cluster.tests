@@ -65,7 +65,9 @@ test "a group goes to a second worker only when the first one's time is up" {
 }
 
 test "whatever has happened, healthy nodes go on to finish the work" (steps: List<Step>) {
-  var cluster = Cluster.new([5, 1], Policy {}, worker_count: 3, heartbeat: 1s), log = List<Event>()
+  own_restarts = Frozen.of(Map<WorkerId, Duration>.of_pairs([(0, 20s), (1, 0s)]))
+  policy = each(Policy {}, Policy { own_restarts })
+  var cluster = Cluster.new([5, 1], policy, worker_count: 3, heartbeat: 1s), log = List<Event>()
   for step in steps { cluster.perform(step) }
   for id in cluster.poisoned.keys() { cluster.restart_worker(id) }
 

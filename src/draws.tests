@@ -1,7 +1,7 @@
 // Draws random scenarios for the other tests, and writes them out as scripts.
 import random { Rng }
 import ./network { Fault, Link, Node, Span, Trouble }
-import ./protocol { Policy }
+import ./protocol { Policy, WorkerId }
 import ./scenario { Command, Crash, Customer, Message, Scenario }
 
 pub fn any_time(edit rng: Rng, limit: Duration) -> Duration {
@@ -73,6 +73,27 @@ fn add_retries(edit rng: Rng, edit scenario: Scenario) {
   rng.shuffle(edit scenario.commands)
 }
 
+// Half of the fleets are mixed. A worker's own time is often 0s, and may be above the plain one.
+pub fn set_restarts(edit rng: Rng, edit scenario: Scenario, limit: Duration) {
+  scenario.policy.restart = any_time(edit rng, limit)
+  var own = Map<WorkerId, Duration>()
+  if rng.below(2) == 0 {
+    for id in 0..scenario.workers.size {
+      if rng.below(3) > 0 {
+        own[id] = if rng.below(4) == 0 { 0s } else { any_time(edit rng, limit) }
+      }
+    }
+  }
+
+  scenario.policy.own_restarts = Frozen.of(own)
+}
+
+// What the script says, without relying on the program to look it up.
+pub fn restart_time(scenario: Scenario, worker: WorkerId) -> Duration {
+  own = scenario.policy.own_restarts
+  if own.has(worker) { own.value[worker] } else { scenario.policy.restart }
+}
+
 pub fn any_scenario(edit rng: Rng, most_crashes: Int, deaths: Int = 0) -> Scenario {
   worker_count = rng.between(1, 4)
   lease = 50ms + any_time(edit rng, 3s)
@@ -82,12 +103,12 @@ pub fn any_scenario(edit rng: Rng, most_crashes: Int, deaths: Int = 0) -> Scenar
       batch_size: rng.between(1, 6),
       crashes_to_blame: rng.between(1, worker_count),
       lease,
-      restart: any_time(edit rng, 6s),
     },
     work: any_time(edit rng, 1s),
     latency: any_latency(edit rng, lease),
   }
 
+  set_restarts(edit rng, edit scenario, 6s)
   for group in 0..rng.between(1, 4) {
     var messages = List<Message>()
     for message in 0..rng.below(10) {
@@ -196,6 +217,10 @@ pub fn script_of(scenario: Scenario) -> Text {
     "restart {written(scenario.policy.restart)}",
     "latency {written(scenario.latency)}",
   ]
+
+  for id, span in scenario.policy.own_restarts.value {
+    lines.push("restart {written(span)} {scenario.workers[id]}")
+  }
 
   if not scenario.standing_retries.is_empty() {
     lines.push("retries {scenario.standing_retries.map(wait => written(wait)).join(" ")}")

@@ -14,7 +14,9 @@ fn longest_pause(scenario: Scenario, now: Duration) -> Duration {
 
 // The longest from a loan to its worker's asking for the next, if only a fatal message goes wrong.
 fn longest_turn(scenario: Scenario) -> Duration {
-  scenario.work * scenario.policy.batch_size + scenario.policy.restart + scenario.latency * 4
+  var restart = 0s
+  for id in 0..scenario.workers.size { restart = max(restart, draws.restart_time(scenario, id)) }
+  scenario.work * scenario.policy.batch_size + restart + scenario.latency * 4
 }
 
 // When the script's last fault is over, and every packet and lease from before then is gone.

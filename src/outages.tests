@@ -12,18 +12,18 @@ import ./scenario { Scenario }
 fn with_slow_restarts(edit rng: Rng) -> Scenario {
   var scenario = draws.any_scenario(edit rng, most_crashes: rng.below(10), deaths: rng.below(3))
   for id in 0..rng.between(2, 4) { scenario.workers.push("spare{id}") }
-  scenario.policy.restart = draws.any_time(edit rng, scenario.policy.lease * 10)
+  draws.set_restarts(edit rng, edit scenario, scenario.policy.lease * 10)
   if rng.below(3) == 0 { scenario.faults.clear() }
   scenario
 }
 
-// A message keeps a worker down for `restart`. Any longer is the script's doing.
+// A message keeps a worker down for its restart time. Any longer is the script's doing.
 fn expect_two_down_at_most(scenario: Scenario, run: Run) {
   var back_at = Map<(GroupId, Int), List<Duration>>()
   for (now, event) in run.events {
-    :poisoned(_, batch, message) = event else continue
+    :poisoned(worker, batch, message) = event else continue
     edit victims = back_at.get_or_insert((batch.group, message), [])
-    victims.push(now + scenario.policy.restart)
+    victims.push(now + draws.restart_time(scenario, worker))
     expect victims.count(at => at > now) <= 2
   }
 }
@@ -82,7 +82,7 @@ fn expect_holds(scenario: Scenario, run: Run) {
         }
       }
       :reclaimed(worker, batch) => {
-        written_off_at = now + scenario.policy.restart + scenario.policy.lease
+        written_off_at = now + draws.restart_time(scenario, worker) + scenario.policy.lease
         up_at = if down.has(:worker(worker)) { none } else { now }
         losses[worker] = Loss { batch, written_off_at, up_at }
       }

@@ -15,9 +15,7 @@ fn any_quiet_scenario(edit rng: Rng) -> Scenario {
   var scenario = draws.any_scenario(edit rng, most_crashes: rng.below(12), deaths: rng.below(3))
   for id in 0..rng.below(4) { scenario.workers.push("spare{id}") }
   lease = scenario.policy.lease
-  if rng.below(3) == 0 {
-    scenario.policy.restart = draws.any_time(edit rng, lease * 10_000)
-  }
+  if rng.below(3) == 0 { draws.set_restarts(edit rng, edit scenario, lease * 10_000) }
 
   if rng.below(8) == 0 { scenario.work = draws.any_time(edit rng, lease * 100) }
 
@@ -201,7 +199,7 @@ test "a lossy spell at each release or retry holds nothing up for long" (seed: u
   var rng = random.new(seed)
   var scenario = Scenario { ..any_quiet_scenario(edit rng), faults: [], crashes: [] }
   lease = scenario.policy.lease
-  scenario.policy.restart = draws.any_time(edit rng, lease * 1000)
+  draws.set_restarts(edit rng, edit scenario, lease * 1000)
   for command in scenario.commands {
     link: Link = :from(:broker)
     scenario.faults.push(Fault { trouble: :drop(50), link, start: command.at, length: lease * 5 })
