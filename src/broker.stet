@@ -28,9 +28,9 @@ pub type Broker {
   holds: Map<GroupId, Duration> = Map(),
   pub readonly pager: Pager,
 }
-  claim every id, group in @groups { group.id == id and group.policy == @policy }
+  claim every id, group in @groups { group.id == id and identical(group.policy, @policy) }
   claim every method {
-    @groups.size == (old @groups).size and @policy == old @policy
+    @groups.size == (old @groups).size and identical(@policy, old @policy)
   }
   claim every method {
     every id in 0..@groups.size { @groups[id].size == (old @groups)[id].size }
@@ -140,7 +140,9 @@ pub spec fn is_overdue(absence: Absence, policy: Policy, now: Duration) -> Bool 
 
 // `sizes` has the number of messages in each group.
 pub fn Broker.new(sizes: [Size], policy: Policy) -> Broker {
-  claim result.policy == policy and result.groups.size == sizes.size and result.leases.is_empty()
+  claim identical(result.policy, policy)
+    and result.groups.size == sizes.size
+    and result.leases.is_empty()
   claim every id, group in result.groups {
     group.size == sizes[id] and group.history.is_empty() and group.witnesses.is_empty()
   }
@@ -583,7 +585,15 @@ pub fn Broker.end_overdue_holds(edit self, now: Duration, edit log: List<Event>)
         == if overdue.has(other) and not _rest.has(other) { none } else { (old @holds).get(other) }
     }
 
-    @end_absence(@groups[id].first_to_expire(), now, edit log)
+    invariant every other in 0..@groups.size {
+      every absence in (old @groups)[other].missing {
+        @groups[other].missing.has(absence) or is_overdue(absence, @policy, now)
+      }
+    }
+
+    expired = @groups[id].first_to_expire()
+    prove is_overdue(expired, @policy, now)
+    @end_absence(expired, now, edit log)
   }
 }
 

@@ -35,7 +35,7 @@ pub type Group {
   pub readonly missing: List<Absence> = [],
 }
   // A group never loses a message, or changes how many crashes it takes to blame one.
-  claim every method { @size == old @size and @policy == old @policy }
+  claim every method { @size == old @size and identical(@policy, old @policy) }
 
   // Messages are passed in order, once each and with no gaps.
   claim every position, passed in @history { passed.message == position }
@@ -94,7 +94,7 @@ spec fn are_different(workers: [WorkerId]) -> Bool {
 
 pub fn Group.new(id: GroupId, size: Size, policy: Policy) -> Group {
   claim result.history.is_empty() and result.witnesses.is_empty() and result.lent is none
-  claim result.id == id and result.size == size and result.policy == policy
+  claim result.id == id and result.size == size and identical(result.policy, policy)
 
   Group { id, size, policy }
 }
@@ -121,6 +121,8 @@ pub fn Group.is_held_back(self) -> Bool { @missing.size >= 2 }
 // The absence whose time is up first. It's the later one if that worker restarts fast enough.
 pub fn Group.first_to_expire(self) -> Absence {
   require @is_held_back()
+  claim @missing.has(result)
+  claim every absence in @missing { result.deadline(@policy) <= absence.deadline(@policy) }
 
   (earlier, later) = (@missing[0], @missing[1])
   if later.deadline(@policy) < earlier.deadline(@policy) { later } else { earlier }

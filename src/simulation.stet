@@ -143,6 +143,10 @@ fn Simulation.perform(edit self, step: Step) {
 }
 
 fn Simulation.take_down(edit self, node: Node, downtime: Duration) {
+  // Another crash never brings a restart forward.
+  claim @down_until.get(node)
+    == max(@now + downtime, (old @down_until).get(node) else (@now + downtime))
+
   back_at = @now + downtime
   if @down_until.get(node) is some(later) and later >= back_at { return }
   @down_until[node] = back_at
@@ -250,6 +254,12 @@ fn Simulation.start_work(edit self, id: WorkerId, batch: Batch) {
 }
 
 fn Simulation.end_work(edit self, id: WorkerId, batch: Batch, fatal_message: Size?) {
+  // A fatal message sets its worker's restart for just that worker's own time, or the plain one.
+  claim if fatal_message is not none and (old self).is_up(:worker(id)) {
+    @down_until.get(:worker(id))
+      == @now + (@scenario.policy.own_restarts.get(id) else @scenario.policy.restart)
+  }
+
   if fatal_message is some(message) {
     @log.push(:poisoned(id, batch, message))
     @take_down(:worker(id), @scenario.policy.restart_of(id))
