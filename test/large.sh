@@ -62,3 +62,19 @@ healthy=$(seq -s ' ' 1 100)
 # One message has a very long list.
 { echo "retries $(seq -s ' ' -f '%gus' 1 100000)"; echo 'group g x!'; } |
   expect_lines '  g x: 100,000 retries, set aside'
+
+# Thousands of messages are held back at once, by workers that each have their own restart time.
+{
+  echo "workers $(seq -s ' ' 1 10000)"
+  awk 'BEGIN { for (w = 1; w <= 10000; w++) print "restart " w * 7919 % 600000 "ms " w }'
+  groups 3000 'a b x! c'
+} | expect_lines 'Completed: 6,000' 'Set aside: 3,000'
+
+# A very large fleet is named on one line, and has a very large number of groups.
+fleet=$(seq -s ' ' 1 100000)
+{ echo "workers $fleet"; echo "restart 1s $fleet"; groups 100000 'm!'; } |
+  expect_lines 'Completed: 0' 'Set aside: 100,000'
+
+# The shortest and the longest restart times meet.
+{ echo 'blame 3'; echo 'restart 1000y w1 w2'; echo 'restart 0s w3'; echo 'group g a x! b'; } |
+  expect_lines 'Completed: 1' 'Set aside: 1'
