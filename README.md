@@ -53,7 +53,7 @@ For a network fault in one direction, write `from w1` or `to w1`. Naming the `br
 | `blame 2` | How many different workers a message has to crash alone. It can't be more than there are. |
 | `lease 3s` | How long the broker waits for a silent worker. It has to be more than four times `latency`. |
 | `work 100ms` | How long a worker takes over each message. |
-| `restart 5s` | How long a worker is down after a fatal message. The broker knows this. |
+| `restart 5s` | How long a worker is down after a fatal message, unless it has its own time. The broker knows this. |
 | `latency 10ms` | How long a packet takes. |
 
 For a mixed fleet, `restart 2m w3 w4` gives those workers their own restart time, longer or shorter, and the rest keep the plain one. There can be any number of these lines, but a worker can be named only once. The broker knows these times too. A scripted crash still lasts for its own `for`.
@@ -81,8 +81,8 @@ src/simulation.stet runs the nodes over src/network.stet, and is the only one of
 - It does act on what it hears. Work that's finished under a lease is completed. A lone crash counts however late it's reported, unless that message is already passed or set aside, or has been retried since the loan.
 - No two workers have a lease on the same group. A lease lasts until its deadline, unless its worker says that the loan has ended.
 - It forgets no group: whenever it says that there's nothing left to do, each is finished or has a message set aside.
-- A worker is missing from when its batch is reclaimed, and a message that two are missing with is lent to nobody. Until the group is past that batch, only two things end an absence: a report that the worker sent at or after the reclaim, or `restart` plus one lease. A broker crash doesn't.
-- Every hold has a deadline, which is when its first worker's time is up, and it ends when the broker checks its holds at or after that.
+- A worker is missing from when its batch is reclaimed, and a message that two are missing with is lent to nobody. Until the group is past that batch, only two things end an absence: a report that the worker sent at or after the reclaim, or that worker's restart time plus one lease. A broker crash doesn't.
+- Every hold has a deadline, which is as soon as either of its workers' time is up, and it ends when the broker checks its holds at or after that.
 - Asking for work doesn't renew a lease, and a worker gets no new loan until it says that it has heard of its last.
 - Once it has, it always gets work when it asks, if a group is waiting whose next message isn't held back and has no crash of that worker on its record. No group has two places in line.
 
@@ -95,16 +95,19 @@ src/simulation.stet runs the nodes over src/network.stet, and is the only one of
 - Two workers never have permission to work on the same group at once. A permission is always for the front of a group that has nothing set aside.
 - Each completed message was in a batch that a worker really finished.
 - Each worker that's counted against a message really crashed while it was running that message alone. No batch that was granted before a retry counts after it.
-- One message never has three workers down at once, however often it's retried. Each counts as down for `restart`, or until it restarts if that's sooner.
+- One message never has three workers down at once, however often it's retried. Each counts as down for its own restart time, or until it restarts if that's sooner.
 
-**Where the proofs stop.** The last four take it that the nodes' clocks agree, that no packet is forged or altered, and that a crash loses nothing that a node has saved. They're about the real broker and workers, but not about the simulator that the command runs them in. So it's only tested that the simulator stops a worker when its permission runs out, and tells it that a batch is done only when it is. No proof says that anything happens in time, or covers whom the pager calls, the script, repairs, standing orders, the simulated network or the printed report.
+**Proved of the simulator:** a fatal message sets its worker's restart for exactly that worker's own time, or for the plain one if it has none, and another crash never brings that forward. Reading those times from the script, and restarting the worker when it's due, are only tested.
 
-**Only tested,** by examples and on random scenarios, with any latency and with nodes that never come back:
+**Where the proofs stop.** The four about the broker and the workers together take it that the nodes' clocks agree, that no packet is forged or altered, and that a crash loses nothing that a node has saved. They're about the real broker and workers, but not about the simulator that the command runs them in. So it's only tested that the simulator stops a worker when its permission runs out, and tells it that a batch is done only when it is. No proof says that anything happens in time, or covers whom the pager calls, the script, repairs, standing orders, the simulated network or the printed report.
+
+**Only tested,** by examples and on random scenarios, with any latency, with mixed restart times and with nodes that never come back:
 - The rules hold in the simulator's runs. Once the faults are over, the work gets done and fatal messages are set aside, unless they're repaired in time. With fewer than `blame` workers left, each group still gets as far as its first fatal message (src/audit.tests).
+- A worker that a fatal message crashes is back after exactly its restart time, and a scripted crash lasts for exactly its `for`. If they overlap, it's back when the last one ends (src/audit.tests).
 - A repair spares just the batches that start at or after it. A retried message is lent alone, and a full batch follows once it's completed (src/audit.tests).
 - Scripted releases and retries happen in order, each standing retry is made at just the right time unless it's canceled, and a run waits for them all and no longer (src/operator.tests).
 - The report lists each message once, in the right section, with the right totals and only workers that it really crashed alone since its last retry. It counts every retry and refusal too. That holds for a run that's stopped early too (src/audit.tests and src/main.tests).
-- While a healthy group waits, no other goes ahead of it twice, and once the faults are over it waits no longer than those turns take, plus a lease. A turn can include a whole `restart`, and a group that's held back isn't counted as waiting (src/isolation.tests).
+- While a healthy group waits, no other goes ahead of it twice, and once the faults are over it waits no longer than those turns take, plus a lease. A turn can include the fleet's longest restart time, and a group that's held back isn't counted as waiting (src/isolation.tests).
 - One fatal message has at most two workers down in the simulator's runs too. A message is only held back for two workers that it was reclaimed from, and only until one is heard from or its time is up (src/outages.tests).
 - After quiet spells of up to 900 years, no group waits more than a lease while a worker that could take it is up, idle and in touch. Nor is one held back longer than that for a worker that's up and in touch. After a fault, getting back in touch may take a lease, plus a hundredth of the faults' length (src/waiting.tests).
 - Once the faults are over, a fatal message costs at most one crash for each halving of `batch`, and then one for each worker, apart from repeats whose waits double. That can be more than `blame` workers, though only two at a time, and an operator's retry starts the count again (src/isolation.tests).
