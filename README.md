@@ -75,31 +75,37 @@ src/simulation.stet runs the nodes over src/network.stet, and is the only one of
 
 ## What's proved, and what's only tested
 **Proved of the broker,** for any reports in any order:
-- It starts with every message that it's given, and drops none. It passes a group's messages in order, once each and with no gaps, and never takes one back. Each is either completed by the worker that has its lease, or released.
-- Nothing but a release or a retry of that very message lifts a set-aside message. A retry passes nothing, wipes the message's record and leaves its missing workers missing.
-- A message is set aside only after `blame` different workers have each reported a crash with it alone in the batch, and that batch was lent since its last retry. Silence never counts, and nor does a crash in a larger batch.
-- It does act on what it hears. Work that's finished under a lease is completed. A lone crash counts however late it's reported, unless that message is already passed or set aside, or has been retried since the loan.
-- No two workers have a lease on the same group. A lease lasts until its deadline, unless its worker says that the loan has ended.
-- It forgets no group: whenever it says that there's nothing left to do, each is finished or has a message set aside.
-- A worker is missing from when its batch is reclaimed, and a message that two are missing with is lent to nobody. Until the group is past that batch, only two things end an absence: a report that the worker sent at or after the reclaim, or that worker's restart time plus one lease. A broker crash doesn't.
-- Every hold has a deadline, which is as soon as either of its workers' time is up, and it ends when the broker checks its holds at or after that.
-- Asking for work doesn't renew a lease, and a worker gets no new loan until it says that it has heard of its last.
-- Once it has, it always gets work when it asks, if a group is waiting whose next message isn't held back and has no crash of that worker on its record. No group has two places in line.
+- It loses no message. A group moves on one message after another, with no gaps, and never goes back. Each message that it moves past was either completed by the worker that had its lease, or released.
+- A set-aside message stays set aside until that very message is released or retried. A retry doesn't move the group on. It wipes the message's record of crashes, but missing workers stay missing.
+- A message is set aside only after `blame` different workers have each reported a crash with it alone, in a batch lent since its last retry. Silence never counts, and nor does a crash in a larger batch.
+- Such a crash counts however late it's reported, unless the message is already completed, released or set aside.
+- A batch is completed if its worker's report of finishing arrives while that worker still has the lease.
+- No two workers have a lease on the same group. A lease lasts until its deadline, unless its worker says that the loan has ended. Asking for work doesn't renew it.
+- Whenever it says that there's nothing left to do, every group is finished or has a message set aside.
+- A worker is missing from when its batch is reclaimed, and a message that two are missing with is lent to nobody.
+- A worker stops being missing only if the broker gets a report that it sent at or after the reclaim, or its restart time plus one lease is up, or the group gets past that batch. A broker crash doesn't cut that short.
+- Once either missing worker's time is up, the broker stops holding the message back at its next check.
+- A worker gets no new loan until it says that it has heard of its last. After that, it gets work whenever it asks, if any group is waiting that it could take. That's one whose next message isn't held back, and has no crash of that worker on its record.
+- No group has two places in line.
 
 **Proved of a worker,** for any replies in any order:
-- It runs only a batch that a reply granted, with just the time that a reply granted, and it never starts the same loan twice.
+- It starts only a batch that the broker granted, takes no more time on its lease than was granted, and never starts the same loan twice.
 - Each outcome that it reports is for the batch that it was running. It says `finished` only after it's told that the work is done, and `crashed` only if it went down during that batch.
-- If it's idle, a call makes it due to ask for work at once.
+- If it's idle when a call arrives, its next request for work is due at once.
 
 **Proved of the broker and the workers together** (src/cluster.stet), however packets are lost, repeated, delayed or reordered, and whenever nodes restart:
 - Two workers never have permission to work on the same group at once. A permission is always for the front of a group that has nothing set aside.
-- Each completed message was in a batch that a worker really finished.
-- Each worker that's counted against a message really crashed while it was running that message alone. No batch that was granted before a retry counts after it.
-- One message never has three workers down at once, however often it's retried. Each counts as down for its own restart time, or until it restarts if that's sooner.
+- Each completed message was in a batch that a worker really finished. It's completed only once, but workers may have handled it more than once before that.
+- Each worker that's counted against a message really crashed while it was running that message alone, in a batch lent since its last retry. The message needn't be the cause, so unrelated crashes can get an innocent one set aside.
+- One fatal message never has three workers down at once, however often it's retried. A worker counts as down for that message only until its restart time is up. Other messages and scripted crashes can take more down.
 
-**Proved of the simulator:** a fatal message sets its worker's restart for exactly that worker's own time, or for the plain one if it has none, and another crash never brings that forward. Reading those times from the script, and restarting the worker when it's due, are only tested.
+**Proved of the simulator:** when a fatal message crashes a worker, it's marked as down for exactly its own restart time, or the plain one if it has none. Another crash can lengthen that, but never shortens it. Reading those times from the script, and restarting the worker when it's due, are only tested.
 
-**Where the proofs stop.** The four about the broker and the workers together take it that the nodes' clocks agree, that no packet is forged or altered, and that a crash loses nothing that a node has saved. They're about the real broker and workers, but not about the simulator that the command runs them in. So it's only tested that the simulator stops a worker when its permission runs out, and tells it that a batch is done only when it is. No proof says that anything happens in time, or covers whom the pager calls, the script, repairs, standing orders, the simulated network or the printed report.
+**Where the proofs stop.**
+- The proofs of the broker and the workers together assume that the nodes' clocks agree, that no packet is forged or altered, and that a crash loses nothing that a node has saved.
+- They cover the real broker and workers, but not the simulator that the command runs them in. So it's only tested that the simulator stops a worker when its permission runs out, and tells it that a batch is done only when it is.
+- No proof says that the work ever gets done, that a fatal message is ever set aside, or how long anything takes.
+- None covers which workers the pager calls, reading the script, repairs, standing orders, the simulated network or the printed report.
 
 **Only tested,** by examples and on random scenarios, with any latency, with mixed restart times and with nodes that never come back:
 - The rules hold in the simulator's runs. Once the faults are over, the work gets done and fatal messages are set aside, unless they're repaired in time. With fewer than `blame` workers left, each group still gets as far as its first fatal message (src/audit.tests).
