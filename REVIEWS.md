@@ -55,3 +55,29 @@ These look deliberate, and most are documented, but each could hurt or mislead a
 - **A comment with no space after its `#` becomes messages.** `group a x y #fatal soon` completes four, with no warning. Likewise, if lines end in a bare CR and the first is a `group`, the later lines are read as its messages.
 - **A run that `--until` cuts short can read as finished.** With `group a x! y`, `at 1h release a x` and `--until 30m`, the report says "after 1800s", and nothing of the release that's still to come.
 - **Long busy spells are slow to simulate, unlike quiet ones.** One message with `work 1y` takes 7s, and the limit is 1000y. Nine messages with `work 1m` and `at 0s drop 60% broker for 1y` take 43s.
+
+## 2027-01-07, at a1788a8
+The code is as it was at the review above, so I looked where that one didn't, and don't repeat its bugs. I ran 40,000 random scripts through a new checker of `--trace`, with quiet spells of up to days. It checked batch sizes, that the work gets done (rules 5 and 9), that standing retries are used up, and that the report agrees with the trace. On the half with no network fault or broker crash, it also checked rule 10, how long holds last and when a worker gets a message again. A fifth of the scripts were run again with their settings moved and every restart time named, with `--until`, and on the build from before the ticket if they named no worker in a `restart` line. By hand I tried the longest and shortest times together, names in other alphabets, a link, a pipe, a script that's cut short or given twice, the report as input, and 30 large scripts with outages, large `blame` and many faults. I found two bugs. Neither loses a message or blames one wrongly.
+
+### Bugs, worst first
+**1. With many fatal messages, one worker that's dead or down for long makes a run take minutes.** No mixed fleet is needed, unlike in bug 1 above.
+
+    { echo 'blame 3'; echo 'at 0s crash w3'; seq 100000 | sed 's/.*/group g& m!/'; } | tmp/main
+
+- Right: a few seconds. Without the `crash` line, as test/large.sh runs it, it takes 0.4s, and the crash makes only nine times the events (18.3 million lines of `--trace`, against 2 million).
+- Seen: 167s and 178s, to report "stuck for good". 20,000 groups take 30s. A run that isn't stuck is slow too: with `crash w3 for 30d` it takes 42s, for 3.4 times the events. That one takes as long on the build from before the ticket.
+
+**2. After a quiet spell, the only worker left gets a message again far later than four leases.** With `--trace`:
+
+    restart 1d w2 w3
+    group g x! y
+    at 30s crash w2
+    at 30s crash w3
+    at 40s repair g x
+
+- Right: x is lent to w1 at about 86422s. Its hold ends at 86410.03s, the network is healthy, and w1 is up and idle. w1 has crashed on x alone, and NOTES.md says "If no other worker takes it for four leases, it gets it again". That's 12s, and it does take 12s with `restart 1m w2 w3`.
+- Seen: x is lent at 87275.037s, after 865s or 288 leases, and y waits behind it. It needs no fatal message or hold. With `workers w1 w2`, `work 1d`, `group g a`, `at 1s crash w1 for 1s` and `at 20h crash w2`, a waits 721s for w1. Rule 10 leaves such a worker out, but nothing lifts the four leases.
+
+### For the owner to decide
+- **A repaired message can wait almost as long again as it has been failing, and the operator can't hurry it.** This happens with fewer than `blame` workers left, since the wait keeps doubling. With `workers w1 w2`, `group g x! y`, `at 0s crash w2`, `at 30h repair g x` and `at 30h retry g x`, the retry is refused, and w1 stays idle for 25 more hours before it gets x.
+- **The report doesn't say when a repaired message was blamed by bad luck.** With `workers w1`, `blame 1`, `work 1s`, `group g x!`, `at 0s repair g x` and `at 500ms crash w1 for 1s`, x was harmless before it was ever lent. The report says "failed alone on w1 (now repaired)", as if x had caused the crash, and not "the crashes were unrelated".
