@@ -831,3 +831,38 @@ test "a wrong name in a `restart` line is rejected, with its line" with scenario
 
   with_tool(() => { expect run_command("", input: input) == rejection(message) })
 }
+
+test "a canceled standing retry doesn't move the next one ahead of another group's" with scenarios {
+  input = """
+    workers w1
+    blame 1
+    restart 1m
+    retries 10m
+    group a x!
+    group b y!
+    at 3m retry a x
+    at 10m crash broker for 10m
+    at 1290s release b y
+    at 30m release a x
+
+    """
+
+  stdout = """
+    2 messages in 2 groups, after 1800s.
+
+    Completed: 0
+
+    Set aside: 0
+
+    Released by the operator: 2
+      a x: failed alone on w1
+      b y: failed alone on w1
+
+    Retried by the operator: 2
+      a x: 2 retries, released
+      b y: 1 retry, released
+
+    """
+
+  expect_report("", input, stdout)
+}
