@@ -1,15 +1,18 @@
-// Checks from a run's events that the operator did just what the script says, and on time. It
-// shares no code with src/standing.stet.
+// Checks from a run's events that the operator did just what the script says, on time and in turn.
+// It shares no code with src/standing.stet.
+import random
+import ./audit
+import ./draws
 import ./events { Event }
 import ./network { Span }
 import ./protocol { GroupId }
-import ./scenario { Command, Scenario }
+import ./scenario { Command, Crash, Customer, Message, Scenario }
 
 pub type Operator {
   commands: Deque<Command>,  // Those that are still to come, in turn.
   waits: List<Span>,
   made: List<(GroupId, Int)> = [],
-  due: Map<(GroupId, Int), Duration> = Map(),
+  due: Map<(GroupId, Int), Duration> = Map(),  // In the order that they were set aside.
   broker_up_since: Duration? = 0s,
 }
 
@@ -25,6 +28,10 @@ fn Operator.time_for(self, due: Duration) -> Duration? { max(due, try @broker_up
 
 fn Operator.expect_next(edit self, command: Command) { expect @commands.pop_front() == command }
 
+fn Operator.forget(edit self, message: (GroupId, Int)) {
+  @due.retain((other, _) => other != message)
+}
+
 pub fn Operator.see(edit self, now: Duration, event: Event) {
   for _, due in @due { expect now <= (@time_for(due) else now) }
   match event {
@@ -37,16 +44,19 @@ pub fn Operator.see(edit self, now: Duration, event: Event) {
     :refused(refusal) => @expect_next(Command { ..refusal.command, at: now })
     :released(group, message) => {
       @expect_next(Command { action: :release, group, message, at: now })
-      _ = @due.swap_remove((group, message))
+      @forget((group, message))
     }
     :retried(group, message) => {
-      due = @due.swap_remove((group, message))
       if @commands.first()?.at == now {
         @expect_next(Command { action: :retry, group, message, at: now })
       } else {
-        expect due is some(at) and @time_for(at) == now
+        // It's the first to have fallen due, and of those that tie, the first that was set aside.
+        first = @due.entry_list().sorted_by(it => it.value).first() else panic("none is due")
+        expect first.key == (group, message) and @time_for(first.value) == now
         @made.push((group, message))
       }
+
+      @forget((group, message))
     }
     else => {}
   }
@@ -57,4 +67,30 @@ pub fn Operator.expect_done_by(self, end: Duration) -> Bool {
   expect @commands.all(it => it.at > end)
   for _, due in @due { expect @time_for(due) is none or due > end }
   not @commands.is_empty() or not @due.is_empty()
+}
+
+// Every message is fatal, and the operator cancels many standing retries before the broker goes
+// down for long enough that the canceled ones and those that replace them all fall due.
+test "standing retries keep their turn through a broker's outage, whatever is canceled" (
+  seed: u32,
+) {
+  var rng = random.new(seed)
+  var scenario = Scenario { ..draws.any_scenario(edit rng, most_crashes: 0), faults: [] }
+  scenario.standing_retries = List.filled_by(3, _ => rng.between(1, 5) * 1m)
+  messages = ["x", "y"].map(name => Message { name, is_fatal: true })
+  scenario.customers = List.filled_by(4, id => Customer { name: "g{id}", messages })
+  scenario.repairs.clear()
+  scenario.commands.clear()
+  for _ in 0..12 {
+    scenario.commands.push(Command {
+      action: if rng.below(2) == 0 { :release } else { :retry },
+      group: rng.below(4),
+      message: rng.below(2),
+      at: draws.any_time(edit rng, 4m),
+    })
+  }
+
+  at = draws.any_time(edit rng, 5m)
+  scenario.crashes.push(Crash { node: :broker, at, downtime: draws.any_time(edit rng, 10m) })
+  _ = audit.audit(scenario, seed)
 }
