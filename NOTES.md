@@ -19,6 +19,7 @@ None. The owner has settled these four:
 9. Once the faults are over, no message is held back for good by workers that never return.
 10. On a healthy network, a group that's free to lend never waits more than a lease while a worker that could take it is idle. A worker could take it unless it has crashed on the next message alone, in a batch lent since that message's last retry.
 11. A worker that a fatal message crashes is down for exactly its restart time, unless a scripted crash keeps it down longer. That's the time on the `restart` line that names it, or else the plain `restart`.
+12. Standing retries that fell due while the broker was down are made in the order that they fell due, whatever was canceled before.
 
 ## Other rules that a user would notice
 - A batch holds messages of one group, and is all or nothing. A message is completed when the broker accepts the worker's report, so a worker may handle it more than once before that.
@@ -33,7 +34,7 @@ None. The owner has settled these four:
 - A retry wipes a message's record, so the workers that crashed on it may take it at once. Those that are missing with it stay missing, so it may still be held back.
 - A repair makes a fatal message harmless in every batch that a worker starts at or after that time. The broker isn't told, so it lifts nothing, and no fault affects it.
 - A standing retry's wait starts when its message is set aside. A scripted release or retry that's accepted first cancels it, and goes first if they're at the same time. Only one that's made uses up its place in the message's list.
-- Standing retries that fall due while the broker is down are made when it's back, in the order that they fell due, and after anything that's scripted for that moment. They're never refused.
+- Standing retries that fall due while the broker is down are made when it's back, after anything that's scripted for that moment. Those due at the same time go in the order that their messages were set aside. They're never refused.
 - Only a worker that's at work renews its lease. One that missed a loan is told that it was withdrawn, and gets no other until it answers.
 - A broker that crashes loses only its leases' deadlines, and gives each a new term when it restarts. It remembers who's missing and since when, so a hold lasts longer only if the broker is down when it would have ended.
 - A worker reports three times in a lease. After a long time with no answer, it waits a hundredth of that time between reports. A request gets no answer when there's no work.

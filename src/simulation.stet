@@ -5,7 +5,7 @@ import ./events { Event, Refusal }
 import ./network { Network, Node, year }
 import ./protocol { Batch, GroupId, Reply, Report, WorkerId }
 import ./scenario { Action, Command, Crash, Scenario }
-import ./standing { StandingOrders }
+import ./standing { Due, StandingOrders }
 import ./worker { Worker }
 
 // This is long after any time that a script can name. A run that gets here counts as stuck.
@@ -16,7 +16,7 @@ type Step =
   | crash(Crash)
   | repair(GroupId, message: Size)
   | command(Command)
-  | retry_falls_due(GroupId)
+  | retry_falls_due(Due)
   | make_standing_retries
   | deliver_report(Report)
   | deliver_reply(WorkerId, Reply)
@@ -40,8 +40,8 @@ type Simulation {
   down_until: Map<Node, Duration> = Map(),  // It only has the nodes that are down.
   actions_left: Int,                        // The operator's, in the script.
   standing: StandingOrders,
-  fallen_due: List<GroupId> = [],  // Their standing retries wait here while the broker is down.
-  log: List<Event> = [],           // The events of the current step.
+  fallen_due: List<Due> = [],  // Standing retries wait here while the broker is down.
+  log: List<Event> = [],       // The events of the current step.
 }
 
 // How a run ended. The broker's records say what became of each message.
@@ -124,8 +124,8 @@ fn Simulation.perform(edit self, step: Step) {
       @log.push(:repaired(group, message))
     }
     :command(command) => @command(command)
-    :retry_falls_due(group) => {
-      @fallen_due.push(group)
+    :retry_falls_due(due) => {
+      @fallen_due.push(due)
       @make_standing_retries()
     }
     :make_standing_retries => @make_standing_retries()
@@ -187,16 +187,16 @@ fn Simulation.command(edit self, command: Command) {
 fn Simulation.plan_standing_retries(edit self) {
   for index in 0..@log.size {
     :set_aside(group, message) = @log[index] else continue
-    at = @standing.note_set_aside(group, message, @now) else continue
-    @plan(at, :retry_falls_due(group))
+    due = @standing.note_set_aside(group, message, @now) else continue
+    @plan(due.at, :retry_falls_due(due))
   }
 }
 
 fn Simulation.make_standing_retries(edit self) {
   if not @is_up(:broker) { return }
-  for group in replace(edit @fallen_due, []) {
-    message = @standing.take_due(group, @now) else continue  // It was canceled.
-    if not @tell_broker(:retry, group, message) {
+  for due in replace(edit @fallen_due, []) {
+    if not @standing.use_up(due) { continue }  // It was canceled.
+    if not @tell_broker(:retry, due.group, due.message) {
       panic("only a command lifts a set-aside message, and that cancels its standing retry")
     }
   }

@@ -2,7 +2,8 @@
 import ./network { Span }
 import ./protocol { GroupId }
 
-data Due { message: Size, at: Duration }
+// One standing retry. If it's canceled, the group's next has another message or a later time.
+pub data Due { group: GroupId, message: Size, at: Duration }
 
 pub type StandingOrders {
   waits: List<Span>,
@@ -14,26 +15,26 @@ pub fn StandingOrders.new(waits: [Span]) -> StandingOrders { StandingOrders { wa
 
 pub fn StandingOrders.has_retry_to_come(self) -> Bool { not @to_come.is_empty() }
 
-// Returns when the message is due to be retried, unless it has used up the list.
+// Returns the message's next retry, unless it has used up the list.
 pub fn StandingOrders.note_set_aside(
   edit self,
   group: GroupId,
   message: Size,
   now: Duration,
-) -> Duration? {
+) -> Due? {
   wait = try @waits.get(@made.get((group, message)) else 0)
-  @to_come[group] = Due { message, at: now + wait }
-  now + wait
+  due = Due { group, message, at: now + wait }
+  @to_come[group] = due
+  due
 }
 
 // Drops a group's retry, which keeps its place in the list.
 pub fn StandingOrders.cancel(edit self, group: GroupId) { _ = @to_come.swap_remove(group) }
 
-// Returns the message to retry now, if the group has one that's due, and uses up its place.
-pub fn StandingOrders.take_due(edit self, group: GroupId, now: Duration) -> Size? {
-  Due { message, at } = try @to_come.get(group)
-  if now < at { return none }
-  _ = @to_come.swap_remove(group)
-  @made.increment((group, message))
-  message
+// Uses up a retry's place in the list. Returns false, and does nothing, if it was canceled.
+pub fn StandingOrders.use_up(edit self, due: Due) -> Bool {
+  if @to_come.get(due.group) != due { return false }
+  _ = @to_come.swap_remove(due.group)
+  @made.increment((due.group, due.message))
+  true
 }
