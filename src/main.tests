@@ -866,3 +866,61 @@ test "a canceled standing retry doesn't move the next one ahead of another group
 
   expect_report("", input, stdout)
 }
+
+test "a late packet from a worker that was at work doesn't leave it asleep" with scenarios {
+  input = """
+    workers w1
+    blame 1
+    group g a! b!
+    at 15ms delay 1h from w1 for 10ms
+    at 3024s release g a
+    at 3039s release g b
+
+    """
+
+  stdout = """
+    2 messages in 1 group, after 3039s.
+
+    Completed: 0
+
+    Set aside: 0
+
+    Released by the operator: 2
+      g a: failed alone on w1
+      g b: failed alone on w1
+
+    """
+
+  expect_report("--seed 7", input, stdout)
+}
+
+test "nor does a late copy of its report of a crash" with scenarios {
+  input = """
+    workers w1
+    blame 1
+    batch 1
+    group g a! b c
+    at 5115ms delay 1d from w1 for 10ms
+    at 60300s release g a
+    at 60305s release g b
+
+    """
+
+  stdout = """
+    3 messages in 1 group, after 60305s.
+
+    Completed: 2
+      g: b c
+
+    Set aside: 0
+
+    Released by the operator: 1
+      g a: failed alone on w1
+
+    Releases that were refused: 1
+      g b at 60305s: it wasn't set aside
+
+    """
+
+  expect_report("--seed 1", input, stdout)
+}

@@ -166,6 +166,20 @@ test "two sleeping workers that missed a loan are called, so that they don't hol
   expect outcome(scenario, 24h + 11s) == ["rc"]
 }
 
+test "an old request doesn't take a group from a worker that could start it" {
+  // Worker a's requests go on arriving for an hour, though it's dead after two minutes.
+  scenario = Scenario {
+    ..with_groups(["x."]),
+    workers: ["a", "b"],
+    policy: Policy { crashes_to_blame: 1 },
+    faults: [Fault { trouble: :delay(1h), link: :from(:worker(0)), start: 1m, length: 1m }],
+    crashes: [Crash { node: :worker(0), at: 2m, downtime: none }],
+    commands: [Command { action: :release, group: 0, message: 0, at: 30m }],
+  }
+
+  expect run(scenario, 259, 1h, (_, _) => {}).at <= 30m + 3s
+}
+
 test "a repair spares a batch that starts at or after it, and none that started earlier" {
   at = each(20ms, 20001us)  // The first batch starts at 20ms.
   seen = events_of(Scenario { ..with_groups([".x"]), repairs: Map.of_pairs([((0, 1), at)]) })
