@@ -4,7 +4,7 @@ import random { Rng }
 import ./audit { Run }
 import ./draws
 import ./events { Event }
-import ./network { Fault, Link, Node, year }
+import ./network { Fault, Link, Node, Trouble, year }
 import ./protocol { GroupId, WorkerId }
 import ./scenario { Command, Scenario }
 
@@ -50,18 +50,15 @@ fn any_quiet_scenario(edit rng: Rng) -> Scenario {
 data Outage { node: Node, start: Duration, end: Duration }
 
 // That's a lease, and a hundredth of all the trouble in the script, which may come back to back.
+// Packets that are still on their way after that are no excuse.
 fn outages(scenario: Scenario) -> List<Outage> {
-  var found = List<Outage>(), most_delay = 0s
-  for fault in scenario.faults {
-    if fault.trouble is :delay(up_to) { most_delay += up_to }
-  }
-
+  var found = List<Outage>()
   for fault in scenario.faults {
     node = match fault.link {
       :from(it) | :to(it) | :both_ways(it) => it
     }
 
-    found.push(Outage { node, start: fault.start, end: fault.start + fault.length + most_delay })
+    found.push(Outage { node, start: fault.start, end: fault.start + fault.length })
   }
 
   for crash in scenario.crashes {
@@ -90,6 +87,7 @@ fn longest_in_touch(outages: [Outage], worker: WorkerId, from: Duration, to: Dur
 type Queue {
   left: List<Int>,  // How many messages each group has yet to pass.
   loans: Map<WorkerId, GroupId> = Map(),
+  started: Set<WorkerId> = Set(),  // The workers that have started their last loan.
   down: Set<Node> = Set(),
   held_back: Map<GroupId, [WorkerId; 2]> = Map(),
   set_aside: Set<GroupId> = Set(),
@@ -104,7 +102,11 @@ fn Queue.pass(edit self, group: GroupId, count: Int) {
 
 fn Queue.see(edit self, event: Event) {
   match event {
-    :lent(worker, batch) => @loans[worker] = batch.group
+    :lent(worker, batch) => {
+      @loans[worker] = batch.group
+      @started.swap_remove(worker)
+    }
+    :started(worker, _) => _ = @started.add(worker)
     :completed(worker, batch) => {
       _ = @loans.swap_remove(worker)
       @pass(batch.group, batch.size)
@@ -139,25 +141,59 @@ fn Queue.could_end_hold(self, group: GroupId, worker: WorkerId) -> Bool {
   @held_back.get(group) is some(missing) and missing.has(worker) and not @down.has(:worker(worker))
 }
 
+// Whether the group is on loan to this worker, which is up but hasn't started.
+fn Queue.could_start(self, group: GroupId, worker: WorkerId) -> Bool {
+  @loans.get(worker) == group and not @started.has(worker) and not @down.has(:worker(worker))
+}
+
+type Wait = for_loan | for_hold | for_start
+
+// How long a group may go on waiting for a worker that's in touch, or none if it isn't waiting.
+fn Queue.limit(
+  self,
+  scenario: Scenario,
+  wait: Wait,
+  group: GroupId,
+  worker: WorkerId,
+) -> Duration? {
+  match wait {
+    :for_loan if @could_lend(group, worker) => scenario.policy.lease
+    :for_hold if @could_end_hold(group, worker) => scenario.policy.lease
+    :for_start if @could_start(group, worker) => scenario.latency * 3  // It may have to ask again.
+    else => none
+  }
+}
+
+// No group is lent to a worker that's been down for a whole lease, whatever it once asked for.
+fn expect_no_loans_to_the_dead(scenario: Scenario, run: Run) {
+  var down_since = Map<WorkerId, Duration>()
+  for (now, event) in run.events {
+    match event {
+      :crashed(:worker(id)) | :poisoned(id, _, _) => _ = down_since.get_or_insert(id, now)
+      :restarted(:worker(id)) => _ = down_since.swap_remove(id)
+      :lent(id, _) => expect now - (down_since.get(id) else now) < scenario.policy.lease
+      else => {}
+    }
+  }
+}
+
 fn expect_no_idle_waits(scenario: Scenario, run: Run) {
+  expect_no_loans_to_the_dead(scenario, run)
   trouble = outages(scenario)
   var queue = Queue { left: scenario.customers.map(it => it.messages.size) }
-  var waits = Map<(GroupId, WorkerId, Bool), Duration>()  // When each began, and if it's a hold.
+  var waits = Map<(GroupId, WorkerId, Wait), Duration>()  // When each began.
   var since = 0s
 
   // The last entry only marks the end of the run.
   for (now, event) in run.events + [(stop, :crashed(:broker))] {
     for group in 0..scenario.customers.size {
       for worker in 0..scenario.workers.size {
-        for (is_hold, is_waiting) in [
-          (false, queue.could_lend(group, worker)),
-          (true, queue.could_end_hold(group, worker)),
-        ] {
-          if is_waiting {
-            began = waits.get_or_insert((group, worker, is_hold), since)
-            expect longest_in_touch(trouble, worker, began, now) <= scenario.policy.lease
+        for wait in Wait.all {
+          if queue.limit(scenario, wait, group, worker) is some(limit) {
+            began = waits.get_or_insert((group, worker, wait), since)
+            expect longest_in_touch(trouble, worker, began, now) <= limit
           } else {
-            _ = waits.swap_remove((group, worker, is_hold))
+            _ = waits.swap_remove((group, worker, wait))
           }
         }
       }
@@ -206,4 +242,29 @@ test "a lossy spell at each release or retry holds nothing up for long" (seed: u
   }
 
   expect_no_idle_waits(scenario, audit.audit(scenario, seed, stop))
+}
+
+// Short faults catch packets of every kind, in the first busy seconds and just before the operator
+// acts. Copies of them then go on arriving for anything from a lease to a year.
+test "old packets hold nothing up, however late they arrive" (seed: u32) {
+  var rng = random.new(seed)
+  for _ in 0..3 {
+    var scenario = Scenario { ..any_quiet_scenario(edit rng), faults: [] }
+    lease = scenario.policy.lease
+    for _ in 0..rng.between(1, 4) {
+      up_to = [lease, lease * 1000, 1h, 24h, year][rng.below(5)]
+      var start = draws.any_time(edit rng, 20s)
+      if rng.below(2) == 0 and rng.choice(scenario.commands) is some(command) {
+        start = max(command.at - draws.any_time(edit rng, up_to), 0s)
+      }
+
+      link = draws.any_fault(edit rng, :broker).link
+      length = draws.any_time(edit rng, lease * 10)
+      for trouble in List.filled(rng.below(20), Trouble.duplicate(100)) + [:delay(up_to)] {
+        scenario.faults.push(Fault { trouble, link, start, length })
+      }
+    }
+
+    expect_no_idle_waits(scenario, audit.audit(scenario, seed, stop))
+  }
 }
