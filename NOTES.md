@@ -17,7 +17,7 @@ None. The owner has settled these four:
 7. A worker that's cut off, even in one direction, doesn't keep a group from the healthy workers.
 8. One fatal message never has more than two workers down at once, whatever the network does, however often it's retried and however their restart times differ.
 9. Once the faults are over, no message is held back for good by workers that never return.
-10. On a healthy network, a group that's free to lend never waits more than a lease while a worker that could take it is idle. A worker could take it unless it has crashed on the next message alone, in a batch lent since that message's last retry.
+10. On a healthy network, a group that's free to lend never waits more than a lease while a worker that could take it is idle and in touch, however long the run has been quiet and whatever old packets arrive. A worker could take it unless it has crashed on the next message alone, in a batch lent since that message's last retry.
 11. A worker that a fatal message crashes is down for exactly its restart time, unless a scripted crash keeps it down longer. That's the time on the `restart` line that names it, or else the plain `restart`.
 12. Standing retries that fell due while the broker was down are made in the order that they fell due, whatever was canceled before.
 
@@ -36,6 +36,7 @@ None. The owner has settled these four:
 - A standing retry's wait starts when its message is set aside. A scripted release or retry that's accepted first cancels it, and goes first if they're at the same time. Only one that's made uses up its place in the message's list.
 - Standing retries that fall due while the broker is down are made when it's back, after anything that's scripted for that moment. Those due at the same time go in the order that their messages were set aside. They're never refused.
 - Only a worker that's at work renews its lease. One that missed a loan is told that it was withdrawn, and gets no other until it answers.
+- A request for work that's a lease old when it arrives gets no loan. A worker whose new lease has run out on the way asks again at once.
 - A broker that crashes loses only its leases' deadlines, and gives each a new term when it restarts. It remembers who's missing and since when, so a hold lasts longer only if the broker is down when it would have ended.
 - A worker reports three times in a lease. After a long time with no answer, it waits a hundredth of that time between reports. A request gets no answer when there's no work.
 - If a group is left waiting for a third of a lease, the broker calls an idle worker, which then asks at once. At half a lease it calls them all. While a message is held back, it calls any worker that may have missed a loan. It repeats an unanswered call three times in a lease, and slows down as a worker does. Calls aren't shown by `--trace`.

@@ -239,8 +239,11 @@ pub fn Broker.receive(edit self, report: Report, now: Duration, edit log: List<E
   }
 
   // Whatever has become of the other groups, a free worker that asks is lent something if a group
-  // is waiting that it isn't a witness against, as long as it has heard of its last loan.
-  claim if report.status is :idle(heard_of) and heard_of >= (old self).last_lent_to(report.worker) {
+  // is waiting that it isn't a witness against, as long as it has heard of its last loan and
+  // its request is less than a lease old.
+  claim if report.status is :idle(heard_of)
+      and heard_of >= (old self).last_lent_to(report.worker)
+      and now - report.sent_at < @policy.lease {
     every group in old @groups {
       if group.is_ready() and not group.witnesses.has(report.worker) {
         result is some(:lease(_, _))
@@ -254,11 +257,13 @@ pub fn Broker.receive(edit self, report: Report, now: Duration, edit log: List<E
       and (@leases.has(report.worker) or result == :withdrawn(@last_lent_to(report.worker)))
   }
 
-  // A new loan goes only to a worker that has heard of its last, and has a whole term.
+  // A new loan goes only to a worker that has heard of its last and asked less than a lease ago,
+  // and has a whole term.
   claim every id: WorkerId {
     if not (old @leases).has(id) and @leases.get(id) is some(lease) {
       report.status is :idle(heard_of)
         and heard_of >= (old self).last_lent_to(id)
+        and now - report.sent_at < @policy.lease
         and lease.deadline == now + @policy.lease
         and lease.batch.loan == @last_lent_to(id)
         and lease.batch.loan > old @last_loan
@@ -281,9 +286,10 @@ pub fn Broker.receive(edit self, report: Report, now: Duration, edit log: List<E
   @hear_from_missing(report, now, edit log)
   reply = @answer(report, now, edit log)
   if report.status is :idle(_) {
-    @pager.note_idle(report.worker, got_reply: reply is not none, now)
+    is_turned_away = reply is none and not @is_too_old(report, now)
+    @pager.note_idle(report.worker, report.sent_at, is_turned_away, now)
   } else {
-    @pager.note_busy(report.worker)
+    @pager.note_busy(report.worker, report.sent_at)
   }
 
   reply
@@ -299,7 +305,9 @@ fn Broker.answer(edit self, report: Report, now: Duration, edit log: List<Event>
       or (old @groups)[id].witnesses.is_prefix_of(@groups[id].witnesses)
   }
 
-  claim if report.status is :idle(heard_of) and heard_of >= (old self).last_lent_to(report.worker) {
+  claim if report.status is :idle(heard_of)
+      and heard_of >= (old self).last_lent_to(report.worker)
+      and now - report.sent_at < @policy.lease {
     every group in old @groups {
       if group.is_ready() and not group.witnesses.has(report.worker) {
         result is some(:lease(_, _))
@@ -325,7 +333,7 @@ fn Broker.answer(edit self, report: Report, now: Duration, edit log: List<Event>
     :idle(heard_of) => {
       if not @leases.has(worker) {
         if heard_of < @last_lent_to(worker) { return :withdrawn(@last_lent_to(worker)) }
-        @lend_next(worker, now, edit log)
+        if not @is_too_old(report, now) { @lend_next(worker, now, edit log) }
       }
 
       @grant(report, now)
@@ -335,6 +343,11 @@ fn Broker.answer(edit self, report: Report, now: Duration, edit log: List<Event>
       @grant(report, now)
     }
   }
+}
+
+// Whether a lease that answered this request would have run out already.
+fn Broker.is_too_old(self, report: Report, now: Duration) -> Bool {
+  now - report.sent_at >= @policy.lease
 }
 
 fn Broker.last_lent_to(self, worker: WorkerId) -> LoanId { @last_lent.get(worker)?.loan else 0 }

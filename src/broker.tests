@@ -49,6 +49,13 @@ test "a worker's time runs from when it asked, and the broker's from when it hea
   expect broker.leases[0].deadline == 5s
 }
 
+test "a request that's a lease old gets no loan" {
+  var broker = Broker.new([1], Policy {}), log = List<Event>()
+  request = Report { worker: 0, sent_at: 1s, status: :idle(0) }
+  expect broker.receive(request, 4s, edit log) is none and log.is_empty()
+  expect broker.receive(Report { ..request, sent_at: 1001ms }, 4s, edit log) is some(:lease(_, _))
+}
+
 test "a suspect isn't lent again to a worker that it crashed, which gets other work" {
   var broker = Broker.new([1, 9], Policy {})
   expect broker.attempt(0, :crashed).group == 0

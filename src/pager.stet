@@ -5,6 +5,7 @@
 import ./protocol { WorkerId }
 
 data Idler {
+  asked_at: Duration,                // When it sent the latest request that has arrived.
   turned_away_at: Duration? = none,  // When the broker had nothing for it, if that's the last word.
   unanswered: Duration = 0s,         // How long the broker has spent calling it in vain.
   next_call: Duration = 0s,
@@ -29,24 +30,38 @@ pub data Backlog { size: Size, since: Duration }
 
 pub type Pager {
   lease: Duration,
-  idlers: Map<WorkerId, Idler> = Map(),  // The workers whose last report was idle.
+  idlers: Map<WorkerId, Idler> = Map(),  // The workers whose latest report was idle.
   work_added_at: Duration = 0s,
   pub readonly next_round: Duration? = none,  // When `round` next has something to do.
 }
 
 pub fn Pager.new(lease: Duration) -> Pager { Pager { lease } }
 
-// Notes a worker's request for work. One that got a reply stays on the list, in case that's lost.
-pub fn Pager.note_idle(edit self, worker: WorkerId, got_reply: Bool, now: Duration) {
-  if got_reply {
-    @idlers.get_or_insert(worker, Idler {}).turned_away_at = none
+// Notes a worker's request for work. Unless the broker had nothing for it, it may still need a
+// call, since a reply can be lost.
+pub fn Pager.note_idle(
+  edit self,
+  worker: WorkerId,
+  sent_at: Duration,
+  is_turned_away: Bool,
+  now: Duration,
+) {
+  edit idler = @idlers.get_or_insert(worker, Idler { asked_at: sent_at })
+  idler.asked_at = max(idler.asked_at, sent_at)
+  if is_turned_away {
+    idler = Idler { asked_at: idler.asked_at, turned_away_at: now }
   } else {
-    @idlers[worker] = Idler { turned_away_at: now }
+    idler.turned_away_at = none
   }
 }
 
-// A worker that's been busy asks by itself as soon as it's free, or back from a crash.
-pub fn Pager.note_busy(edit self, worker: WorkerId) { _ = @idlers.swap_remove(worker) }
+// A worker that's been busy asks by itself as soon as it's free, or back from a crash. But if it
+// has asked since it sent this report, it may be asleep by now.
+pub fn Pager.note_busy(edit self, worker: WorkerId, sent_at: Duration) {
+  if @idlers.get(worker) is some(idler) and idler.asked_at <= sent_at {
+    _ = @idlers.swap_remove(worker)
+  }
+}
 
 // Notes that a group has become free to lend.
 pub fn Pager.note_work(edit self, now: Duration) {

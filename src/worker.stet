@@ -125,12 +125,22 @@ pub fn Worker.receive(edit self, reply: Reply, now: Duration, edit log: List<Eve
   // However long it has been idle, it asks for work as soon as it's called.
   claim if old @task is :idle and reply is :call(_) { @task is :idle and @wake_time() == now }
 
+  // Nor does it sleep on a new loan, even if the lease has run out on the way.
+  claim if old @task is :idle and reply is :lease(batch, _) and batch.loan > old @last_loan {
+    @wake_time() == now
+  }
+
   match (@task, reply) {
     (:idle, :lease(batch, until)) if batch.loan > @last_loan and now < until => {
       log.push(:started(@id, batch))
       @last_loan = batch.loan
       @task = :running(batch, until)
       @next_report = now
+    }
+    // This answered a slow request. The loan may still stand, so the worker asks for it afresh.
+    (:idle, :lease(batch, _)) if batch.loan > @last_loan => {
+      @next_report = now
+      return
     }
     (:idle, :withdrawn(loan)) if loan > @last_loan => {
       @last_loan = loan

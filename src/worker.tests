@@ -46,10 +46,11 @@ test "a worker stops when its lease runs out" {
   expect worker.says(4s) == :ended(first, :gave_up)
 }
 
-test "a lease that has already run out isn't started" {
+test "a lease that has already run out isn't started, but is asked for again" {
   var worker = Worker.new(0, heartbeat: 1s)
+  expect worker.says(2500ms) == :idle(0)
   worker.hear(:lease(first, 3s), 3s)
-  expect worker.batch() is none
+  expect worker.batch() is none and worker.says(3s) == :idle(0)
 }
 
 test "a restart reports a crash only if the work was under way" {
