@@ -2,13 +2,17 @@
 # Runs large scripts through the built program, $PROGRAM.
 set -eu
 
-# Runs the script on standard input, and checks that the report has each of the given lines.
-expect_lines() {
-  timeout 120 "$PROGRAM" > out
+# Runs the script on standard input for up to $1 seconds, and checks that the report has each of the
+# other arguments as a line.
+expect_within() {
+  timeout "$1" "$PROGRAM" > out || { echo "it failed or took over $1s, for '$2'"; exit 1; }
+  shift
   for line in "$@"; do
     grep -qxF -- "$line" out || { echo "expected '$line', but got:"; grep -v '^ ' out; exit 1; }
   done
 }
+
+expect_lines() { expect_within 120 "$@"; }
 
 # Prints $1 groups that each have the messages in $2.
 groups() {
@@ -34,6 +38,16 @@ healthy=$(seq -s ' ' 1 100)
 # The same, but there's only one worker left, which is a witness against everything in line.
 { echo 'workers a b'; echo 'at 0s crash b'; groups 10000 'm!'; } |
   expect_lines 'Set aside: 0' 'Unfinished: 10,000'
+
+# Two workers have crashed on every message, and the third is dead or away for a month.
+{ echo 'blame 3'; echo 'at 0s crash w3'; groups 100000 'm!'; } |
+  expect_within 60 '100,000 messages in 100,000 groups, stuck for good with work still to do.'
+{ echo 'blame 3'; echo 'at 0s crash w3 for 30d'; groups 100000 'm!'; } |
+  expect_within 20 'Set aside: 100,000'
+
+# One fast worker gets through the whole line long before the slow ones do.
+{ echo 'restart 2s'; echo 'restart 2m w2 w3'; groups 20000 'm!'; } |
+  expect_within 20 'Set aside: 20,000'
 
 # Each release comes after a quiet hour, and wakes one worker of a thousand. Only if its group is
 # tried at once is the next message set aside in time for its own release.
