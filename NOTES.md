@@ -20,6 +20,7 @@ None. The owner has settled these four:
 10. On a healthy network, a group that's free to lend never waits more than a lease while a worker that could take it is idle and in touch, however long the run has been quiet and whatever old packets arrive. A worker could take it unless it has crashed on the next message alone, in a batch lent since that message's last retry.
 11. A worker that a fatal message crashes is down for exactly its restart time, unless a scripted crash keeps it down longer. That's the time on the `restart` line that names it, or else the plain `restart`.
 12. Standing retries that fell due while the broker was down are made in the order that they fell due, whatever was canceled before.
+13. With the same few workers, a run takes time about in step with its events, however many groups have a fatal message.
 
 ## Other rules that a user would notice
 - A batch holds messages of one group, and is all or nothing. A message is completed when the broker accepts the worker's report, so a worker may handle it more than once before that.

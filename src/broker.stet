@@ -1,12 +1,11 @@
 // The broker's rules: who gets which group, for how long, and whose word counts.
 import ./events { Event }
 import ./group { Absence, Group }
-import ./pager { Backlog, Pager }
+import ./line { Line }
+import ./pager { Pager }
 import ./protocol { Batch, GroupId, LoanId, Policy, Reply, Report, WorkerId }
 
 pub data Lease { batch: Batch, deadline: Duration }
-
-data Turn { group: GroupId, since: Duration = 0s, passed_over_at: Duration? = none }
 
 type LeaseEnd = finished | returned | reclaimed
 
@@ -15,13 +14,7 @@ pub type Broker {
   pub readonly groups: List<Group>,
   pub readonly leases: Map<WorkerId, Lease> = Map(),
   last_lent: Map<WorkerId, Batch> = Map(),  // Each worker's latest loan, even if it has ended.
-
-  // The groups that are waiting for a worker, in turn. A group goes to the back after each batch,
-  // so that one that keeps failing can't starve the others. One that's set aside while it waits
-  // stays here until its turn comes, and keeps that place if it's released or retried first.
-  line: Deque<Turn>,
-  is_in_line: List<Bool>,                    // For each group.
-  patience: Map<GroupId, Duration> = Map(),  // For the groups that were last lent to a witness.
+  line: Line,
   pub readonly last_loan: LoanId = 0,
 
   // The groups that are held back, with the time when that ends at the latest. They aren't in line.
@@ -41,9 +34,7 @@ pub type Broker {
   }
 
   // No group is forgotten: one that could move is in line, and one that's on loan has a lease.
-  claim every id, group in @groups {
-    if group.is_ready() { @line.any(turn => turn.group == id) }
-  }
+  claim every id, group in @groups { group.is_ready() == @line.is_waiting(id) }
 
   claim every id, group in @groups {
     if group.lent is not none {
@@ -62,14 +53,9 @@ pub type Broker {
   }
 
   claim every id, _ in @holds { id < @groups.size }
-  claim @line.all(turn => turn.group < @groups.size)
 
-  // No group has two places in line, or one while it's on loan, so none gets extra turns.
-  claim @is_in_line.size == @groups.size
-  claim every id, group in @groups {
-    @line.count(turn => turn.group == id) == (if @is_in_line[id] { 1 } else { 0 })
-      and (group.lent is none or not @is_in_line[id])
-  }
+  // No group has a place in line while it's on loan, so none gets extra turns.
+  claim every id, group in @groups { group.lent is none or @line.place_of(id) is none }
 
   // Each lease is its group's one loan, so no two workers have a lease on the same group.
   claim every _, lease in @leases {
@@ -147,13 +133,13 @@ pub fn Broker.new(sizes: [Size], policy: Policy) -> Broker {
     group.size == sizes[id] and group.history.is_empty() and group.witnesses.is_empty()
   }
 
-  Broker {
-    policy,
-    groups: List.filled_by(sizes.size, id => Group.new(id, sizes[id], policy)),
-    line: Deque.of(List.filled_by(sizes.size, id => Turn { group: id })),
-    is_in_line: List.filled(sizes.size, true),
-    pager: Pager.new(policy.lease),
+  groups = List.filled_by(sizes.size, id => Group.new(id, sizes[id], policy))
+  var line = Line.new(sizes.size, first_wait: policy.lease * 4)
+  for group in groups {
+    if group.is_ready() { line.join(group.id, 0s) }
   }
+
+  Broker { policy, groups, line, pager: Pager.new(policy.lease) }
 }
 
 // Whether every group is finished or waiting for an operator.
@@ -162,9 +148,7 @@ pub fn Broker.is_at_rest(self) -> Bool {
     every group in @groups { group.is_finished() or group.is_set_aside() }
   }
 
-  @leases.is_empty()
-    and not @line.any(turn => @groups[turn.group].is_ready())
-    and @holds.all((id, _) => @groups[id].is_set_aside())
+  @leases.is_empty() and @line.is_empty() and @holds.all((id, _) => @groups[id].is_set_aside())
 }
 
 // Acts on a worker's report. There's no reply if there's nothing for that worker to do.
@@ -374,22 +358,14 @@ fn Broker.end_absence(edit self, absence: Absence, now: Duration, edit log: List
   @groups[id].end_absence(absence)
   if @holds.swap_remove(id) is none { return }
   log.push(:hold_ended(id))
-  offer(@groups[id], now, edit @line, edit @is_in_line, edit @pager)
+  offer(@groups[id], now, edit @line, edit @pager)
 }
 
-// If a group is now free to lend, tells the pager, and puts it in line unless it still has a place.
-fn offer(
-  group: Group,
-  now: Duration,
-  edit line: Deque<Turn>,
-  edit is_in_line: List<Bool>,
-  edit pager: Pager,
-) {
+// If a group is now free to lend, puts it in line and tells the pager.
+fn offer(group: Group, now: Duration, edit line: Line, edit pager: Pager) {
   if not group.is_ready() { return }
+  line.join(group.id, now)
   pager.note_work(now)
-  if is_in_line[group.id] { return }
-  line.push_back(Turn { group: group.id, since: now })
-  is_in_line[group.id] = true
 }
 
 // Gives a worker the time that's left on its lease. The worker's is counted from when it sent its
@@ -403,16 +379,8 @@ fn Broker.grant(self, report: Report, now: Duration) -> Reply? {
 fn Broker.lend_next(edit self, worker: WorkerId, now: Duration, edit log: List<Event>) {
   require not @leases.has(worker)
 
-  place = @find_turn(worker, now) else return
-  id = @line[place].group
-  if @groups[id].witnesses.has(worker) {
-    @patience[id] = @patience_with(id) * 2
-  } else {
-    _ = @patience.swap_remove(id)
-  }
-
-  @line.remove(place)
-  @is_in_line[id] = false
+  @line.end_waits(now)
+  id = @line.take_turn(worker, @groups, now) else return
   @last_loan += 1
   batch = @groups[id].lend(@last_loan)
   @leases[worker] = Lease { batch, deadline: now + @policy.lease }
@@ -420,52 +388,13 @@ fn Broker.lend_next(edit self, worker: WorkerId, now: Duration, edit log: List<E
   log.push(:lent(worker, batch))
 }
 
-// Finds the first place in line whose group suits this worker. A witness against a group's next
-// message passes it over, since a second crash of the same worker would show nothing. But the first
-// may have been bad luck, and the other workers may be gone, so it doesn't do that forever.
-fn Broker.find_turn(edit self, worker: WorkerId, now: Duration) -> Int? {
-  // It passes over no group that this worker isn't a witness against.
-  claim every ahead in 0..(result else @line.size) {
-    ahead < @line.size and @groups[@line[ahead].group].witnesses.has(worker)
-  }
-
-  var place = 0
-  while place < @line.size {
-    id = @line[place].group
-    if not @groups[id].is_ready() {
-      @line.remove(place)
-      @is_in_line[id] = false
-      continue
-    }
-
-    since = @line[place].passed_over_at else now
-    if not @groups[id].witnesses.has(worker) or now - since >= @patience_with(id) { return place }
-
-    spec before = @line
-    @line[place].passed_over_at = since
-
-    // Noting the time changes no group's places in line.
-    prove every other in 0..@groups.size {
-      @line.count(turn => turn.group == other) == before.count(turn => turn.group == other)
-    }
-
-    place += 1
-  }
-
-  none
-}
-
-// How long a group waits for a new worker before it goes back to a witness. It doubles each time,
-// so that a message that really is fatal doesn't keep crashing the workers that are left.
-fn Broker.patience_with(self, id: GroupId) -> Duration {
-  @patience.get(id) else (@policy.lease * 4)
-}
-
 fn Broker.hear_witness(edit self, worker: WorkerId, batch: Batch, edit log: List<Event>) {
   edit accused = @groups[batch.group]
   if not accused.record_crash(batch, worker) { return }
   log.push(:witnessed(worker, batch))
-  if accused.is_set_aside() { log.push(:set_aside(batch.group, batch.first)) }
+  if not accused.is_set_aside() { return }
+  log.push(:set_aside(batch.group, batch.first))
+  @line.set_aside(batch.group)
 }
 
 fn Broker.end_lease(
@@ -478,7 +407,7 @@ fn Broker.end_lease(
   require @leases.has(worker)
 
   // The group can only join the back of the line.
-  claim every place, turn in old @line { @line.get(place) == turn }
+  claim @line.extends(old @line)
 
   // It changes no other group or lease, and a reclaim leaves the worker missing.
   spec ended = (old @leases)[worker].batch
@@ -516,7 +445,7 @@ fn Broker.end_lease(
   }
 
   if group.is_set_aside() { log.push(:set_aside(group.id, group.next())) }
-  offer(group, now, edit @line, edit @is_in_line, edit @pager)
+  offer(group, now, edit @line, edit @pager)
 }
 
 // When `reclaim` or `end_overdue_holds` next has something to do, unless a report comes first.
@@ -616,16 +545,8 @@ pub fn Broker.call_workers(edit self, now: Duration) -> List<(WorkerId, Reply)> 
   claim every call in result { call.1 is :call(_) and not @leases.has(call.0) }
   claim @groups == old @groups and @leases == old @leases
 
-  called = @pager.round(now, @backlog(), has_holds: not @holds.is_empty())
+  called = @pager.round(now, @line.backlog(), has_holds: not @holds.is_empty())
   called.filter(id => not @leases.has(id)).map(id => (id, Reply.call(@last_lent_to(id))))
-}
-
-fn Broker.backlog(self) -> Backlog? {
-  for turn in @line {
-    if @groups[turn.group].is_ready() { return Backlog { size: @line.size, since: turn.since } }
-  }
-
-  none
 }
 
 // Starts again after a crash. The broker saves everything but its leases' deadlines before it
@@ -650,7 +571,7 @@ pub fn Broker.release(
   claim if result { @groups[id].next() == message + 1 } else { @groups == old @groups }
   claim if result { @groups[id].witnesses.is_empty() }
   claim every other in 0..@groups.size { other == id or @groups[other] == (old @groups)[other] }
-  claim every place, turn in old @line { @line.get(place) == turn }
+  claim @line.extends(old @line)
 
   if not @groups[id].release(message) { return false }
   log.push(:released(id, message))
@@ -658,7 +579,7 @@ pub fn Broker.release(
     log.push(:hold_ended(id))
   }
 
-  offer(@groups[id], now, edit @line, edit @is_in_line, edit @pager)
+  offer(@groups[id], now, edit @line, edit @pager)
   true
 }
 
@@ -680,10 +601,10 @@ pub fn Broker.retry(
   }
 
   claim every other in 0..@groups.size { other == id or @groups[other] == (old @groups)[other] }
-  claim every place, turn in old @line { @line.get(place) == turn }
+  claim @line.extends(old @line)
 
   if not @groups[id].retry(message, @last_loan) { return false }
   log.push(:retried(id, message))
-  offer(@groups[id], now, edit @line, edit @is_in_line, edit @pager)
+  offer(@groups[id], now, edit @line, edit @pager)
   true
 }

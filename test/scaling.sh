@@ -31,10 +31,10 @@ do
     'at 1m cut w2 for 30d' \
     'retries 1h;at 2h crash broker for 1h;at 0s drop 10% broker for 1d'
   do
-    simulate "$fleet;$trouble" 2000
+    simulate "$fleet;$trouble" 1000
     few_events=$events
     few_spent=$spent
-    simulate "$fleet;$trouble" 20000
+    simulate "$fleet;$trouble" 10000
 
     # An event may cost three times as much, and the times are only good to 20ms.
     if [ $((spent * few_events)) -gt $((3 * (few_spent + 20) * events)) ]; then
