@@ -924,3 +924,137 @@ test "nor does a late copy of its report of a crash" with scenarios {
 
   expect_report("--seed 1", input, stdout)
 }
+
+test "after a quiet day, the only worker left gets a message again after four leases"
+    with scenarios {
+  input = """
+    restart 1d w2 w3
+    group g x! y
+    at 30s crash w2
+    at 30s crash w3
+    at 40s repair g x
+    at 86430s release g x
+
+    """
+
+  stdout = """
+    2 messages in 1 group, after 86430s.
+
+    Completed: 2
+      g: x y
+
+    Set aside: 0
+
+    Releases that were refused: 1
+      g x at 86430s: it wasn't set aside
+
+    """
+
+  expect_report("", input, stdout)
+}
+
+test "but it doesn't get it any sooner" with scenarios {
+  input = """
+    restart 1d w2 w3
+    group g x! y
+    at 30s crash w2
+    at 30s crash w3
+    at 40s repair g x
+
+    """
+
+  stdout = """
+    2 messages in 1 group, stopped at 86421s with work still to do.
+
+    Completed: 0
+
+    Set aside: 0
+
+    Unfinished: 2
+      g: x y
+
+    """
+
+  expect_report("--until 86421s", input, stdout)
+}
+
+test "the only worker left gets a healthy message again, after sleeping through a long batch"
+    with scenarios {
+  input = """
+    workers w1 w2
+    work 1d
+    group g a
+    at 1s crash w1 for 1s
+    at 20h crash w2
+    at 158425s release g a
+
+    """
+
+  stdout = """
+    1 message in 1 group, after 158425s.
+
+    Completed: 1
+      g: a
+
+    Set aside: 0
+
+    Releases that were refused: 1
+      g a at 158425s: it wasn't set aside
+
+    """
+
+  expect_report("", input, stdout)
+}
+
+test "waits that have doubled for days still end on time" with scenarios {
+  input = """
+    workers w1 w2
+    group g x! y
+    at 0s crash w2
+    at 30h repair g x
+    at 196800s release g x
+
+    """
+
+  stdout = """
+    2 messages in 1 group, after 196800s.
+
+    Completed: 2
+      g: x y
+
+    Set aside: 0
+
+    Releases that were refused: 1
+      g x at 196800s: it wasn't set aside
+
+    """
+
+  expect_report("", input, stdout)
+}
+
+test "with too few workers left to blame anything, the healthy groups still finish" with scenarios {
+  input = """
+    blame 3
+    at 0s crash w3
+    group a x!
+    group b y! z
+    group c p q
+
+    """
+
+  stdout = """
+    5 messages in 3 groups, stuck for good with work still to do.
+
+    Completed: 2
+      c: p q
+
+    Set aside: 0
+
+    Unfinished: 3
+      a: x
+      b: y z
+
+    """
+
+  expect_report("", input, stdout)
+}
