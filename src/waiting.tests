@@ -1,5 +1,5 @@
-// Checks on random scenarios, which are mostly long and quiet, that no group waits while a worker
-// that could take it is idle. It goes by the events alone, and not by how workers learn of work.
+// Checks on random scenarios, which are mostly long and quiet, that no group waits too long while
+// a worker is idle. It goes by the events alone, and not by how workers learn of work.
 import random { Rng }
 import ./audit { Run }
 import ./draws
@@ -92,6 +92,12 @@ type Queue {
   held_back: Map<GroupId, [WorkerId; 2]> = Map(),
   set_aside: Set<GroupId> = Set(),
   witnesses: Set<(GroupId, WorkerId)> = Set(),
+  repeats: Map<GroupId, Int> = Map(),  // How many loans in a row have gone back to a witness.
+}
+
+// How long a group is kept from its witnesses.
+fn Queue.current_wait(self, scenario: Scenario, group: GroupId) -> Duration {
+  scenario.policy.lease * 4 * 2.pow(@repeats.get(group) else 0)
 }
 
 fn Queue.pass(edit self, group: GroupId, count: Int) {
@@ -105,6 +111,11 @@ fn Queue.see(edit self, event: Event) {
     :lent(worker, batch) => {
       @loans[worker] = batch.group
       @started.swap_remove(worker)
+      if @witnesses.has((batch.group, worker)) {
+        @repeats.increment(batch.group)
+      } else {
+        _ = @repeats.swap_remove(batch.group)
+      }
     }
     :started(worker, _) => _ = @started.add(worker)
     :completed(worker, batch) => {
@@ -125,15 +136,16 @@ fn Queue.see(edit self, event: Event) {
   }
 }
 
-// Whether the group is free to lend, and the worker is up, idle and no witness against it.
-fn Queue.could_lend(self, group: GroupId, worker: WorkerId) -> Bool {
+fn Queue.is_free(self, group: GroupId) -> Bool {
   @left[group] > 0
     and not @set_aside.has(group)
     and not @held_back.has(group)
     and not @loans.any((_, id) => id == group)
-    and not @loans.has(worker)
-    and not @down.has(:worker(worker))
-    and not @witnesses.has((group, worker))
+}
+
+// Whether the group is free to lend, and the worker is up and idle.
+fn Queue.could_lend(self, group: GroupId, worker: WorkerId) -> Bool {
+  @is_free(group) and not @loans.has(worker) and not @down.has(:worker(worker))
 }
 
 // Whether the group is held back for this worker, though it's up.
@@ -146,7 +158,7 @@ fn Queue.could_start(self, group: GroupId, worker: WorkerId) -> Bool {
   @loans.get(worker) == group and not @started.has(worker) and not @down.has(:worker(worker))
 }
 
-type Wait = for_loan | for_hold | for_start
+type Wait = for_loan | for_repeat | for_hold | for_start
 
 // How long a group may go on waiting for a worker that's in touch, or none if it isn't waiting.
 fn Queue.limit(
@@ -156,8 +168,11 @@ fn Queue.limit(
   group: GroupId,
   worker: WorkerId,
 ) -> Duration? {
+  is_witness = @witnesses.has((group, worker))
   match wait {
-    :for_loan if @could_lend(group, worker) => scenario.policy.lease
+    :for_loan if not is_witness and @could_lend(group, worker) => scenario.policy.lease
+    :for_repeat if is_witness and @could_lend(group, worker) =>
+      @current_wait(scenario, group) + scenario.policy.lease * 2
     :for_hold if @could_end_hold(group, worker) => scenario.policy.lease
     :for_start if @could_start(group, worker) => scenario.latency * 3  // It may have to ask again.
     else => none
@@ -182,11 +197,17 @@ fn expect_no_idle_waits(scenario: Scenario, run: Run) {
   trouble = outages(scenario)
   var queue = Queue { left: scenario.customers.map(it => it.messages.size) }
   var waits = Map<(GroupId, WorkerId, Wait), Duration>()  // When each began.
-  var since = 0s
+  var free_since = Map<GroupId, Duration>(), since = 0s
 
   // The last entry only marks the end of the run.
   for (now, event) in run.events + [(stop, :crashed(:broker))] {
     for group in 0..scenario.customers.size {
+      if queue.is_free(group) {
+        _ = free_since.get_or_insert(group, since)
+      } else {
+        _ = free_since.swap_remove(group)
+      }
+
       for worker in 0..scenario.workers.size {
         for wait in Wait.all {
           if queue.limit(scenario, wait, group, worker) is some(limit) {
@@ -199,12 +220,17 @@ fn expect_no_idle_waits(scenario: Scenario, run: Run) {
       }
     }
 
+    // Nor is a wait cut short.
+    if event is :lent(worker, batch) and queue.witnesses.has((batch.group, worker)) {
+      expect now - free_since[batch.group] >= queue.current_wait(scenario, batch.group)
+    }
+
     queue.see(event)
     since = now
   }
 }
 
-test "on a healthy network, no group waits more than a lease for an idle worker" (seed: u32) {
+test "on a healthy network, no group waits too long for an idle worker" (seed: u32) {
   var rng = random.new(seed)
   for _ in 0..3 {
     var scenario = Scenario { ..any_quiet_scenario(edit rng), faults: [] }
