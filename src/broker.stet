@@ -19,7 +19,7 @@ pub type Broker {
 
   // The groups that are held back, with the time when that ends at the latest. They aren't in line.
   holds: Map<GroupId, Duration> = Map(),
-  pub readonly pager: Pager,
+  pager: Pager,
 }
   claim every id, group in @groups { group.id == id and identical(group.policy, @policy) }
   claim every method {
@@ -379,7 +379,6 @@ fn Broker.grant(self, report: Report, now: Duration) -> Reply? {
 fn Broker.lend_next(edit self, worker: WorkerId, now: Duration, edit log: List<Event>) {
   require not @leases.has(worker)
 
-  @line.end_waits(now)
   id = @line.take_turn(worker, @groups, now) else return
   @last_loan += 1
   batch = @groups[id].lend(@last_loan)
@@ -539,11 +538,22 @@ pub fn Broker.end_overdue_holds(edit self, now: Duration, edit log: List<Event>)
   }
 }
 
-// Calls idle workers if a group is left waiting or held back. It's due at the pager's `next_round`.
+// When `call_workers` next has something to do.
+pub fn Broker.next_call_time(self) -> Duration? {
+  wait_end = @line.next_wait_end() else return @pager.next_round
+  overdue_at = wait_end + @pager.grace()
+  min(overdue_at, @pager.next_round else overdue_at)
+}
+
+// Calls idle workers if a group is left waiting or held back.
 pub fn Broker.call_workers(edit self, now: Duration) -> List<(WorkerId, Reply)> {
   // A call gives no permission, and never tells a worker that a loan is over while it has a lease.
   claim every call in result { call.1 is :call(_) and not @leases.has(call.0) }
   claim @groups == old @groups and @leases == old @leases
+
+  // A group whose wait has ended is new work for the witnesses that passed it over.
+  ended_by = now - @pager.grace()
+  if @line.take_overdue(ended_by) { @pager.note_work(ended_by) }
 
   called = @pager.round(now, @line.backlog(), has_holds: not @holds.is_empty())
   called.filter(id => not @leases.has(id)).map(id => (id, Reply.call(@last_lent_to(id))))

@@ -143,6 +143,20 @@ test "a suspect that nobody else takes goes back to its witness, less and less o
   expect broker.groups[0].witnesses == [0]
 }
 
+test "a witness is called once its wait is over, unless it asks soon enough by itself" {
+  var broker = Broker.new([1], Policy {})
+  _ = broker.attempt(0, :crashed)
+  expect broker.ask(0, 500ms) is none
+  for now in [1s, 1500ms] { expect broker.call_workers(now).is_empty() }
+  expect broker.next_call_time() == 13500ms
+  if each(true, false) {
+    _ = broker.borrow(0, 13s)
+    expect broker.next_call_time() is none
+  } else {
+    expect broker.call_workers(13500ms) == [(0, :call(1))]
+  }
+}
+
 test "a group that's set aside and released while it's in line gets no extra turns" {
   var broker = Broker.new([9, 9, 9], Policy { batch_size: 1, crashes_to_blame: 1 })
   var log = List<Event>()

@@ -32,7 +32,10 @@ pub type Line {
   // is fatal doesn't keep crashing the workers that are left.
   first_wait: Duration,
   longer_waits: Map<GroupId, Duration> = Map(),
-  wait_ends: SortedMap<(Duration, Place), GroupId> = SortedMap.new(),
+
+  // Waits, by when they end. One that has ended stays until its group leaves or workers are called.
+  running_waits: SortedMap<(Duration, Place), GroupId> = SortedMap.new(),
+  ended_waits: SortedMap<(Duration, Place), GroupId> = SortedMap.new(),
 }
   // No group has two places.
   claim every place: Place {
@@ -99,19 +102,40 @@ pub fn Line.set_aside(edit self, id: GroupId) {
 fn Line.stop_waiting(edit self, turn: Turn) {
   _ = @waiting.remove(turn.place)
   _ = @open.remove(turn.place)
-  if turn.wait_ends_at is some(at) { _ = @wait_ends.remove((at, turn.place)) }
+  at = turn.wait_ends_at else return
+  _ = @running_waits.remove((at, turn.place))
+  _ = @ended_waits.remove((at, turn.place))
 }
 
 // Lets witnesses take the groups whose waits are over.
-pub fn Line.end_waits(edit self, now: Duration) {
-  while @wait_ends.first() is some(first) and first.key.0 <= now {
+fn Line.end_waits(edit self, now: Duration) {
+  while @running_waits.first() is some(first) and first.key.0 <= now {
     _ = @open.put(first.key.1, first.value)
-    _ = @wait_ends.pop_first()
+    _ = @ended_waits.put(first.key, first.value)
+    _ = @running_waits.pop_first()
   }
+}
+
+// The earliest end of a wait that `take_overdue` has yet to tell of.
+pub fn Line.next_wait_end(self) -> Duration? {
+  (@ended_waits.first() else @running_waits.first())?.key.0
+}
+
+// Whether a group is still waiting whose wait ended by this time. It tells of each wait just once.
+pub fn Line.take_overdue(edit self, ended_by: Duration) -> Bool {
+  @end_waits(ended_by)
+  var has_any = false
+  while @ended_waits.first() is some(first) and first.key.0 <= ended_by {
+    _ = @ended_waits.pop_first()
+    has_any = true
+  }
+
+  has_any
 }
 
 // Takes the first group that suits this worker out of the line.
 pub fn Line.take_turn(edit self, worker: WorkerId, groups: [Group], now: Duration) -> GroupId? {
+  @end_waits(now)
   found = @find_turn(worker, groups, now)
   reached = if found is some(id) { @turn_of(id).place } else { @next_place }
   while @kept.first() is some(first) and first.key < reached {
@@ -142,7 +166,7 @@ fn Line.find_turn(edit self, worker: WorkerId, groups: [Group], now: Duration) -
     if turn.wait_ends_at is not none { continue }
     at = now + @wait_of(id)
     @turns[id] = Turn { ..turn, wait_ends_at: at }
-    _ = @wait_ends.put((at, place), id)
+    _ = @running_waits.put((at, place), id)
   }
 
   first_open?.value

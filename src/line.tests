@@ -52,7 +52,6 @@ test "the line agrees with a plain list" (seed: u32) {
         plain.join(id)
       }
       else => {
-        line.end_waits(now)
         taken = line.take_turn(worker, groups, now)
         expect taken == plain.take_turn(worker, groups, now)
         if taken is some(group) {

@@ -63,17 +63,17 @@ pub fn Pager.note_busy(edit self, worker: WorkerId, sent_at: Duration) {
   }
 }
 
-// Notes that a group has become free to lend.
-pub fn Pager.note_work(edit self, now: Duration) {
-  @work_added_at = now
-  @plan_round(now + @grace())
+// Notes when a group became free to lend, or free to go back to its witnesses.
+pub fn Pager.note_work(edit self, at: Duration) {
+  @work_added_at = max(@work_added_at, at)
+  @plan_round(at + @grace())
 }
 
 // Notes that a group is held back. Its missing workers may just have slept through their loans.
 pub fn Pager.note_hold(edit self, now: Duration) { @plan_round(now + @grace()) }
 
 // How long a group is left to the workers that ask by themselves.
-fn Pager.grace(self) -> Duration { @lease / 3 }
+pub fn Pager.grace(self) -> Duration { @lease / 3 }
 
 fn Pager.plan_round(edit self, at: Duration) { @next_round = min(@next_round else at, at) }
 

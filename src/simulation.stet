@@ -209,14 +209,14 @@ fn Simulation.tell_broker(edit self, action: Action, group: GroupId, message: Si
     :retry => @broker.retry(group, message, @now, edit @log)
   }
 
-  if is_accepted { @wake_broker_by(@broker.pager.next_round) }
+  if is_accepted { @wake_broker_by(@broker.next_call_time()) }
   is_accepted
 }
 
 fn Simulation.deliver_report(edit self, report: Report) {
   if @broker.receive(report, @now, edit @log) is some(reply) { @send(report.worker, reply) }
   @wake_broker_by(@broker.leases.get(report.worker)?.deadline)
-  @wake_broker_by(@broker.pager.next_round)
+  @wake_broker_by(@broker.next_call_time())
 }
 
 fn Simulation.send(edit self, id: WorkerId, reply: Reply) {
@@ -229,7 +229,7 @@ fn Simulation.wake_broker(edit self) {
   for (id, call) in @broker.call_workers(@now) { @send(id, call) }
   _ = @alarms.swap_remove(:broker)
   @wake_broker_by(@broker.next_deadline())
-  @wake_broker_by(@broker.pager.next_round)
+  @wake_broker_by(@broker.next_call_time())
 }
 
 fn Simulation.wake_broker_by(edit self, deadline: Duration?) {
