@@ -54,6 +54,9 @@ pub type Broker {
 
   claim every id, _ in @holds { id < @groups.size }
 
+  // A worker only skips the groups that it's a witness against.
+  claim @line.is_fair_to(@groups)
+
   // No group has a place in line while it's on loan, so none gets extra turns.
   claim every id, group in @groups { group.lent is none or @line.place_of(id) is none }
 
@@ -135,8 +138,11 @@ pub fn Broker.new(sizes: [Size], policy: Policy) -> Broker {
 
   groups = List.filled_by(sizes.size, id => Group.new(id, sizes[id], policy))
   var line = Line.new(sizes.size, first_wait: policy.lease * 4)
-  for group in groups {
-    if group.is_ready() { line.join(group.id, 0s) }
+  for id, group in groups {
+    invariant line.is_fair_to(groups)
+    invariant every other, it in groups { line.is_waiting(other) == (other < id and it.is_ready()) }
+
+    if group.is_ready() { line.join(id, 0s) }
   }
 
   Broker { policy, groups, line, pager: Pager.new(policy.lease) }

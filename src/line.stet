@@ -11,7 +11,7 @@ import ./pager { Backlog }
 import ./protocol { GroupId, WorkerId }
 
 // Places are numbered from the front, and a number is never used again.
-type Place = Int
+type Place = Size
 
 // Its wait starts when a witness first passes it over.
 data Turn { place: Place, since: Duration, wait_ends_at: Duration? = none }
@@ -37,14 +37,29 @@ pub type Line {
   running_waits: SortedMap<(Duration, Place), GroupId> = SortedMap.new(),
   ended_waits: SortedMap<(Duration, Place), GroupId> = SortedMap.new(),
 }
-  // No group has two places.
-  claim every place: Place {
-    if @waiting.get(place) is some(id) { @place_of(id) == place and not @kept.has(place) }
+  claim @waiting.is_valid() and @kept.is_valid() and @open.is_valid() and @running_waits.is_valid()
+  claim every method { @turns.size == (old @turns).size }
+
+  // No group has two places, and no two groups share one.
+  claim every it in @waiting.entries() { @place_of(it.value) == it.key and not @kept.has(it.key) }
+  claim every it in @kept.entries() { @place_of(it.value) == it.key }
+  claim every one in 0..@turns.size {
+    every other in 0..@turns.size {
+      one == other or @place_of(one) is none or @place_of(one) != @place_of(other)
+    }
   }
 
-  claim every place: Place {
-    if @kept.get(place) is some(id) { @place_of(id) == place }
+  claim every id in 0..@turns.size {
+    if @place_of(id) is some(place) { place < @next_place }
   }
+
+  // Only a group that's waiting is open, or has a wait running.
+  claim every it in @open.entries() { @waiting.get(it.key) == it.value }
+  claim every it in @running_waits.entries() {
+    @waiting.get(it.key.1) == it.value and @turns[it.value]?.wait_ends_at == it.key.0
+  }
+
+  claim every _, place in @passed_up_to { place <= @next_place }
 
 pub spec fn Line.place_of(self, id: Int) -> Place? {
   if @turns.get(id) is some(some(turn)) { turn.place } else { none }
@@ -54,20 +69,58 @@ pub spec fn Line.is_waiting(self, id: Int) -> Bool {
   @place_of(id) is some(place) and @waiting.has(place)
 }
 
+spec fn Line.is_ahead(self, one: Int, other: Int) -> Bool {
+  @place_of(one) is some(its) and @place_of(other) is some(theirs) and its < theirs
+}
+
+// Whether a worker would go past this waiting group without a look.
+pub spec fn Line.skips(self, worker: WorkerId, id: Int) -> Bool {
+  @place_of(id) is some(place)
+    and @waiting.has(place)
+    and not @open.has(place)
+    and @passed_up_to.get(worker) is some(unseen)
+    and place < unseen
+}
+
+// Whether each worker skips only groups that it's a witness against.
+pub spec fn Line.is_fair_to(self, groups: [Group]) -> Bool {
+  every id, group in groups {
+    every worker: WorkerId {
+      if @skips(worker, id) { group.witnesses.has(worker) }
+    }
+  }
+}
+
 // Whether every group has kept its place, and any others have joined at the back.
 pub spec fn Line.extends(self, was: Line) -> Bool {
-  every id in 0..@turns.size {
+  every id: Int {
     @place_of(id) == was.place_of(id)
       or (was.place_of(id) is none and @place_of(id) is some(place) and place >= was.next_place)
   }
 }
 
+// Whether the groups are just as they were, but some may now be open.
+pub spec fn Line.only_opened(self, was: Line) -> Bool {
+  identical(@turns, was.turns)
+    and identical(@waiting, was.waiting)
+    and identical(@passed_up_to, was.passed_up_to)
+    and every place: Place { @open.has(place) or not was.open.has(place) }
+}
+
 // An empty line, for this many groups.
 pub fn Line.new(group_count: Size, first_wait: Duration) -> Line {
+  claim every id: Int { result.place_of(id) is none }
+
   Line { turns: List.filled(group_count, none), first_wait }
 }
 
-pub fn Line.is_empty(self) -> Bool { @waiting.is_empty() }
+pub fn Line.is_empty(self) -> Bool {
+  claim if result {
+    every id: Int { not @is_waiting(id) }
+  }
+
+  @waiting.is_empty()
+}
 
 pub fn Line.backlog(self) -> Backlog? {
   first = try @waiting.first()
@@ -81,6 +134,21 @@ fn Line.wait_of(self, id: GroupId) -> Duration { @longer_waits.get(id) else @fir
 // Puts a group at the back, unless it has kept its place. Then it has just been released or
 // retried, and has no witnesses.
 pub fn Line.join(edit self, id: GroupId, now: Duration) {
+  claim @extends(old self)
+  claim every other: Int {
+    other == id or @place_of(other) == (old self).place_of(other)
+  }
+
+  claim every other: Int {
+    @is_waiting(other) == (other == id or (old self).is_waiting(other))
+  }
+
+  claim every other: Int {
+    every worker: WorkerId {
+      if @skips(worker, other) { other != id and (old self).skips(worker, other) }
+    }
+  }
+
   if @turns[id] is some(turn) {
     _ = @kept.remove(turn.place)
     _ = @waiting.put(turn.place, id)
@@ -94,12 +162,24 @@ pub fn Line.join(edit self, id: GroupId, now: Duration) {
 
 // Notes that a group has been set aside, whether or not it's in line.
 pub fn Line.set_aside(edit self, id: GroupId) {
+  claim every other: Int { @place_of(other) == (old self).place_of(other) }
+  claim every other: Int {
+    @is_waiting(other) == (other != id and (old self).is_waiting(other))
+  }
+
+  claim every other: Int {
+    every worker: WorkerId {
+      if @skips(worker, other) { (old self).skips(worker, other) }
+    }
+  }
+
   turn = @turns[id] else return
-  @stop_waiting(turn)
+  @stop_waiting(id)
   _ = @kept.put(turn.place, id)
 }
 
-fn Line.stop_waiting(edit self, turn: Turn) {
+fn Line.stop_waiting(edit self, id: GroupId) {
+  turn = @turn_of(id)
   _ = @waiting.remove(turn.place)
   _ = @open.remove(turn.place)
   at = turn.wait_ends_at else return
@@ -109,7 +189,11 @@ fn Line.stop_waiting(edit self, turn: Turn) {
 
 // Lets witnesses take the groups whose waits are over.
 fn Line.end_waits(edit self, now: Duration) {
+  claim @only_opened(old self)
+
   while @running_waits.first() is some(first) and first.key.0 <= now {
+    invariant @only_opened(old self)
+
     _ = @open.put(first.key.1, first.value)
     _ = @ended_waits.put(first.key, first.value)
     _ = @running_waits.pop_first()
@@ -123,6 +207,8 @@ pub fn Line.next_wait_end(self) -> Duration? {
 
 // Whether a group is still waiting whose wait ended by this time. It tells of each wait just once.
 pub fn Line.take_overdue(edit self, ended_by: Duration) -> Bool {
+  claim @only_opened(old self)
+
   @end_waits(ended_by)
   var has_any = false
   while @ended_waits.first() is some(first) and first.key.0 <= ended_by {
@@ -135,6 +221,23 @@ pub fn Line.take_overdue(edit self, ended_by: Duration) -> Bool {
 
 // Takes the first group that suits this worker out of the line.
 pub fn Line.take_turn(edit self, worker: WorkerId, groups: [Group], now: Duration) -> GroupId? {
+  proved require @is_fair_to(groups)
+  claim @is_fair_to(groups)
+  claim every id: Int {
+    @is_waiting(id) == (result != id and (old self).is_waiting(id))
+  }
+
+  claim every id: Int {
+    @place_of(id) is none or (result != id and @place_of(id) == (old self).place_of(id))
+  }
+
+  // A worker goes without only if it's a witness against every group that's waiting.
+  claim if result is none {
+    every id, group in groups {
+      if (old self).is_waiting(id) { group.witnesses.has(worker) }
+    }
+  }
+
   @end_waits(now)
   found = @find_turn(worker, groups, now)
   reached = if found is some(id) { @turn_of(id).place } else { @next_place }
@@ -144,7 +247,7 @@ pub fn Line.take_turn(edit self, worker: WorkerId, groups: [Group], now: Duratio
   }
 
   id = try found
-  @stop_waiting(@turn_of(id))
+  @stop_waiting(id)
   @turns[id] = none
   if groups[id].witnesses.has(worker) {
     @longer_waits[id] = @wait_of(id) * 2
@@ -156,18 +259,52 @@ pub fn Line.take_turn(edit self, worker: WorkerId, groups: [Group], now: Duratio
 }
 
 fn Line.find_turn(edit self, worker: WorkerId, groups: [Group], now: Duration) -> GroupId? {
-  first_open = @open.first()
-  unseen = @waiting.iter().at_least(@passed_up_to.get(worker) else 0)
-  for entry in unseen.less_than(first_open?.key else @next_place) {
-    (place, id) = (entry.key, entry.value)
-    if not groups[id].witnesses.has(worker) { return id }
-    @passed_up_to[worker] = place + 1
-    turn = @turn_of(id)
-    if turn.wait_ends_at is not none { continue }
-    at = now + @wait_of(id)
-    @turns[id] = Turn { ..turn, wait_ends_at: at }
-    _ = @running_waits.put((at, place), id)
+  proved require @is_fair_to(groups)
+  claim @is_fair_to(groups)
+  claim identical(@waiting, old @waiting)
+  claim every id: Int { @place_of(id) == (old self).place_of(id) }
+  claim if result is some(id) { @is_waiting(id) }
+
+  // It passes over no group that this worker isn't a witness against.
+  claim every id, group in groups {
+    if @is_waiting(id) and (result is none or (result is some(found) and @is_ahead(id, found))) {
+      group.witnesses.has(worker)
+    }
   }
 
-  first_open?.value
+  while @first_unseen(worker) is some(id) {
+    invariant @is_fair_to(groups) and identical(@waiting, old @waiting)
+    invariant every other: Int { @place_of(other) == (old self).place_of(other) }
+
+    place = @turn_of(id).place
+    if @open.first() is some(open) and open.key <= place { break }
+    if not groups[id].witnesses.has(worker) { return id }
+    @pass_over(worker, id, now)
+  }
+
+  @open.first()?.value
+}
+
+// The first waiting group that this worker hasn't passed over.
+fn Line.first_unseen(self, worker: WorkerId) -> GroupId? {
+  spec unseen = @passed_up_to.get(worker) else 0
+  claim if result is some(id) { @is_waiting(id) }
+  claim if result is some(id) { @place_of(id) is some(place) and place >= unseen }
+  claim every it in @waiting.entries() {
+    it.key < unseen or (result is some(id) and @place_of(id) is some(place) and place <= it.key)
+  }
+
+  var ahead = @waiting.iter().at_least(@passed_up_to.get(worker) else 0)
+  ahead.next()?.value
+}
+
+fn Line.pass_over(edit self, worker: WorkerId, id: GroupId, now: Duration) {
+  proved require @is_waiting(id)
+
+  turn = @turn_of(id)
+  @passed_up_to[worker] = turn.place + 1
+  if turn.wait_ends_at is not none { return }
+  at = now + @wait_of(id)
+  @turns[id] = Turn { ..turn, wait_ends_at: at }
+  _ = @running_waits.put((at, turn.place), id)
 }
