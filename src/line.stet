@@ -192,8 +192,6 @@ fn Line.end_waits(edit self, now: Duration) {
   claim @only_opened(old self)
 
   while @running_waits.first() is some(first) and first.key.0 <= now {
-    invariant @only_opened(old self)
-
     _ = @open.put(first.key.1, first.value)
     _ = @ended_waits.put(first.key, first.value)
     _ = @running_waits.pop_first()
