@@ -65,11 +65,11 @@ The setting `retries 1m 10m 1h` gives the operator standing orders, and without 
 The report counts each message's retries, and says how it ended up. A set-aside or released message names only the workers since its last retry, and is marked `(now repaired)` if it has been.
 
 ## How it works
-The **broker** (src/broker.stet and src/group.stet) lends the front of a group to one worker at a time, and the groups take turns. If the worker goes silent or doesn't finish, it takes the batch back and lends half of it. A **worker** (src/worker.stet) keeps reporting to renew its lease, and stops if that runs out. It saves which batch it holds, so after a crash it can say what it had, though not which message was to blame. Only those reports count against a message.
+The **broker** (src/broker.stet and src/group.stet) lends the front of a group to one worker at a time, and the groups take turns in a **line** (src/line.stet). If the worker goes silent or doesn't finish, it takes the batch back and lends half of it. A **worker** (src/worker.stet) keeps reporting to renew its lease, and stops if that runs out. It saves which batch it holds, so after a crash it can say what it had, though not which message was to blame. Only those reports count against a message.
 
 A worker whose batch was reclaimed is *missing with* those messages until the broker hears that it's up, or for its restart time plus one lease. While two workers are missing with a message, it's held back and the other groups go past it, as `--trace` shows. So one fatal message has at most two workers down at once. Several fatal messages, or fewer than three workers, can still leave none up.
 
-Idle workers ask for work less and less often, so that quiet years are quick to simulate. If a group is left waiting, the broker's **pager** (src/pager.stet) sends them a call, and it's lent within one lease. That takes one idle worker that's up, has a healthy link and hasn't crashed on that message alone since it was last retried. Faults hit calls like any other packet, and both sides slow down while they get no answer. So after a long network fault or broker crash, a worker can take about a hundredth of that time to get back in touch: a quarter of an hour after a day.
+Idle workers ask for work less and less often, so that quiet years are quick to simulate. If a group is left waiting, the broker's **pager** (src/pager.stet) sends them a call, and it's lent within one lease. That takes one idle worker that's up and has a healthy link, whatever old packets are still arriving. If it has crashed on that message alone since the last retry, the message first waits four leases for another worker, and twice as long each time after that. It's then lent within that wait plus two leases. Faults hit calls like any other packet, and both sides slow down while they get no answer. So after a long network fault or broker crash, a worker can take about a hundredth of that time to get back in touch: a quarter of an hour after a day.
 
 src/simulation.stet runs the nodes over src/network.stet, and is the only one of these that knows which messages are fatal or repaired. It also plays the operator, whose standing orders are in src/standing.stet. src/cluster.stet is only there for the proofs. NOTES.md has the rules, and the choices that the spec left open.
 
@@ -85,13 +85,13 @@ src/simulation.stet runs the nodes over src/network.stet, and is the only one of
 - A worker is missing from when its batch is reclaimed, and a message that two are missing with is lent to nobody.
 - A worker stops being missing only if the broker gets a report that it sent at or after the reclaim, or its restart time plus one lease is up, or the group gets past that batch. A broker crash doesn't cut that short.
 - Once either missing worker's time is up, the broker stops holding the message back at its next check.
-- A worker gets no new loan until it says that it has heard of its last. After that, it gets work whenever it asks, if any group is waiting that it could take. That's one whose next message isn't held back, and has no crash of that worker on its record.
+- A worker gets no new loan until it says that it has heard of its last. After that, it gets work whenever its request arrives in less than a lease, if any group is waiting that it could take. That's one whose next message isn't held back, and has no crash of that worker on its record. An older request gets no new loan.
 - No group has two places in line.
 
 **Proved of a worker,** for any replies in any order:
 - It starts only a batch that the broker granted, takes no more time on its lease than was granted, and never starts the same loan twice.
 - Each outcome that it reports is for the batch that it was running. It says `finished` only after it's told that the work is done, and `crashed` only if it went down during that batch.
-- If it's idle when a call arrives, its next request for work is due at once.
+- If it's idle when a call arrives, its next request for work is due at once. If it's idle when a new loan arrives, its next report is due at once, even if that lease has run out on the way.
 
 **Proved of the broker and the workers together** (src/cluster.stet), however packets are lost, repeated, delayed or reordered, and whenever nodes restart:
 - Two workers never have permission to work on the same group at once. A permission is always for the front of a group that has nothing set aside.
@@ -105,19 +105,20 @@ src/simulation.stet runs the nodes over src/network.stet, and is the only one of
 - The proofs of the broker and the workers together assume that the nodes' clocks agree, that no packet is forged or altered, and that a crash loses nothing that a node has saved.
 - They cover the real broker and workers, but not the simulator that the command runs them in. So it's only tested that the simulator stops a worker when its permission runs out, and tells it that a batch is done only when it is.
 - No proof says that the work ever gets done, that a fatal message is ever set aside, or how long anything takes.
-- None covers which workers the pager calls, reading the script, repairs, standing orders, the simulated network or the printed report.
+- None covers which workers the pager calls, when a message goes back to a worker that crashed on it, reading the script, repairs, standing orders, the simulated network or the printed report.
 
 **Only tested,** by examples and on random scenarios, with any latency, with mixed restart times and with nodes that never come back:
 - The rules hold in the simulator's runs. Once the faults are over, the work gets done and fatal messages are set aside, unless they're repaired in time. With fewer than `blame` workers left, each group still gets as far as its first fatal message (src/audit.tests).
 - A worker that a fatal message crashes is back after exactly its restart time, and a scripted crash lasts for exactly its `for`. If they overlap, it's back when the last one ends (src/audit.tests).
 - A repair spares just the batches that start at or after it. A retried message is lent alone, and a full batch follows once it's completed (src/audit.tests).
-- Scripted releases and retries happen in order, each standing retry is made at just the right time unless it's canceled, and a run waits for them all and no longer (src/operator.tests).
+- Scripted releases and retries happen in order, each standing retry is made at just the right time unless it's canceled, those that waited for the broker go in the order that they fell due, and a run waits for them all and no longer (src/operator.tests).
 - The report lists each message once, in the right section, with the right totals and only workers that it really crashed alone since its last retry. It counts every retry and refusal too. That holds for a run that's stopped early too (src/audit.tests and src/main.tests).
 - While a healthy group waits, no other goes ahead of it twice, and once the faults are over it waits no longer than those turns take, plus a lease. A turn can include the fleet's longest restart time, and a group that's held back isn't counted as waiting (src/isolation.tests).
 - One fatal message has at most two workers down in the simulator's runs too. A message is only held back for two workers that it was reclaimed from, and only until one is heard from or its time is up (src/outages.tests).
-- After quiet spells of up to 900 years, no group waits more than a lease while a worker that could take it is up, idle and in touch. Nor is one held back longer than that for a worker that's up and in touch. After a fault, getting back in touch may take a lease, plus a hundredth of the faults' length (src/waiting.tests).
+- After quiet spells of up to 900 years, no group waits more than a lease while a worker that could take it is up, idle and in touch. Nor is one held back longer than that for a worker that's up and in touch. A worker that has crashed on the next message alone gets it within its current wait plus two leases, and never before that wait is over. After a fault, getting back in touch may take a lease, plus a hundredth of the faults' length. Packets that arrive up to a year late add nothing to that (src/waiting.tests).
 - Once the faults are over, a fatal message costs at most one crash for each halving of `batch`, and then one for each worker, apart from repeats whose waits double. That can be more than `blame` workers, though only two at a time, and an operator's retry starts the count again (src/isolation.tests).
 - While some workers' links stay bad, `blame` healthy workers get everything done. A worker that's cut off, in either direction, is lent at most one more batch (src/isolation.tests).
+- The line gives out turns just as a plain search from its front would (src/line.tests). With three or four workers and thousands of fatal groups, a run's time keeps in step with its events (test/scaling.sh).
 - A drawn scenario reads back from its script (src/script.tests), and test/large.sh runs a million messages through the built program.
 
 **Checked at run time:** indexes and arithmetic that the compiler couldn't prove safe, and each `require`, such as that only a waiting group is lent. A failed check would stop the program. Nothing proves that none can fail.
