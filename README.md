@@ -64,6 +64,8 @@ The setting `retries 1m 10m 1h` gives the operator standing orders, and without 
 
 The report counts each message's retries, and says how it ended up. A set-aside or released message names only the workers since its last retry, and is marked `(now repaired)` if it has been.
 
+Unrelated crashes can frame an innocent message, since no broker could tell it from a fatal one. It's set aside until the operator decides, and the report says that it isn't fatal.
+
 ## How it works
 The **broker** (src/broker.stet and src/group.stet) lends the front of a group to one worker at a time, and the groups take turns in a **line** (src/line.stet). If the worker goes silent or doesn't finish, it takes the batch back and lends half of it. A **worker** (src/worker.stet) keeps reporting to renew its lease, and stops if that runs out. It saves which batch it holds, so after a crash it can say what it had, though not which message was to blame. Only those reports count against a message.
 
