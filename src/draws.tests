@@ -1,8 +1,9 @@
 // Draws random scenarios for the other tests, and writes them out as scripts.
 import random { Rng }
-import ./network { Fault, Link, Node, Span, Trouble }
+import ./network { Fault, Link, Node, Trouble }
 import ./protocol { Policy, WorkerId }
 import ./scenario { Command, Crash, Customer, Message, Scenario }
+import ./spans { Span }
 
 pub fn any_time(edit rng: Rng, limit: Duration) -> Duration {
   rng.between(0, limit / 10ms) * 10ms  // Round times make for many ties.

@@ -4,10 +4,10 @@
 import cli
 import io
 import system
-import ./network { Span }
 import ./report
 import ./script
 import ./simulation
+import ./spans { Span }
 import ./timeline
 
 // Simulates a work queue that keeps each group in order and sets poison messages aside.

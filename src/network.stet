@@ -1,16 +1,13 @@
 // The simulated network, which decides when each packet arrives, and how many times.
 import random
 import ./protocol { WorkerId }
+import ./spans { Span }
 
 pub type Node = broker | worker(WorkerId)
 pub type Link = from(Node) | to(Node) | both_ways(Node)
 
 pub type Percent = Int where 0 <= it <= 100
 pub type Trouble = drop(Percent) | duplicate(Percent) | delay(up_to: Span)
-
-// A time that the user gives. The limit keeps a run well inside a Duration's range.
-pub type Span = Duration where 0s <= it <= 1000 * year
-pub const year = 365 * 24h
 
 // Trouble for the packets that are sent on a link from `start` until just before `start + length`.
 pub data Fault { trouble: Trouble, link: Link, start: Span, length: Span }

@@ -4,9 +4,9 @@ import random
 import ./audit
 import ./draws
 import ./events { Event }
-import ./network { Span }
 import ./protocol { GroupId }
 import ./scenario { Command, Crash, Customer, Message, Scenario }
+import ./spans { Span }
 
 pub type Operator {
   commands: Deque<Command>,  // Those that are still to come, in turn.

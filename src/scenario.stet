@@ -1,6 +1,7 @@
 // Everything that the user supplies for a run.
-import ./network { Fault, Node, Span }
+import ./network { Fault, Node }
 import ./protocol { Batch, GroupId, Policy }
+import ./spans { Span }
 
 // Only the simulation knows which messages are fatal. The broker and the workers aren't told.
 pub data Message { name: Text, is_fatal: Bool = false }

@@ -1,8 +1,9 @@
 // Reads a scenario from its text. README.md describes the format.
 import time
-import ./network { Fault, Link, Node, Percent, Span, Trouble }
+import ./network { Fault, Link, Node, Percent, Trouble }
 import ./protocol { Count, GroupId, WorkerId }
 import ./scenario { Action, Command, Crash, Customer, Message, Scenario }
+import ./spans { Span }
 
 // `line` is none if the fault is in the settings as a whole.
 pub data Invalid { line: Int?, problem: Text }

@@ -1,7 +1,7 @@
 import random
 import ./draws
-import ./network { year }
 import ./protocol { Policy }
+import ./spans { year }
 
 const everything: Str = """
   # Timed lines may come first.

@@ -2,9 +2,10 @@
 // their packets, and the same scenario and seed always give the same run.
 import ./broker { Broker }
 import ./events { Event, Refusal }
-import ./network { Network, Node, year }
+import ./network { Network, Node }
 import ./protocol { Batch, GroupId, Reply, Report, WorkerId }
 import ./scenario { Action, Command, Crash, Scenario }
+import ./spans { year }
 import ./standing { Due, StandingOrders }
 import ./worker { Worker }
 

@@ -103,7 +103,7 @@ test "a node with overlapping crashes is down until the last of them ends" {
 }
 
 test "centuries of waiting pass quickly" {
-  ages = 900 * network.year
+  ages = 900 * year
   scenario = Scenario {
     ..with_groups(["x.."]),
     faults: [cut(each<Link>(:from(:broker), :to(:broker)), 0s, ages / 2)],
@@ -128,7 +128,7 @@ test "a worker that can ask for work but can't hear the answer doesn't keep its 
 }
 
 test "a call that's lost in a short fault is made again, however long the run has been quiet" {
-  at = 900 * network.year
+  at = 900 * year
   scenario = Scenario {
     ..with_groups(["x."]),
     faults: [cut(each<Link>(:from(:broker), :to(:broker)), at, 10s)],
@@ -239,10 +239,7 @@ test "standing retries that waited for the broker are made in the order that the
 
 test "standing retries go on for thousands of years, but not past the end of time" {
   count = each(9, 10)
-  scenario = Scenario {
-    ..with_standing_retry(),
-    standing_retries: List.filled(count, 1000 * network.year),
-  }
+  scenario = Scenario { ..with_standing_retry(), standing_retries: List.filled(count, 1000 * year) }
 
   ending = run(scenario, 1, end_of_time, (_, _) => {})
   expect ending.retries[(0, 0)] == 9 and ending.is_stuck == (count == 10)

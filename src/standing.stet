@@ -1,6 +1,6 @@
 // The operator's standing orders: which set-aside messages to retry unasked, and when.
-import ./network { Span }
 import ./protocol { GroupId }
+import ./spans { Span }
 
 // One standing retry. If it's canceled, the group's next has another message or a later time.
 pub data Due { group: GroupId, message: Size, at: Duration }

@@ -4,9 +4,10 @@ import random { Rng }
 import ./audit { Run }
 import ./draws
 import ./events { Event }
-import ./network { Fault, Link, Node, Trouble, year }
+import ./network { Fault, Link, Node, Trouble }
 import ./protocol { GroupId, WorkerId }
 import ./scenario { Command, Scenario }
+import ./spans { year }
 
 const stop = 1000 * year
 
