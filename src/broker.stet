@@ -165,7 +165,7 @@ pub fn Broker.receive(edit self, report: Report, now: Duration, edit log: List<E
       or (report.status is :ended(batch, :finished)
         and batch.group == id
         and (old @leases).get(report.worker)?.batch == batch
-        and @groups[id].next() == batch.first + batch.size)
+        and @groups[id].next() == batch.end())
   }
 
   // A worker becomes a witness only by saying that it crashed with that message alone, in a batch
@@ -208,7 +208,7 @@ pub fn Broker.receive(edit self, report: Report, now: Duration, edit log: List<E
   // Work that's finished under a lease is completed, and credited to that worker.
   claim if report.status is :ended(batch, :finished)
       and (old @leases).get(report.worker)?.batch == batch {
-    @groups[batch.group].next() == batch.first + batch.size
+    @groups[batch.group].next() == batch.end()
       and every passed in @groups[batch.group].history[batch.first..] {
         passed.fate == :completed(report.worker)
       }

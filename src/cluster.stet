@@ -162,9 +162,7 @@ spec fn permitted(worker: Worker, now: Duration) -> Batch? {
 
 spec fn held(attempts: [Attempt], worker: Int, group: Int, message: Int) -> Bool {
   any it in attempts {
-    it.worker == worker
-      and it.batch.group == group
-      and it.batch.first <= message < it.batch.first + it.batch.size
+    it.worker == worker and it.batch.group == group and it.batch.first <= message < it.batch.end()
   }
 }
 

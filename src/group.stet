@@ -44,7 +44,7 @@ pub type Group {
 
   // Only the front of the group is ever lent.
   claim if @lent is some(batch) {
-    batch.group == @id and batch.first == @history.size and batch.first + batch.size <= @size
+    batch.group == @id and batch.first == @history.size and batch.end() <= @size
   }
 
   // Each witness is a different worker, and only a reported crash adds one.
@@ -139,7 +139,6 @@ pub fn Group.lend(edit self, loan: LoanId) -> Batch {
   claim @lent == result and result.loan == loan and @history == old @history
   claim @witnesses == old @witnesses and @suspects == old @suspects
   claim if @suspects == 0 { result.size == min(@policy.batch_size, @size - @next()) }
-  claim if @suspects > 0 { result.size < @suspects or result.size == 1 }
   claim if @suspects > 0 {
     result.size == min(@policy.batch_size, @suspects.ceil_div(2))
   }
@@ -153,7 +152,7 @@ pub fn Group.lend(edit self, loan: LoanId) -> Batch {
 // Completes the batch that's on loan.
 pub fn Group.complete(edit self, batch: Batch, worker: WorkerId) {
   require @lent == batch
-  claim @next() == batch.first + batch.size and @lent is none
+  claim @next() == batch.end() and @lent is none
   claim every passed in @history[batch.first..] { passed.fate == :completed(worker) }
   claim @suspects == max(old @suspects - batch.size, 0)
 
@@ -202,7 +201,7 @@ pub fn Group.end_absence(edit self, absence: Absence) {
 // Notes that a worker crashed while it held a batch, which may have been reclaimed long ago.
 // Returns whether that made it a new witness against the next message.
 pub fn Group.record_crash(edit self, batch: Batch, worker: WorkerId) -> Bool {
-  require batch.group == @id and batch.first + batch.size <= @size
+  require batch.group == @id and batch.end() <= @size
   claim @history == old @history and @lent == old @lent
   claim @witnesses == if result { old @witnesses + [worker] } else { old @witnesses }
   claim result

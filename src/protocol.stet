@@ -18,7 +18,12 @@ pub type Count = Int where 1 <= it <= 1 << 32
 pub data Batch { loan: LoanId, group: GroupId, first: Size, size: Count }
 
 // The position just past the batch's last message.
-pub fn Batch.end(self) -> Int { @first + @size }
+pub fn Batch.end(self) -> Int {
+  // Other claims share this function with the code that they check, so it has one of its own.
+  claim result - @first == @size
+
+  @first + @size
+}
 
 // The broker's limits.
 pub data Policy {

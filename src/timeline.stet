@@ -59,5 +59,5 @@ fn node_name(scenario: Scenario, node: Node?) -> Str {
 fn label(scenario: Scenario, batch: Batch) -> Text {
   first = scenario.label(batch.group, batch.first)
   if batch.size == 1 { return first }
-  "{first}..{scenario.customers[batch.group].messages[batch.first + batch.size - 1].name}"
+  "{first}..{scenario.customers[batch.group].messages[batch.end() - 1].name}"
 }
