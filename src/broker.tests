@@ -22,6 +22,20 @@ fn Broker.attempt(edit self, worker: WorkerId, outcome: Outcome) -> Batch {
   batch
 }
 
+fn Broker.reclaimed_at(edit self, now: Duration) -> List<Event> {
+  var log = List<Event>()
+  @end_overdue_holds(now, edit log)
+  @reclaim(now, edit log)
+  log
+}
+
+// Lends a batch to a worker that stays silent for its whole lease, and reclaims it.
+fn Broker.lose(edit self, worker: WorkerId, now: Duration = 0s) -> Batch {
+  batch = @borrow(worker, now)
+  _ = @reclaimed_at(now + 3s)
+  batch
+}
+
 test "a group goes to one worker at a time, and groups take turns" {
   var broker = Broker.new([9, 9], Policy {})
   first = broker.borrow(0)
@@ -80,13 +94,6 @@ test "a set-aside message holds its group until it's released" {
   expect broker.attempt(0, :finished).first == 1 and broker.is_at_rest()
 }
 
-fn Broker.reclaimed_at(edit self, now: Duration) -> List<Event> {
-  var log = List<Event>()
-  @end_overdue_holds(now, edit log)
-  @reclaim(now, edit log)
-  log
-}
-
 test "a silent worker loses its batch, and one that reports keeps it" {
   var broker = Broker.new([9, 9], Policy {})
   silent = broker.borrow(0)
@@ -100,20 +107,15 @@ test "a silent worker loses its batch, and one that reports keeps it" {
 
 test "work that's reported after its lease was reclaimed doesn't count" {
   var broker = Broker.new([1], Policy {})
-  late = broker.borrow(0)
-  _ = broker.reclaimed_at(3s)
+  late = broker.lose(0)
   current = broker.borrow(each(0, 1), 3s)
   expect broker.hear(0, :ended(late, :finished), 4s) == :noted(late.loan)
   expect broker.groups[0].history.is_empty() and broker.groups[0].lent == current
 }
 
 test "silence blames nothing, but crashes that are reported afterward do" {
-  var broker = Broker.new([1], Policy {}), batches = List<Batch>()
-  for worker in 0..4 {
-    batches.push(broker.borrow(worker, worker * 8s))
-    _ = broker.reclaimed_at(worker * 8s + 3s)
-  }
-
+  var broker = Broker.new([1], Policy {})
+  batches = [0, 1, 2, 3].map(worker => broker.lose(worker, worker * 8s))
   expect broker.groups[0].witnesses.is_empty()
   for worker in 0..2 {
     _ = broker.hear(worker, :ended(batches[worker], :crashed), 30s)
@@ -160,8 +162,7 @@ test "a witness is called once its wait is over, unless it asks soon enough by i
 test "a group that's set aside and released while it's in line gets no extra turns" {
   var broker = Broker.new([9, 9, 9], Policy { batch_size: 1, crashes_to_blame: 1 })
   var log = List<Event>()
-  late = broker.borrow(0)
-  _ = broker.reclaimed_at(3s)
+  late = broker.lose(0)
   _ = broker.hear(0, :ended(late, :crashed), 5s)
   expect broker.release(0, 0, 5s, edit log)
   for group in [1, 2, 0, 1, 2, 0] { expect broker.attempt(0, :finished).group == group }
@@ -179,11 +180,7 @@ test "asking again doesn't renew a lease, and a worker that missed one has to he
 // Workers 0 and 1 went silent on group 0, at 3s and 6s. Each is missing for 63s at most.
 fn with_two_missing(size: Size, crashes_to_blame: Int = 2) -> Broker {
   var broker = Broker.new([size], Policy { crashes_to_blame, restart: 1m })
-  for worker in 0..2 {
-    _ = broker.borrow(worker, worker * 3s)
-    _ = broker.reclaimed_at((worker + 1) * 3s)
-  }
-
+  for worker in 0..2 { _ = broker.lose(worker, worker * 3s) }
   broker
 }
 
@@ -201,12 +198,6 @@ fn with_own_restarts(times: [(WorkerId, Duration)]) -> Broker {
   Broker.new([1], Policy { restart: 1m, own_restarts: Frozen.of(Map.of_pairs(times)) })
 }
 
-// Lends to a worker that stays silent for its whole lease.
-fn Broker.lose(edit self, worker: WorkerId, now: Duration) {
-  _ = @borrow(worker, now)
-  _ = @reclaimed_at(now + 3s)
-}
-
 test "a hold ends when either worker's own time is up, and the other stays missing" {
   (first, second, ends_at, left) = each<(Duration, Duration, Duration, WorkerId)>(
     (10s, 2m, 16s, 1),
@@ -217,7 +208,7 @@ test "a hold ends when either worker's own time is up, and the other stays missi
   )
 
   var broker = with_own_restarts([(0, first), (1, second)])
-  for worker in 0..2 { broker.lose(worker, worker * 3s) }
+  for worker in 0..2 { _ = broker.lose(worker, worker * 3s) }
   expect broker.next_deadline() == ends_at and broker.reclaimed_at(ends_at - 1us).is_empty()
   expect broker.ask(2, ends_at - 1us) is none
   expect broker.reclaimed_at(ends_at) == [:hold_ended(0)]
@@ -227,8 +218,8 @@ test "a hold ends when either worker's own time is up, and the other stays missi
 test "a slow worker is still missing after the plain time, and a fast one isn't" {
   (own, next_at, is_held_back) = each((1h, 10m, true), (0s, 3s, false))
   var broker = with_own_restarts([(0, own)])
-  broker.lose(0, 0s)
-  broker.lose(1, next_at)
+  _ = broker.lose(0)
+  _ = broker.lose(1, next_at)
   expect broker.groups[0].is_held_back() == is_held_back
 }
 
@@ -243,27 +234,20 @@ test "a missing worker is up if it has sent something since the reclaim, and not
 
 test "a worker stays missing with the rest of its batch, and with nothing after it" {
   var broker = Broker.new([3], Policy { batch_size: 2, restart: 1m })
-  _ = broker.borrow(0)
-  _ = broker.reclaimed_at(3s)
+  _ = broker.lose(0)
   passed = each(1, 2)
   for _ in 0..passed {
     _ = broker.hear(1, :ended(broker.borrow(1, 3s), :finished), 3s)
   }
 
-  _ = broker.borrow(1, 3s)
-  _ = broker.reclaimed_at(6s)
+  _ = broker.lose(1, 3s)
   expect (broker.ask(2, 6s) is none) == (passed == 1)
 }
 
 test "a late witness can set aside a message that's held back, and its release ends the hold" {
   var broker = Broker.new([2], Policy { batch_size: 1, crashes_to_blame: 1 }), log = List<Event>()
-  late = broker.borrow(2)
-  _ = broker.reclaimed_at(3s)
-  for (worker, at) in [(0, 20s), (1, 23s)] {
-    _ = broker.borrow(worker, at)
-    _ = broker.reclaimed_at(at + 3s)
-  }
-
+  late = broker.lose(2)
+  for (worker, at) in [(0, 20s), (1, 23s)] { _ = broker.lose(worker, at) }
   _ = broker.hear(2, :ended(late, :crashed), 27s)
   expect broker.is_at_rest() and broker.release(0, 0, 27s, edit log)
   expect log == [:released(0, 0), :hold_ended(0)] and broker.borrow(2, 27s).first == 1
@@ -285,9 +269,8 @@ test "after a retry, it takes `blame` workers afresh, and an old crash never cou
 test "a retried group goes to the back of the line, unless it still has a place" {
   var broker = Broker.new([9, 9, 9], Policy { batch_size: 1, crashes_to_blame: 1 })
   var log = List<Event>()
-  late = broker.borrow(0)
   keeps_place = each(true, false)
-  if keeps_place { _ = broker.reclaimed_at(3s) }
+  late = if keeps_place { broker.lose(0) } else { broker.borrow(0) }
   _ = broker.hear(0, :ended(late, :crashed), 5s)
   expect broker.attempt(0, :finished).group == 1 and broker.retry(0, 0, 5s, edit log)
   for group in if keeps_place { [2, 0, 1, 2] } else { [2, 1, 0, 2] } {
@@ -297,12 +280,7 @@ test "a retried group goes to the back of the line, unless it still has a place"
 
 test "a retry doesn't end a hold" {
   var broker = Broker.new([1], Policy { crashes_to_blame: 1 }), log = List<Event>()
-  var batches = List<Batch>()
-  for (worker, at) in [(0, 0s), (1, 20s), (2, 23s)] {
-    batches.push(broker.borrow(worker, at))
-    _ = broker.reclaimed_at(at + 3s)
-  }
-
+  batches = [broker.lose(0), broker.lose(1, 20s), broker.lose(2, 23s)]
   _ = broker.hear(0, :ended(batches[0], :crashed), 27s)
   expect broker.retry(0, 0, 27s, edit log)
   expect broker.ask(0, 27s) is none and not broker.is_at_rest()
