@@ -13,6 +13,26 @@ fn with_tool(scene: fn()) {
   })
 }
 
+// With these options and this script, the tool prints exactly `stdout`, and exits with 0.
+fn expect_report(options: Str, input: Str, stdout: Str) {
+  with_tool(() => {
+    expect run_command(options, input: input) == CommandResult { stdout }
+  })
+}
+
+fn expect_trace_starts(input: Str, story: Str) {
+  with_tool(() => {
+    expect run_command("--trace", input: input).stdout.starts_with(story)
+  })
+}
+
+fn expect_rejection(options: Str, input: [u8], message: Str) {
+  stderr = "poison: {message}\n"
+  with_tool(() => {
+    expect run_command(options, input: input) == CommandResult { exit_code: 2, stderr }
+  })
+}
+
 const shop_report: Str = """
   14 messages in 3 groups, after 60.37s.
 
@@ -53,9 +73,7 @@ test "a run that's stopped early lists what's unfinished" with scenarios {
 
     """
 
-  with_tool(() => {
-    expect run_command("--until 500ms", input: "group g a b c d e f") == CommandResult { stdout }
-  })
+  expect_report("--until 500ms", "group g a b c d e f", stdout)
 }
 
 test "a framed message and a refused release are pointed out" with scenarios {
@@ -73,23 +91,22 @@ test "a framed message and a refused release are pointed out" with scenarios {
 
     """
 
-  with_tool(() => {
-    expect run_command("", input: input) == CommandResult { stdout }
-  })
-}
-
-fn rejection(message: Str) -> CommandResult {
-  CommandResult { exit_code: 2, stderr: "poison: {message}\n" }
+  expect_report("", input, stdout)
 }
 
 test "bad input is rejected with exit code 2" with scenarios {
-  with_tool(() => {
-    expect run_command("x") == rejection("\"x\": no such file or folder")
-    expect run_command("", input: [0xff]) == rejection("the script isn't UTF-8")
-    expect run_command("", input: "\nbatch") == rejection("line 2: expected `batch NUMBER`")
-    expect run_command("", input: "latency 0s") == rejection("`latency` has to be more than 0s")
-    expect run_command("shop.txt --until soon").exit_code == 2
-  })
+  (options, input, message) = each<(Str, [u8], Str)>(
+    ("x", "", "\"x\": no such file or folder"),
+    ("", [0xff], "the script isn't UTF-8"),
+    ("", "\nbatch", "line 2: expected `batch NUMBER`"),
+    ("", "latency 0s", "`latency` has to be more than 0s"),
+  )
+
+  expect_rejection(options, input, message)
+}
+
+test "a wrong option is rejected with exit code 2" with scenarios {
+  with_tool(() => { expect run_command("shop.txt --until soon").exit_code == 2 })
 }
 
 test "a reader that goes away ends the tool with 141" with scenarios {
@@ -166,9 +183,7 @@ test "a run ends even if the nodes that it needs never come back" with scenarios
 
     """
 
-  with_tool(() => {
-    expect run_command("", input: "workers a b\ngroup g m! n\n{crash}") == CommandResult { stdout }
-  })
+  expect_report("", "workers a b\ngroup g m! n\n{crash}", stdout)
 }
 
 test "the command prints the audited report for a drawn script" (seed: u32) with scenarios {
@@ -180,12 +195,6 @@ test "the command prints the audited report for a drawn script" (seed: u32) with
       stdout = audit.audit(scenario, seed, stop).report
       expect run_command("--seed {seed} --until {stop}", input: input) == CommandResult { stdout }
     }
-  })
-}
-
-fn expect_report(options: Str, input: Str, stdout: Str) {
-  with_tool(() => {
-    expect run_command(options, input: input) == CommandResult { stdout }
   })
 }
 
@@ -304,9 +313,7 @@ test "--trace says when messages are held back, and for which workers" with scen
       60.250s  broker  lends g a to w1
     """
 
-  with_tool(() => {
-    expect run_command("--trace", input: "restart 1m\ngroup g a b! c d").stdout.starts_with(story)
-  })
+  expect_trace_starts("restart 1m\ngroup g a b! c d", story)
 }
 
 test "a group that's released after a quiet day is tried at once" with scenarios {
@@ -398,10 +405,8 @@ test "a repair lifts nothing, and the run waits for it" with scenarios {
 }
 
 test "a repair of a message that isn't fatal is a wrong script" with scenarios {
-  with_tool(() => {
-    expect run_command("", input: "group g x! y\nat 1m repair g y\n")
-      == rejection("line 2: g y isn't fatal, so it can't be repaired")
-  })
+  input = "group g x! y\nat 1m repair g y\n"
+  expect_rejection("", input, "line 2: g y isn't fatal, so it can't be repaired")
 }
 
 test "a repaired message is completed once it's retried" with scenarios {
@@ -518,9 +523,7 @@ test "--trace shows each repair, retry and refusal" with scenarios {
      120.000s  broker  retries g x for the operator
     """
 
-  with_tool(() => {
-    expect run_command("--trace", input: input).stdout.starts_with(story)
-  })
+  expect_trace_starts(input, story)
 }
 
 test "a standing retry clears a message that was framed" with scenarios {
@@ -829,7 +832,7 @@ test "a wrong name in a `restart` line is rejected, with its line" with scenario
     ),
   )
 
-  with_tool(() => { expect run_command("", input: input) == rejection(message) })
+  expect_rejection("", input, message)
 }
 
 test "a canceled standing retry doesn't move the next one ahead of another group's" with scenarios {
@@ -894,7 +897,7 @@ test "a late packet from a worker that was at work doesn't leave it asleep" with
   expect_report("--seed 7", input, stdout)
 }
 
-test "nor does a late copy of its report of a crash" with scenarios {
+test "a late copy of a worker's report of a crash doesn't leave it asleep" with scenarios {
   input = """
     workers w1
     blame 1
@@ -953,7 +956,8 @@ test "after a quiet day, the only worker left gets a message again after four le
   expect_report("", input, stdout)
 }
 
-test "but it doesn't get it any sooner" with scenarios {
+test "after a quiet day, the only worker left gets no message again before four leases"
+    with scenarios {
   input = """
     restart 1d w2 w3
     group g x! y

@@ -36,7 +36,7 @@ test "one fatal message never has more than two workers down, whatever the fault
   }
 }
 
-test "nor does one that's retried as soon as it's set aside, again and again" (seed: u32) {
+test "a message that's retried at once, again and again, never has three workers down" (seed: u32) {
   var rng = random.new(seed)
   for _ in 0..3 {
     var scenario = with_slow_restarts(edit rng)
