@@ -14,13 +14,13 @@ fn with_tool(scene: fn()) {
 }
 
 // With these options and this script, the tool prints exactly `stdout`, and exits with 0.
-fn expect_report(options: Str, input: Str, stdout: Str) {
+pub fn expect_report(options: Str, input: Str, stdout: Str) {
   with_tool(() => {
     expect run_command(options, input: input) == CommandResult { stdout }
   })
 }
 
-fn expect_trace_starts(input: Str, story: Str) {
+pub fn expect_trace_starts(input: Str, story: Str) {
   with_tool(() => {
     expect run_command("--trace", input: input).stdout.starts_with(story)
   })
@@ -196,181 +196,6 @@ test "the command prints the audited report for a drawn script" (seed: u32) with
       expect run_command("--seed {seed} --until {stop}", input: input) == CommandResult { stdout }
     }
   })
-}
-
-fn numbered(count: Int) -> Text { List.filled_by(count, id => "m{id + 1}").join(" ") }
-
-test "a fatal message leaves a worker up for the other groups" with scenarios {
-  input = "restart 1m\nwork 1s\ngroup bad x!\ngroup ok {numbered(20)}\n"
-  stdout = """
-    21 messages in 2 groups, stopped at 50s with work still to do.
-
-    Completed: 20
-      ok: {numbered(20)}
-
-    Set aside: 0
-
-    Unfinished: 1
-      bad: x
-
-    """
-
-  expect_report("--until 50s", input, stdout)
-}
-
-test "a crash in a larger batch is one of the two that a message may cause" with scenarios {
-  input = "restart 10m\nwork 1s\ngroup bad a b c x!\ngroup ok {numbered(40)}\n"
-  stdout = """
-    44 messages in 2 groups, stopped at 300s with work still to do.
-
-    Completed: 43
-      bad: a b c
-      ok: {numbered(40)}
-
-    Set aside: 0
-
-    Unfinished: 1
-      bad: x
-
-    """
-
-  expect_report("--until 300s", input, stdout)
-}
-
-test "a message that's held back is still set aside once its workers are back" with scenarios {
-  input = "restart 1m\ngroup bad x!\nat 0s crash w3 for 10s\nat 90s release bad x\n"
-  stdout = """
-    1 message in 1 group, after 90s.
-
-    Completed: 0
-
-    Set aside: 0
-
-    Released by the operator: 1
-      bad x: failed alone on w1, w2
-
-    """
-
-  expect_report("", input, stdout)
-}
-
-test "a healthy message waits for two workers that died, and is then completed" with scenarios {
-  input = """
-    restart 20s
-    work 5s
-    group g a
-    at 0s crash w3 for 10s
-    at 500ms crash w1
-    at 5s crash w2
-
-    """
-
-  waiting = """
-    1 message in 1 group, stopped at 25s with work still to do.
-
-    Completed: 0
-
-    Set aside: 0
-
-    Unfinished: 1
-      g: a
-
-    """
-
-  completed = """
-    1 message in 1 group, after 40s.
-
-    Completed: 1
-      g: a
-
-    Set aside: 0
-
-    Releases that were refused: 1
-      g a at 40s: it wasn't set aside
-
-    """
-
-  if each(true, false) {
-    expect_report("--until 25s", input, waiting)
-  } else {
-    expect_report("", "{input}at 40s release g a\n", completed)
-  }
-}
-
-test "--trace says when messages are held back, and for which workers" with scenarios {
-  story = """
-       0.010s  broker  lends g a..d to w1
-       0.020s  w1      starts g a..d
-       0.220s  w1      crashes on g b
-       3.030s  broker  reclaims g a..d from silent w1
-       4.010s  broker  lends g a..b to w2
-       4.020s  w2      starts g a..b
-       4.220s  w2      crashes on g b
-       7.030s  broker  reclaims g a..b from silent w2
-       7.030s  broker  holds back g a..b while w1 and w2 are missing
-      60.220s  w1      restarts
-      60.230s  broker  stops holding back g
-      60.250s  broker  lends g a to w1
-    """
-
-  expect_trace_starts("restart 1m\ngroup g a b! c d", story)
-}
-
-test "a group that's released after a quiet day is tried at once" with scenarios {
-  input = "workers w1\nblame 1\ngroup g a! b!\nat 1d release g a\nat 1d30s release g b\n"
-  stdout = """
-    2 messages in 1 group, after 86430s.
-
-    Completed: 0
-
-    Set aside: 0
-
-    Released by the operator: 2
-      g a: failed alone on w1
-      g b: failed alone on w1
-
-    """
-
-  expect_report("", input, stdout)
-}
-
-test "a group that's released after 900 quiet years is completed at once" with scenarios {
-  input = "workers w1\nblame 1\ngroup g a! b c\nat 900y release g a\nat 900y5s release g b\n"
-  stdout = """
-    3 messages in 1 group, after 28382400005s.
-
-    Completed: 2
-      g: b c
-
-    Set aside: 0
-
-    Released by the operator: 1
-      g a: failed alone on w1
-
-    Releases that were refused: 1
-      g b at 28382400005s: it wasn't set aside
-
-    """
-
-  expect_report("", input, stdout)
-}
-
-test "a batch that's reclaimed after an hour goes to an idle worker at once" with scenarios {
-  input = "work 2h\ngroup g a\nat 1h crash w1\nat 3h10s release g a\n"
-  stdout = """
-    1 message in 1 group, after 10810s.
-
-    Completed: 1
-      g: a
-
-    Set aside: 0
-
-    Releases that were refused: 1
-      g a at 10810s: it wasn't set aside
-
-    """
-
-  expect_report("", input, stdout)
 }
 
 test "a repair lifts nothing, and the run waits for it" with scenarios {
@@ -864,172 +689,6 @@ test "a canceled standing retry doesn't move the next one ahead of another group
     Retried by the operator: 2
       a x: 2 retries, released
       b y: 1 retry, released
-
-    """
-
-  expect_report("", input, stdout)
-}
-
-test "a late packet from a worker that was at work doesn't leave it asleep" with scenarios {
-  input = """
-    workers w1
-    blame 1
-    group g a! b!
-    at 15ms delay 1h from w1 for 10ms
-    at 3024s release g a
-    at 3039s release g b
-
-    """
-
-  stdout = """
-    2 messages in 1 group, after 3039s.
-
-    Completed: 0
-
-    Set aside: 0
-
-    Released by the operator: 2
-      g a: failed alone on w1
-      g b: failed alone on w1
-
-    """
-
-  expect_report("--seed 7", input, stdout)
-}
-
-test "a late copy of a worker's report of a crash doesn't leave it asleep" with scenarios {
-  input = """
-    workers w1
-    blame 1
-    batch 1
-    group g a! b c
-    at 5115ms delay 1d from w1 for 10ms
-    at 60300s release g a
-    at 60305s release g b
-
-    """
-
-  stdout = """
-    3 messages in 1 group, after 60305s.
-
-    Completed: 2
-      g: b c
-
-    Set aside: 0
-
-    Released by the operator: 1
-      g a: failed alone on w1
-
-    Releases that were refused: 1
-      g b at 60305s: it wasn't set aside
-
-    """
-
-  expect_report("--seed 1", input, stdout)
-}
-
-test "after a quiet day, the only worker left gets a message again after four leases"
-    with scenarios {
-  input = """
-    restart 1d w2 w3
-    group g x! y
-    at 30s crash w2
-    at 30s crash w3
-    at 40s repair g x
-    at 86430s release g x
-
-    """
-
-  stdout = """
-    2 messages in 1 group, after 86430s.
-
-    Completed: 2
-      g: x y
-
-    Set aside: 0
-
-    Releases that were refused: 1
-      g x at 86430s: it wasn't set aside
-
-    """
-
-  expect_report("", input, stdout)
-}
-
-test "after a quiet day, the only worker left gets no message again before four leases"
-    with scenarios {
-  input = """
-    restart 1d w2 w3
-    group g x! y
-    at 30s crash w2
-    at 30s crash w3
-    at 40s repair g x
-
-    """
-
-  stdout = """
-    2 messages in 1 group, stopped at 86421s with work still to do.
-
-    Completed: 0
-
-    Set aside: 0
-
-    Unfinished: 2
-      g: x y
-
-    """
-
-  expect_report("--until 86421s", input, stdout)
-}
-
-test "the only worker left gets a healthy message again, after sleeping through a long batch"
-    with scenarios {
-  input = """
-    workers w1 w2
-    work 1d
-    group g a
-    at 1s crash w1 for 1s
-    at 20h crash w2
-    at 158425s release g a
-
-    """
-
-  stdout = """
-    1 message in 1 group, after 158425s.
-
-    Completed: 1
-      g: a
-
-    Set aside: 0
-
-    Releases that were refused: 1
-      g a at 158425s: it wasn't set aside
-
-    """
-
-  expect_report("", input, stdout)
-}
-
-test "waits that have doubled for days still end on time" with scenarios {
-  input = """
-    workers w1 w2
-    group g x! y
-    at 0s crash w2
-    at 30h repair g x
-    at 196800s release g x
-
-    """
-
-  stdout = """
-    2 messages in 1 group, after 196800s.
-
-    Completed: 2
-      g: x y
-
-    Set aside: 0
-
-    Releases that were refused: 1
-      g x at 196800s: it wasn't set aside
 
     """
 
