@@ -1,4 +1,5 @@
-// These tests run the real main on a simulated machine.
+// These tests run the real main on a simulated machine. This file tries its input, its options and
+// its exit codes. The files in cases/ use its helpers, and each has the scripts for one subject.
 import random
 import server/scenarios { CommandResult, run_command, start_command }
 import ./audit
@@ -59,6 +60,18 @@ test "the example is reported, from a file or from standard input" with scenario
   })
 }
 
+test "the command prints the audited report for a drawn script" (seed: u32) with scenarios {
+  var rng = random.new(seed)
+  scenario = draws.any_scenario(edit rng, most_crashes: 10, deaths: rng.below(2))
+  input = draws.script_of(scenario)
+  with_tool(() => {
+    for stop in [draws.any_time(edit rng, 30s), 1h] {
+      stdout = audit.audit(scenario, seed, stop).report
+      expect run_command("--seed {seed} --until {stop}", input: input) == CommandResult { stdout }
+    }
+  })
+}
+
 test "a run that's stopped early lists what's unfinished" with scenarios {
   stdout = """
     6 messages in 1 group, stopped at 500ms with work still to do.
@@ -74,47 +87,6 @@ test "a run that's stopped early lists what's unfinished" with scenarios {
     """
 
   expect_report("--until 500ms", "group g a b c d e f", stdout)
-}
-
-test "a framed message and a refused release are pointed out" with scenarios {
-  input = "blame 1\ngroup g m\nat 50ms crash w1 for 1s\nat 0s release g m"
-  stdout = """
-    1 message in 1 group, after 1.06s.
-
-    Completed: 0
-
-    Set aside: 1
-      g m: failed alone on w1 (it isn't fatal: the crashes were unrelated)
-
-    Releases that were refused: 1
-      g m at 0s: it wasn't set aside
-
-    """
-
-  expect_report("", input, stdout)
-}
-
-test "bad input is rejected with exit code 2" with scenarios {
-  (options, input, message) = each<(Str, [u8], Str)>(
-    ("x", "", "\"x\": no such file or folder"),
-    ("", [0xff], "the script isn't UTF-8"),
-    ("", "\nbatch", "line 2: expected `batch NUMBER`"),
-    ("", "latency 0s", "`latency` has to be more than 0s"),
-  )
-
-  expect_rejection(options, input, message)
-}
-
-test "a wrong option is rejected with exit code 2" with scenarios {
-  with_tool(() => { expect run_command("shop.txt --until soon").exit_code == 2 })
-}
-
-test "a reader that goes away ends the tool with 141" with scenarios {
-  with_tool(() => {
-    process = start_command("shop.txt")
-    process.close_output()
-    expect process.wait_for_exit(1m) == 141
-  })
 }
 
 test "--trace tells the story before the report" with scenarios {
@@ -169,209 +141,25 @@ test "a seed repeats its run, and another seed gives another" with scenarios {
   })
 }
 
-test "a run ends even if the nodes that it needs never come back" with scenarios {
-  crash = each("at 0s crash broker", "at 0s crash b")
-  stdout = """
-    2 messages in 1 group, stuck for good with work still to do.
-
-    Completed: 0
-
-    Set aside: 0
-
-    Unfinished: 2
-      g: m n
-
-    """
-
-  expect_report("", "workers a b\ngroup g m! n\n{crash}", stdout)
-}
-
-test "the command prints the audited report for a drawn script" (seed: u32) with scenarios {
-  var rng = random.new(seed)
-  scenario = draws.any_scenario(edit rng, most_crashes: 10, deaths: rng.below(2))
-  input = draws.script_of(scenario)
-  with_tool(() => {
-    for stop in [draws.any_time(edit rng, 30s), 1h] {
-      stdout = audit.audit(scenario, seed, stop).report
-      expect run_command("--seed {seed} --until {stop}", input: input) == CommandResult { stdout }
-    }
-  })
-}
-
-test "a worker is down for its own restart time, which may be longer than the plain one"
-    with scenarios {
-  input = """
-    workers w1
-    blame 1
-    restart 1m w1
-    group a x!
-    at 60s release a x
-    at 61s release a x
-
-    """
-
-  stdout = """
-    1 message in 1 group, after 61s.
-
-    Completed: 0
-
-    Set aside: 0
-
-    Released by the operator: 1
-      a x: failed alone on w1
-
-    Releases that were refused: 1
-      a x at 60s: it wasn't set aside
-
-    """
-
-  expect_report("", input, stdout)
-}
-
-test "a worker's own restart time may be shorter than the plain one" with scenarios {
-  input = """
-    workers w1
-    blame 1
-    restart 2s w1
-    restart 1h
-    group a x!
-    at 3s release a x
-
-    """
-
-  stdout = """
-    1 message in 1 group, after 3s.
-
-    Completed: 0
-
-    Set aside: 0
-
-    Released by the operator: 1
-      a x: failed alone on w1
-
-    """
-
-  expect_report("", input, stdout)
-}
-
-test "a worker that no `restart` line names uses the default" with scenarios {
-  input = """
-    restart 1m old
-    workers new old
-    group a x!
-    at 50s release a x
-    at 10m release a x
-
-    """
-
-  stdout = """
-    1 message in 1 group, after 600s.
-
-    Completed: 0
-
-    Set aside: 0
-
-    Released by the operator: 1
-      a x: failed alone on new, old
-
-    Releases that were refused: 1
-      a x at 50s: it wasn't set aside
-
-    """
-
-  expect_report("", input, stdout)
-}
-
-test "one `restart` line can name several workers" with scenarios {
-  input = """
-    workers w1 w2
-    restart 1m w1 w2
-    group a x!
-    group b y!
-    group c z
-
-    """
-
-  stdout = """
-    3 messages in 3 groups, stopped at 50s with work still to do.
-
-    Completed: 0
-
-    Set aside: 0
-
-    Unfinished: 3
-      a: x
-      b: y
-      c: z
-
-    """
-
-  expect_report("--until 50s", input, stdout)
-}
-
-test "a scripted crash lasts for its own time, whatever the worker's restart time" with scenarios {
-  input = """
-    workers w1
-    blame 1
-    restart 1h w1
-    group a x y
-    at 0s crash w1 for 2s
-    at 10s release a x
-
-    """
-
-  stdout = """
-    2 messages in 1 group, after 10s.
-
-    Completed: 2
-      a: x y
-
-    Set aside: 0
-
-    Releases that were refused: 1
-      a x at 10s: it wasn't set aside
-
-    """
-
-  expect_report("", input, stdout)
-}
-
-test "a wrong name in a `restart` line is rejected, with its line" with scenarios {
-  (input, message) = each<(Str, Str)>(
-    ("group a x\nrestart 1m w1\nrestart 2m w9\n", "line 3: there's no worker named w9"),
-    ("restart 1m w1 w2\ngroup a x\nrestart 2m w3 w1\n", "line 3: w1's restart time is set twice"),
-    (
-      "restart 1m w1\nrestart 1m broker\ngroup a x\n",
-      "line 2: only a worker can have its own restart time",
-    ),
+test "bad input is rejected with exit code 2" with scenarios {
+  (options, input, message) = each<(Str, [u8], Str)>(
+    ("x", "", "\"x\": no such file or folder"),
+    ("", [0xff], "the script isn't UTF-8"),
+    ("", "\nbatch", "line 2: expected `batch NUMBER`"),
+    ("", "latency 0s", "`latency` has to be more than 0s"),
   )
 
-  expect_rejection("", input, message)
+  expect_rejection(options, input, message)
 }
 
-test "with too few workers left to blame anything, the healthy groups still finish" with scenarios {
-  input = """
-    blame 3
-    at 0s crash w3
-    group a x!
-    group b y! z
-    group c p q
+test "a wrong option is rejected with exit code 2" with scenarios {
+  with_tool(() => { expect run_command("shop.txt --until soon").exit_code == 2 })
+}
 
-    """
-
-  stdout = """
-    5 messages in 3 groups, stuck for good with work still to do.
-
-    Completed: 2
-      c: p q
-
-    Set aside: 0
-
-    Unfinished: 3
-      a: x
-      b: y z
-
-    """
-
-  expect_report("", input, stdout)
+test "a reader that goes away ends the tool with 141" with scenarios {
+  with_tool(() => {
+    process = start_command("shop.txt")
+    process.close_output()
+    expect process.wait_for_exit(1m) == 141
+  })
 }
