@@ -60,6 +60,41 @@ test "the example is reported, from a file or from standard input" with scenario
   })
 }
 
+test "a script may have comments, and its lines in any order" with scenarios {
+  day = """
+    # Timed lines may come first.
+    at 2m release ann #3
+    at 1m release ann #2
+    group ann #1 #2!  # The second is malformed.
+    group bo
+    workers w1
+    blame 1
+    group ann #3
+
+    """
+
+  stdout = """
+    3 messages in 2 groups, after 120s.
+
+    Completed: 2
+      ann: #1 #3
+
+    Set aside: 0
+
+    Released by the operator: 1
+      ann #2: failed alone on w1
+
+    Releases that were refused: 1
+      ann #3 at 120s: it wasn't set aside
+
+    """
+
+  with_tool(() => {
+    scenarios.write_file("day.txt", day)
+    expect run_command("day.txt") == CommandResult { stdout }
+  })
+}
+
 test "the command prints the audited report for a drawn script" (seed: u32) with scenarios {
   var rng = random.new(seed)
   scenario = draws.any_scenario(edit rng, most_crashes: 10, deaths: rng.below(2))
@@ -87,6 +122,40 @@ test "a run that's stopped early lists what's unfinished" with scenarios {
     """
 
   expect_report("--until 500ms", "group g a b c d e f", stdout)
+}
+
+test "a run that's stopped early lists what's been released too" with scenarios {
+  input = """
+    workers w1
+    blame 1
+    batch 1
+    work 10s
+    group a x! y
+    group b p q
+    group c r
+    at 30s release a x
+
+    """
+
+  stdout = """
+    5 messages in 3 groups, stopped at 50s with work still to do.
+
+    Completed: 3
+      a: y
+      b: p
+      c: r
+
+    Set aside: 0
+
+    Released by the operator: 1
+      a x: failed alone on w1
+
+    Unfinished: 1
+      b: q
+
+    """
+
+  expect_report("--until 50s", input, stdout)
 }
 
 test "--trace tells the story before the report" with scenarios {
@@ -150,6 +219,11 @@ test "bad input is rejected with exit code 2" with scenarios {
   )
 
   expect_rejection(options, input, message)
+}
+
+test "a lease that's just four times the latency is rejected" with scenarios {
+  message = "`lease` has to be more than four times `latency`, or it can't be renewed in time"
+  expect_rejection("", "lease 40ms\ngroup g a\n", message)
 }
 
 test "a wrong option is rejected with exit code 2" with scenarios {

@@ -110,6 +110,36 @@ test "a standing retry waits for the broker, and a scripted one is refused" with
   expect_report("", input, stdout)
 }
 
+test "a release just as the broker is back cancels a standing retry that waited" with scenarios {
+  input = """
+    workers w1
+    blame 1
+    retries 1m
+    group g x!
+    at 1m crash broker for 10s
+    at 65s release g x
+    at 70s release g x
+
+    """
+
+  stdout = """
+    1 message in 1 group, after 70s.
+
+    Completed: 0
+
+    Set aside: 0
+
+    Released by the operator: 1
+      g x: failed alone on w1
+
+    Releases that were refused: 1
+      g x at 65s: the broker was down
+
+    """
+
+  expect_report("", input, stdout)
+}
+
 test "a canceled standing retry doesn't move the next one ahead of another group's" with scenarios {
   input = """
     workers w1
