@@ -5,10 +5,11 @@ import ./draws { any_scenario }
 import ./events { Event }
 import ./network { Node }
 import ./operator { Operator }
+import ./picture { Picture }
 import ./printed { Entry }
 import ./protocol { Batch, GroupId, WorkerId }
 import ./report
-import ./scenario { Command, Crash, Scenario }
+import ./scenario { Command, Scenario }
 import ./simulation { Ending }
 
 fn survives(scenario: Scenario, node: Node) -> Bool {
@@ -27,14 +28,10 @@ pub fn survivors(scenario: Scenario) -> List<WorkerId> {
 
 type Auditor {
   scenario: read Scenario,
-  next: List<Int>,  // The first message of each group that's neither completed nor released.
+  picture: Picture,  // While an event is checked, it shows the run just before that event.
   completed: Int = 0,
-  set_aside: Set<(GroupId, Int)> = Set(),
   running: Map<WorkerId, Batch> = Map(),
   started_at: Map<Batch, Duration> = Map(),
-  down: Set<Node> = Set(),
-  due_back: Map<Node, Duration> = Map(),  // For those that are down.
-  crashes_to_come: Deque<Crash>,
   finished: Set<(WorkerId, Batch)> = Set(),
   lone_crashes: Set<(GroupId, Int, WorkerId)> = Set(),
   heard: List<(GroupId, Int, WorkerId)> = [],  // The lone crashes that the broker has learned of.
@@ -63,14 +60,9 @@ fn Auditor.label(self, group: GroupId, message: Int) -> Text {
   "{customer.name} {customer.messages[message].name}"
 }
 
-// Whether a group has got as far as it may.
-fn Auditor.is_at_rest(self, group: GroupId) -> Bool {
-  @next[group] == @scenario.customers[group].messages.size or @set_aside.has((group, @next[group]))
-}
-
 fn Auditor.expect_at_front(self, batch: Batch) {
-  expect batch.first == @next[batch.group]
-  expect not @set_aside.has((batch.group, batch.first))
+  group = @picture.groups[batch.group]
+  expect batch.first == group.next and not group.is_set_aside
 }
 
 // A worker has had just the time to get through this many messages, and none before the last was
@@ -80,23 +72,23 @@ fn Auditor.expect_reached(self, now: Duration, batch: Batch, count: Int) {
   for offset in 0..count - 1 { expect not @is_fatal_in(batch, batch.first + offset) }
 }
 
-// A node that's down does nothing, and doesn't come back while the script keeps it down.
-fn Auditor.see_downtime(edit self, now: Duration, event: Event) {
+// A fatal message has a worker down for exactly its own restart time, and a scripted crash starts
+// on time and lasts for exactly its `for`. If they overlap, the node is back when the last one
+// ends.
+fn Auditor.expect_exact_downtime(self, now: Duration, event: Event) {
+  next_crash = @picture.crashes_to_come.first()
+  expect now <= (next_crash?.at else now) and @picture.down.all((_, it) => now <= it.due_back)
+  if event is :crashed(node) { expect next_crash?.node == node and next_crash?.at == now }
+  if event is :restarted(node) { expect @picture.down.get(node)?.due_back == now }
+}
+
+// A node that's down does nothing.
+fn Auditor.expect_actor_is_up(self, event: Event) {
   match event {
-    :crashed(node) => _ = @down.add(node)
-    :poisoned(worker, _, _) => expect @down.add(:worker(worker))
-    :restarted(node) => {
-      expect @down.swap_remove(node)
-      for crash in @scenario.crashes {
-        if crash.node == node and crash.at < now {
-          expect crash.downtime is some(downtime) and crash.at + downtime <= now
-        }
-      }
-    }
-    :started(worker, _) | :finished(worker, _) | :gave_up(worker, _) =>
-      expect not @down.has(:worker(worker))
-    :repaired(_, _) => {}
-    :refused(refusal) => expect @down.has(:broker) == (refusal.reason is :broker_down)
+    :crashed(_) | :restarted(_) | :repaired(_, _) => {}
+    :started(worker, _) | :finished(worker, _) | :gave_up(worker, _) | :poisoned(worker, _, _) =>
+      expect @picture.is_up(:worker(worker))
+    :refused(refusal) => expect @picture.is_up(:broker) == (refusal.reason is not :broker_down)
     :lent(_, _)
       | :completed(_, _)
       | :returned(_, _)
@@ -106,39 +98,23 @@ fn Auditor.see_downtime(edit self, now: Duration, event: Event) {
       | :witnessed(_, _)
       | :set_aside(_, _)
       | :released(_, _)
-      | :retried(_, _) => expect not @down.has(:broker)
-  }
-}
-
-// A fatal message has a worker down for exactly its own restart time, and a scripted crash lasts
-// for exactly its `for`. If they overlap, the worker is back when the last one ends.
-fn Auditor.see_restart_times(edit self, now: Duration, event: Event) {
-  expect @due_back.all((_, at) => now <= at)
-  match event {
-    :poisoned(id, _, _) => @due_back[:worker(id)] = now + draws.restart_time(@scenario, id)
-    :crashed(node) => {
-      crash = @crashes_to_come.pop_front() else panic("the script has no more crashes")
-      expect crash.node == node and crash.at == now
-      ends_at = now + (crash.downtime else simulation.end_of_time)
-      @due_back[node] = max(ends_at, @due_back.get(node) else now)
-    }
-    :restarted(node) => expect @due_back.swap_remove(node) == now
-    else => {}
+      | :retried(_, _) => expect @picture.is_up(:broker)
   }
 }
 
 // A worker only takes new work once the broker knows of its crashes, if they still matter.
 fn Auditor.expect_heard(self, worker: WorkerId) {
   for (group, message, victim) in @lone_crashes {
-    if victim == worker and message == @next[group] and not @set_aside.has((group, message)) {
+    state = @picture.groups[group]
+    if victim == worker and message == state.next and not state.is_set_aside {
       expect @heard.has((group, message, worker))
     }
   }
 }
 
 fn Auditor.see(edit self, now: Duration, event: Event) {
-  @see_downtime(now, event)
-  @see_restart_times(now, event)
+  @expect_exact_downtime(now, event)
+  @expect_actor_is_up(event)
   if event is :poisoned(worker, batch, message) {
     expect @running.get(worker) == batch and @is_fatal_in(batch, message)
     @expect_reached(now, batch, message - batch.first + 1)
@@ -176,7 +152,6 @@ fn Auditor.see(edit self, now: Duration, event: Event) {
       @expect_at_front(batch)
       expect @finished.has((worker, batch))
       for offset in 0..batch.size { expect not @is_fatal_in(batch, batch.first + offset) }
-      @next[batch.group] += batch.size
       @completed += batch.size
       if @retries.has((batch.group, batch.first)) { @cleared.add(batch.group) }
     }
@@ -189,17 +164,16 @@ fn Auditor.see(edit self, now: Duration, event: Event) {
       victims = @lone_crashes.count(((id, position, _)) => id == group and position == message)
       expect victims >= @scenario.policy.crashes_to_blame
       expect @is_fatal(group, message) or not @scenario.crashes.is_empty()
-      expect message == @next[group] and @set_aside.add((group, message))
+      expect message == @picture.groups[group].next and not @picture.groups[group].is_set_aside
       expect @running.all((_, batch) => batch.group != group)
     }
     :released(group, message) => {
       expect @scenario.commands.has(Command { action: :release, group, message, at: now })
-      expect @set_aside.swap_remove((group, message))
+      expect @picture.is_set_aside(group, message)
       @released.add((group, message))
-      @next[group] += 1
     }
     :retried(group, message) => {
-      expect @set_aside.swap_remove((group, message))
+      expect @picture.is_set_aside(group, message)
       @retries.increment((group, message))
       @loans.retain(batch => batch.group != group)
       @lone_crashes.retain(((id, position, _)) => (id, position) != (group, message))
@@ -209,14 +183,16 @@ fn Auditor.see(edit self, now: Duration, event: Event) {
       expect @scenario.repairs.get((group, message)) == now and @repaired.add((group, message))
     :refused(refusal) => {
       Command { action, group, message, at } = refusal.command
-      expect refusal.reason is :broker_down or not @set_aside.has((group, message))
-      reason = if @down.has(:broker) { "the broker was down" } else { "it wasn't set aside" }
+      expect refusal.reason is :broker_down or not @picture.is_set_aside(group, message)
+      reason = if @picture.is_up(:broker) { "it wasn't set aside" } else { "the broker was down" }
       expect at == now
       row = "{@label(group, message)} at {now}: {reason}"
       if action is :release { @refused_releases.push(row) } else { @refused_retries.push(row) }
     }
     else => {}
   }
+
+  @picture.see(now, event)
 }
 
 fn Auditor.evidence(self, group: GroupId, message: Int) -> Text {
@@ -230,12 +206,12 @@ fn Auditor.evidence(self, group: GroupId, message: Int) -> Text {
 
 // What the report has to say of a message.
 fn Auditor.entry(self, group: GroupId, message: Int) -> Entry {
-  next = @next[group]
+  next = @picture.groups[group].next
   if @released.has((group, message)) {
     Entry { section: "Released by the operator", detail: @evidence(group, message) }
   } else if message < next {
     Entry { section: "Completed" }
-  } else if not @set_aside.has((group, next)) {
+  } else if not @picture.groups[group].is_set_aside {
     Entry { section: "Unfinished" }
   } else if message == next {
     Entry { section: "Set aside", detail: @evidence(group, message) }
@@ -262,7 +238,7 @@ fn Auditor.expect_report(self, text: Str, ended_at: Duration) {
     }
 
     total += customer.messages.size
-    if not @is_at_rest(group) { has_work_left = true }
+    if not @picture.groups[group].is_at_rest() { has_work_left = true }
   }
 
   expect shown.messages.size == total and shown.retried == retried
@@ -280,8 +256,8 @@ fn Auditor.expect_report(self, text: Str, ended_at: Duration) {
 
 fn Auditor.expect_books_agree(self, ending: Ending) {
   for id, group in ending.broker.groups {
-    next = @next[id]
-    expect group.history.size == next and group.is_set_aside() == @set_aside.has((id, next))
+    seen = @picture.groups[id]
+    expect group.history.size == seen.next and group.is_set_aside() == seen.is_set_aside
   }
 
   recorded =
@@ -300,12 +276,12 @@ fn Auditor.expect_all_done(self, ended_at: Duration) {
   left = survivors(@scenario)
   has_enough = left.size >= @scenario.policy.crashes_to_blame
   if has_enough { expect ended_at < long_enough }
-  for group, next in @next {
-    if @is_at_rest(group) { continue }
+  for group, state in @picture.groups {
+    if state.is_at_rest() { continue }
     expect not has_enough and ended_at == long_enough
     for worker in left {
-      expect not @repaired.has((group, next))
-      expect @is_fatal(group, next) and @lone_crashes.has((group, next, worker))
+      expect not @repaired.has((group, state.next))
+      expect @is_fatal(group, state.next) and @lone_crashes.has((group, state.next, worker))
     }
   }
 }
@@ -317,26 +293,22 @@ pub data Run { events: List<(Duration, Event)>, report: Text }
 
 // Runs a scenario, and checks each event and then the report.
 pub fn audit(scenario: Scenario, seed: Int, stop: Duration = long_enough) -> Run {
-  var auditor = Auditor {
-    scenario,
-    next: List.filled(scenario.customers.size, 0),
-    crashes_to_come: Deque.of(scenario.crashes.sorted_by(it => it.at)),
-  }
-
+  var auditor = Auditor { scenario, picture: Picture.new(scenario) }
   var operator = Operator.new(scenario), events = List<(Duration, Event)>()
   ending = simulation.run(scenario, seed, stop, (now, event) => {
+    operator.see(now, event, auditor.picture)
     auditor.see(now, event)
-    operator.see(now, event)
     events.push((now, event))
   })
 
   // A run goes on while the operator has something to do, and ends with the last thing that
   // happens.
-  has_more = operator.expect_done_by(ending.at) or auditor.repaired.size < scenario.repairs.size
+  has_more = operator.expect_done_by(ending.at, auditor.picture)
+    or auditor.repaired.size < scenario.repairs.size
   if has_more { expect ending.at == stop }
   if not has_more and ending.broker.is_at_rest() { expect ending.at == (events.last()?.0 else 0s) }
 
-  expect ending.at <= stop and auditor.due_back.all((_, at) => ending.at <= at)
+  expect ending.at <= stop and auditor.picture.down.all((_, it) => ending.at <= it.due_back)
   if stop == long_enough { auditor.expect_all_done(ending.at) }
   auditor.expect_books_agree(ending)
 

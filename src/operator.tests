@@ -4,6 +4,7 @@ import random
 import ./audit
 import ./draws
 import ./events { Event }
+import ./picture { Picture }
 import ./protocol { GroupId }
 import ./scenario { Command, Crash, Customer, Message, Scenario }
 import ./spans { Span }
@@ -13,7 +14,6 @@ pub type Operator {
   waits: List<Span>,
   made: List<(GroupId, Int)> = [],
   due: Map<(GroupId, Int), Duration> = Map(),  // In the order that they were set aside.
-  broker_up_since: Duration? = 0s,
 }
 
 pub fn Operator.new(scenario: Scenario) -> Operator {
@@ -24,7 +24,7 @@ pub fn Operator.new(scenario: Scenario) -> Operator {
 }
 
 // When a standing retry has to be made, unless the broker is down.
-fn Operator.time_for(self, due: Duration) -> Duration? { max(due, try @broker_up_since) }
+fn time_for(due: Duration, picture: Picture) -> Duration? { max(due, try picture.broker_up_since) }
 
 fn Operator.expect_next(edit self, command: Command) { expect @commands.pop_front() == command }
 
@@ -32,11 +32,10 @@ fn Operator.forget(edit self, message: (GroupId, Int)) {
   @due.retain((other, _) => other != message)
 }
 
-pub fn Operator.see(edit self, now: Duration, event: Event) {
-  for _, due in @due { expect now <= (@time_for(due) else now) }
+// `picture` shows the run just before this event.
+pub fn Operator.see(edit self, now: Duration, event: Event, picture: Picture) {
+  for _, due in @due { expect now <= (time_for(due, picture) else now) }
   match event {
-    :crashed(:broker) => @broker_up_since = none
-    :restarted(:broker) => @broker_up_since = now
     :set_aside(group, message) => {
       used = @made.count(it => it == (group, message))
       if used < @waits.size { @due[(group, message)] = now + @waits[used] }
@@ -52,7 +51,7 @@ pub fn Operator.see(edit self, now: Duration, event: Event) {
       } else {
         // It's the first to have fallen due, and of those that tie, the first that was set aside.
         first = @due.entry_list().sorted_by(it => it.value).first() else panic("none is due")
-        expect first.key == (group, message) and @time_for(first.value) == now
+        expect first.key == (group, message) and time_for(first.value, picture) == now
         @made.push((group, message))
       }
 
@@ -63,9 +62,9 @@ pub fn Operator.see(edit self, now: Duration, event: Event) {
 }
 
 // Everything that was due has been done, or refused. Returns whether more is to come.
-pub fn Operator.expect_done_by(self, end: Duration) -> Bool {
+pub fn Operator.expect_done_by(self, end: Duration, picture: Picture) -> Bool {
   expect @commands.all(it => it.at > end)
-  for _, due in @due { expect @time_for(due) is none or due > end }
+  for _, due in @due { expect time_for(due, picture) is none or due > end }
   not @commands.is_empty() or not @due.is_empty()
 }
 
