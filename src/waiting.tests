@@ -3,8 +3,8 @@
 import random { Rng }
 import ./audit { Run }
 import ./draws
-import ./events { Event }
 import ./network { Fault, Link, Node, Trouble }
+import ./picture { GroupState, Loan, Picture, replay }
 import ./protocol { GroupId, WorkerId }
 import ./scenario { Command, Scenario }
 import ./spans { year }
@@ -85,150 +85,78 @@ fn longest_in_touch(outages: [Outage], worker: WorkerId, from: Duration, to: Dur
   max(longest, to - start)
 }
 
-type Queue {
-  left: List<Int>,  // How many messages each group has yet to pass.
-  loans: Map<WorkerId, GroupId> = Map(),
-  started: Set<WorkerId> = Set(),  // The workers that have started their last loan.
-  down: Set<Node> = Set(),
-  held_back: Map<GroupId, [WorkerId; 2]> = Map(),
-  set_aside: Set<GroupId> = Set(),
-  witnesses: Set<(GroupId, WorkerId)> = Set(),
-  repeats: Map<GroupId, Int> = Map(),  // How many loans in a row have gone back to a witness.
-}
-
 // How long a group is kept from its witnesses.
-fn Queue.current_wait(self, scenario: Scenario, group: GroupId) -> Duration {
-  scenario.policy.lease * 4 * 2.pow(@repeats.get(group) else 0)
+fn current_wait(scenario: Scenario, group: GroupState) -> Duration {
+  scenario.policy.lease * 4 * 2.pow(group.repeats)
 }
 
-fn Queue.pass(edit self, group: GroupId, count: Int) {
-  @left[group] -= count
-  @set_aside.swap_remove(group)
-  @witnesses.retain(((id, _)) => id != group)
-}
-
-fn Queue.see(edit self, event: Event) {
-  match event {
-    :lent(worker, batch) => {
-      @loans[worker] = batch.group
-      @started.swap_remove(worker)
-      if @witnesses.has((batch.group, worker)) {
-        @repeats.increment(batch.group)
-      } else {
-        _ = @repeats.swap_remove(batch.group)
-      }
-    }
-    :started(worker, _) => _ = @started.add(worker)
-    :completed(worker, batch) => {
-      _ = @loans.swap_remove(worker)
-      @pass(batch.group, batch.size)
-    }
-    :returned(worker, _) | :reclaimed(worker, _) => _ = @loans.swap_remove(worker)
-    :released(group, _) => @pass(group, 1)
-    :retried(group, _) => @pass(group, 0)
-    :witnessed(worker, batch) => _ = @witnesses.add((batch.group, worker))
-    :set_aside(group, _) => _ = @set_aside.add(group)
-    :held_back(batch, one, other) => @held_back[batch.group] = [one, other]
-    :hold_ended(group) => _ = @held_back.swap_remove(group)
-    :crashed(node) => _ = @down.add(node)
-    :poisoned(worker, _, _) => _ = @down.add(:worker(worker))
-    :restarted(node) => _ = @down.swap_remove(node)
-    else => {}
-  }
-}
-
-fn Queue.is_free(self, group: GroupId) -> Bool {
-  @left[group] > 0
-    and not @set_aside.has(group)
-    and not @held_back.has(group)
-    and not @loans.any((_, id) => id == group)
-}
-
-// Whether the group is free to lend, and the worker is up and idle.
-fn Queue.could_lend(self, group: GroupId, worker: WorkerId) -> Bool {
-  @is_free(group) and not @loans.has(worker) and not @down.has(:worker(worker))
-}
-
-// Whether the group is held back for this worker, though it's up.
-fn Queue.could_end_hold(self, group: GroupId, worker: WorkerId) -> Bool {
-  @held_back.get(group) is some(missing) and missing.has(worker) and not @down.has(:worker(worker))
-}
-
-// Whether the group is on loan to this worker, which is up but hasn't started.
-fn Queue.could_start(self, group: GroupId, worker: WorkerId) -> Bool {
-  @loans.get(worker) == group and not @started.has(worker) and not @down.has(:worker(worker))
-}
-
-type Wait = for_loan | for_repeat | for_hold | for_start
+// What a group can be waiting for a worker to do.
+type Need = borrow | borrow_again | end_hold | start
 
 // How long a group may go on waiting for a worker that's in touch, or none if it isn't waiting.
-fn Queue.limit(
-  self,
+fn limit(
   scenario: Scenario,
-  wait: Wait,
-  group: GroupId,
+  picture: Picture,
+  id: GroupId,
   worker: WorkerId,
+  need: Need,
 ) -> Duration? {
-  is_witness = @witnesses.has((group, worker))
-  match wait {
-    :for_loan if not is_witness and @could_lend(group, worker) => scenario.policy.lease
-    :for_repeat if is_witness and @could_lend(group, worker) =>
-      @current_wait(scenario, group) + scenario.policy.lease * 2
-    :for_hold if @could_end_hold(group, worker) => scenario.policy.lease
-    :for_start if @could_start(group, worker) => scenario.latency * 3  // It may have to ask again.
+  if not picture.is_up(:worker(worker)) { return none }
+  group = picture.groups[id]
+  could_borrow = group.free_since is not none and not picture.loans.has(worker)
+  is_witness = group.witnesses.has(worker)
+  match need {
+    :borrow if could_borrow and not is_witness => scenario.policy.lease
+    :borrow_again if could_borrow and is_witness =>
+      current_wait(scenario, group) + scenario.policy.lease * 2
+    :end_hold if group.held_for.has(worker) => scenario.policy.lease
+    :start if picture.loans.get(worker) == Loan { group: id, is_started: false } =>
+      scenario.latency * 3  // It may have to ask again.
     else => none
   }
 }
 
-// No group is lent to a worker that's been down for a whole lease, whatever it once asked for.
-fn expect_no_loans_to_the_dead(scenario: Scenario, run: Run) {
-  var down_since = Map<WorkerId, Duration>()
-  for (now, event) in run.events {
-    match event {
-      :crashed(:worker(id)) | :poisoned(id, _, _) => _ = down_since.get_or_insert(id, now)
-      :restarted(:worker(id)) => _ = down_since.swap_remove(id)
-      :lent(id, _) => expect now - (down_since.get(id) else now) < scenario.policy.lease
-      else => {}
+type Stopwatch {
+  scenario: read Scenario,
+  outages: List<Outage>,
+  began: Map<(GroupId, WorkerId, Need), Duration> = Map(),  // For each wait that's going on.
+}
+
+// The run has stayed as it is in this picture until now, and that took no wait past its limit.
+fn Stopwatch.expect_within_limits(edit self, picture: Picture, now: Duration) {
+  for group in 0..picture.groups.size {
+    for worker in 0..@scenario.workers.size {
+      for need in Need.all {
+        if limit(@scenario, picture, group, worker, need) is some(longest) {
+          began = @began.get_or_insert((group, worker, need), picture.at)
+          expect longest_in_touch(@outages, worker, began, now) <= longest
+        } else {
+          _ = @began.swap_remove((group, worker, need))
+        }
+      }
     }
   }
 }
 
 fn expect_no_idle_waits(scenario: Scenario, run: Run) {
-  expect_no_loans_to_the_dead(scenario, run)
-  trouble = outages(scenario)
-  var queue = Queue { left: scenario.customers.map(it => it.messages.size) }
-  var waits = Map<(GroupId, WorkerId, Wait), Duration>()  // When each began.
-  var free_since = Map<GroupId, Duration>(), since = 0s
+  var stopwatch = Stopwatch { scenario, outages: outages(scenario) }
+  last = replay(scenario, run.events, (now, event, picture) => {
+    stopwatch.expect_within_limits(picture, now)
+    :lent(worker, batch) = event else return
 
-  // The last entry only marks the end of the run.
-  for (now, event) in run.events + [(stop, :crashed(:broker))] {
-    for group in 0..scenario.customers.size {
-      if queue.is_free(group) {
-        _ = free_since.get_or_insert(group, since)
-      } else {
-        _ = free_since.swap_remove(group)
-      }
-
-      for worker in 0..scenario.workers.size {
-        for wait in Wait.all {
-          if queue.limit(scenario, wait, group, worker) is some(limit) {
-            began = waits.get_or_insert((group, worker, wait), since)
-            expect longest_in_touch(trouble, worker, began, now) <= limit
-          } else {
-            _ = waits.swap_remove((group, worker, wait))
-          }
-        }
-      }
+    // No group is lent to a worker that's been down for a whole lease, whatever it once asked for.
+    if picture.down.get(:worker(worker)) is some(downtime) {
+      expect now - downtime.since < scenario.policy.lease
     }
 
-    // Nor is a wait cut short.
-    if event is :lent(worker, batch) and queue.witnesses.has((batch.group, worker)) {
-      expect now - free_since[batch.group] >= queue.current_wait(scenario, batch.group)
+    // Nor does one go back to a witness before its wait is over.
+    group = picture.groups[batch.group]
+    if group.witnesses.has(worker) {
+      expect group.free_since is some(since) and now - since >= current_wait(scenario, group)
     }
+  })
 
-    queue.see(event)
-    since = now
-  }
+  stopwatch.expect_within_limits(last, stop)
 }
 
 test "on a healthy network, no group waits too long for an idle worker" (seed: u32) {
