@@ -160,6 +160,7 @@ fn Auditor.see(edit self, now: Duration, event: Event) {
       expect @loans.has(batch) and @lone_crashes.has(crash) and not @heard.has(crash)
       @heard.push(crash)
     }
+    :hold_ended(group) => expect not @picture.groups[group].held_for.is_empty()
     :set_aside(group, message) => {
       victims = @lone_crashes.count(((id, position, _)) => id == group and position == message)
       expect victims >= @scenario.policy.crashes_to_blame

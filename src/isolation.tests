@@ -4,6 +4,7 @@ import random { Rng }
 import ./audit { Run }
 import ./draws
 import ./network { Fault }
+import ./picture { replay }
 import ./protocol { Batch, GroupId, WorkerId }
 import ./scenario { Scenario }
 
@@ -31,62 +32,31 @@ fn calm_from(scenario: Scenario) -> Duration {
   calm + scenario.latency + scenario.policy.lease
 }
 
-// A group's wait for its next batch to be lent.
-data Wait { since: Duration, overtaken_by: Set<GroupId> = Set() }
-
 // While a group waits, no other goes ahead of it twice, except with a worker that's a witness
 // against it. This holds during faults too. Once they're over, a group with no witnesses waits no
 // longer than it would take one worker to give the others those turns.
 fn expect_turns(scenario: Scenario, run: Run) {
   calm = calm_from(scenario)
-  var left = scenario.customers.map(it => it.messages.size)
-  var witnesses = List.filled(left.size, Set<WorkerId>())
-  var waits = Map<GroupId, Wait>(), held_back = Set<GroupId>(), set_aside = Set<GroupId>()
-  for group in 0..left.size { waits[group] = Wait { since: 0s } }
-
-  for (now, event) in run.events {
-    match event {
-      :lent(worker, batch) => {
-        ended = waits.swap_remove(batch.group) else panic("a group was lent that wasn't waiting")
-        if witnesses[batch.group].is_empty() {
-          limit =
-            longest_turn(scenario) * (1 + ended.overtaken_by.size) + longest_pause(scenario, now)
-          expect now - max(ended.since, calm) <= limit
-        }
-
-        for group, edit wait in waits {
-          is_first_time = wait.overtaken_by.add(batch.group)
-          expect is_first_time or left[group] == 0 or witnesses[group].has(worker)
-        }
-      }
-      :completed(_, batch) => {
-        left[batch.group] -= batch.size
-        witnesses[batch.group].clear()
-        waits[batch.group] = Wait { since: now }
-      }
-      :released(group, _) | :retried(group, _) => {
-        if event is :released(_, _) { left[group] -= 1 }
-        witnesses[group].clear()
-        set_aside.swap_remove(group)
-        if not held_back.has(group) { waits[group] = Wait { since: now } }
-      }
-      :returned(_, batch) | :reclaimed(_, batch) => waits[batch.group] = Wait { since: now }
-      :witnessed(worker, batch) => _ = witnesses[batch.group].add(worker)
-      :set_aside(group, _) => {
-        set_aside.add(group)
-        _ = waits.swap_remove(group)
-      }
-      :held_back(batch, _, _) => {
-        held_back.add(batch.group)
-        _ = waits.swap_remove(batch.group)
-      }
-      :hold_ended(group) => {
-        expect held_back.swap_remove(group)
-        if not set_aside.has(group) { waits[group] = Wait { since: now } }
-      }
-      else => {}
+  var overtakers = List.filled(scenario.customers.size, Set<GroupId>())  // In each group's wait.
+  _ = replay(scenario, run.events, (now, event, picture) => {
+    for id, group in picture.groups {
+      if group.free_since is none { overtakers[id].clear() }
     }
-  }
+
+    :lent(worker, batch) = event else return
+    lent = picture.groups[batch.group]
+    since = lent.free_since else panic("a group was lent that wasn't waiting")
+    if lent.witnesses.is_empty() {
+      turns = 1 + overtakers[batch.group].size
+      expect now - max(since, calm) <= longest_turn(scenario) * turns + longest_pause(scenario, now)
+    }
+
+    for id, group in picture.groups {
+      if id == batch.group or group.free_since is none { continue }
+      is_first_time = overtakers[id].add(batch.group)
+      expect is_first_time or group.witnesses.has(worker)
+    }
+  })
 }
 
 // How many times `from` has to be doubled to reach `to`.
@@ -103,9 +73,9 @@ data Toll {
 }
 
 // Once the faults are over, only a batch with a fatal message fails. Each crash halves the batch
-// until that message is alone, and then it crashes each worker once. Any more crashes are retries,
-// after waits that start at four leases and double until a new worker takes it. An operator's
-// retry starts the count again.
+// until that message is alone, and then it crashes each worker once. Any more crashes are repeats,
+// when it goes back to a witness, after waits that start at four leases and double until a new
+// worker takes it. An operator's retry starts the count again.
 fn expect_few_crashes(scenario: Scenario, run: Run) {
   calm = calm_from(scenario)
   var loans = Set<Batch>(), poisoned = Set<Batch>(), tolls = Map<(GroupId, Int), Toll>()
@@ -127,8 +97,8 @@ fn expect_few_crashes(scenario: Scenario, run: Run) {
         toll.alone += 1
         toll.victims.add(worker)
         waits = (now - toll.first_at) / (scenario.policy.lease * 4)
-        retries = doublings(1, waits + 2) - 1  // k of them take 2^k - 1 of the shortest waits.
-        expect toll.alone <= toll.victims.size * (1 + retries)
+        repeats = doublings(1, waits + 2) - 1  // k of them take 2^k - 1 of the shortest waits.
+        expect toll.alone <= toll.victims.size * (1 + repeats)
       }
       else => {}
     }

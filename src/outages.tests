@@ -4,7 +4,7 @@
 import random { Rng }
 import ./audit { Run }
 import ./draws
-import ./network { Node }
+import ./picture { Picture, replay }
 import ./protocol { Batch, GroupId, WorkerId }
 import ./scenario { Scenario }
 
@@ -65,26 +65,29 @@ fn Loss.latest_end(self, scenario: Scenario) -> Duration {
   min(@written_off_at, up_at + scenario.latency * 3)
 }
 
+// The broker doesn't wait for this worker any longer than it has to, unless it's down itself.
+fn Loss.expect_not_overdue(self, scenario: Scenario, picture: Picture, now: Duration) {
+  broker_up_since = picture.broker_up_since else return
+  expect now <= max(@latest_end(scenario), broker_up_since)
+}
+
 // No message is lent while two workers are missing with it. One is only held back for two that
 // are, and only until either is heard from or written off, or else until the broker is next up.
 fn expect_holds(scenario: Scenario, run: Run) {
-  var losses = Map<WorkerId, Loss>(), holds = Map<GroupId, List<WorkerId>>(), down = Set<Node>()
-  var broker_up_at = 0s
-  for (now, event) in run.events {
+  var losses = Map<WorkerId, Loss>()
+  _ = replay(scenario, run.events, (now, event, picture) => {
+    for group in picture.groups {
+      for worker in group.held_for { losses[worker].expect_not_overdue(scenario, picture, now) }
+    }
+
     match event {
-      :crashed(node) => _ = down.add(node)
-      :poisoned(worker, _, _) => _ = down.add(:worker(worker))
-      :restarted(node) => {
-        down.swap_remove(node)
-        if node is :broker { broker_up_at = now }
-        if node is :worker(id) and edit losses.get(id) is some(loss) {
-          loss.up_at = loss.up_at else now
-        }
-      }
       :reclaimed(worker, batch) => {
         written_off_at = now + draws.restart_time(scenario, worker) + scenario.policy.lease
-        up_at = if down.has(:worker(worker)) { none } else { now }
+        up_at = if picture.is_up(:worker(worker)) { now } else { none }
         losses[worker] = Loss { batch, written_off_at, up_at }
+      }
+      :restarted(:worker(id)) => if edit losses.get(id) is some(loss) {
+        loss.up_at = loss.up_at else now
       }
       :lent(_, batch) => for message in batch.first..batch.first + batch.size {
         missing = losses.count(
@@ -94,26 +97,15 @@ fn expect_holds(scenario: Scenario, run: Run) {
       }
       :held_back(batch, one, other) => {
         expect one != other
-        holds[batch.group] = [one, other]
-        for worker in [one, other] {
-          expect now < losses[worker].written_off_at
-          for offset in 0..batch.size {
-            expect losses[worker].holds(batch.group, batch.first + offset)
-          }
+        for loss in [losses[one], losses[other]] {
+          expect now < loss.written_off_at
+          loss.expect_not_overdue(scenario, picture, now)
+          for offset in 0..batch.size { expect loss.holds(batch.group, batch.first + offset) }
         }
       }
       else => {}
     }
-
-    if down.has(:broker) { continue }
-    for _, workers in holds {
-      for worker in workers {
-        expect now <= max(losses[worker].latest_end(scenario), broker_up_at)
-      }
-    }
-
-    if event is :hold_ended(group) { expect holds.swap_remove(group) is not none }
-  }
+  })
 }
 
 test "a message is held back while two workers are missing with it, and no longer" (seed: u32) {
