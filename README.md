@@ -113,7 +113,7 @@ src/simulation.stet runs the nodes over src/network.stet, and is the only one of
 - The rules hold in the simulator's runs. Once the faults are over, the work gets done and fatal messages are set aside, unless they're repaired in time. With fewer than `blame` workers left, each group still gets as far as its first fatal message (src/audit.tests).
 - A worker that a fatal message crashes is back after exactly its restart time, and a scripted crash lasts for exactly its `for`. If they overlap, it's back when the last one ends (src/audit.tests).
 - A repair spares just the batches that start at or after it. A retried message is lent alone, and a full batch follows once it's completed (src/audit.tests).
-- Scripted releases and retries happen in order, each standing retry is made at just the right time unless it's canceled, those that waited for the broker go in the order that they fell due, and a run waits for them all and no longer (src/operator.tests).
+- Scripted releases and retries happen in order, each standing retry is made at just the right time unless it's canceled, those that waited for the broker go in the order that they fell due, and a run waits for them all and no longer (src/operator_audit.tests).
 - The report lists each message once, in the right section, with the right totals and only workers that it really crashed alone since its last retry. It counts every retry and refusal too. That holds for a run that's stopped early too (src/audit.tests and src/main.tests).
 - While a healthy group waits, no other goes ahead of it twice, and once the faults are over it waits no longer than those turns take, plus a lease. A turn can include the fleet's longest restart time, and a group that's held back isn't counted as waiting (src/isolation.tests).
 - One fatal message has at most two workers down in the simulator's runs too. A message is only held back for two workers that it was reclaimed from, and only until one is heard from or its time is up (src/outages.tests).

@@ -4,7 +4,7 @@ import random
 import ./draws { any_scenario }
 import ./events { Event }
 import ./network { Node }
-import ./operator { Operator }
+import ./operator_audit { OperatorAuditor }
 import ./picture { Picture }
 import ./printed { Entry }
 import ./protocol { Batch, GroupId, WorkerId }
@@ -295,7 +295,7 @@ pub data Run { events: List<(Duration, Event)>, report: Text }
 // Runs a scenario, and checks each event and then the report.
 pub fn audit(scenario: Scenario, seed: Int, stop: Duration = long_enough) -> Run {
   var auditor = Auditor { scenario, picture: Picture.new(scenario) }
-  var operator = Operator.new(scenario), events = List<(Duration, Event)>()
+  var operator = OperatorAuditor.new(scenario), events = List<(Duration, Event)>()
   ending = simulation.run(scenario, seed, stop, (now, event) => {
     operator.see(now, event, auditor.picture)
     auditor.see(now, event)

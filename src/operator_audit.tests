@@ -9,15 +9,15 @@ import ./protocol { GroupId }
 import ./scenario { Command, Crash, Customer, Message, Scenario }
 import ./spans { Span }
 
-pub type Operator {
+pub type OperatorAuditor {
   commands: Deque<Command>,  // Those that are still to come, in turn.
   waits: List<Span>,
   made: List<(GroupId, Int)> = [],
   due: Map<(GroupId, Int), Duration> = Map(),  // In the order that they were set aside.
 }
 
-pub fn Operator.new(scenario: Scenario) -> Operator {
-  Operator {
+pub fn OperatorAuditor.new(scenario: Scenario) -> OperatorAuditor {
+  OperatorAuditor {
     commands: Deque.of(scenario.commands.sorted_by(it => it.at)),
     waits: scenario.standing_retries,
   }
@@ -26,14 +26,16 @@ pub fn Operator.new(scenario: Scenario) -> Operator {
 // When a standing retry has to be made, unless the broker is down.
 fn time_for(due: Duration, picture: Picture) -> Duration? { max(due, try picture.broker_up_since) }
 
-fn Operator.expect_next(edit self, command: Command) { expect @commands.pop_front() == command }
+fn OperatorAuditor.expect_next(edit self, command: Command) {
+  expect @commands.pop_front() == command
+}
 
-fn Operator.forget(edit self, message: (GroupId, Int)) {
+fn OperatorAuditor.forget(edit self, message: (GroupId, Int)) {
   @due.retain((other, _) => other != message)
 }
 
 // `picture` shows the run just before this event.
-pub fn Operator.see(edit self, now: Duration, event: Event, picture: Picture) {
+pub fn OperatorAuditor.see(edit self, now: Duration, event: Event, picture: Picture) {
   for _, due in @due { expect now <= (time_for(due, picture) else now) }
   match event {
     :set_aside(group, message) => {
@@ -62,7 +64,7 @@ pub fn Operator.see(edit self, now: Duration, event: Event, picture: Picture) {
 }
 
 // Everything that was due has been done, or refused. Returns whether more is to come.
-pub fn Operator.expect_done_by(self, end: Duration, picture: Picture) -> Bool {
+pub fn OperatorAuditor.expect_done_by(self, end: Duration, picture: Picture) -> Bool {
   expect @commands.all(it => it.at > end)
   for _, due in @due { expect time_for(due, picture) is none or due > end }
   not @commands.is_empty() or not @due.is_empty()
