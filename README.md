@@ -73,7 +73,7 @@ A worker whose batch was reclaimed is *missing with* those messages until the br
 
 Idle workers ask for work less and less often, so that quiet years are quick to simulate. If a group is left waiting, the broker's **pager** (src/pager.stet) sends them a call, and it's lent within one lease. That takes one idle worker that's up and has a healthy link, whatever old packets are still arriving. If it has crashed on that message alone since the last retry, the message first waits four leases for another worker, and twice as long each time after that. It's then lent within that wait plus two leases. Faults hit calls like any other packet, and both sides slow down while they get no answer. So after a long network fault or broker crash, a worker can take about a hundredth of that time to get back in touch: a quarter of an hour after a day.
 
-src/simulation.stet runs the nodes over src/network.stet, and is the only one of these that knows which messages are fatal or repaired. It also plays the operator, whose standing orders are in src/standing.stet. src/cluster.stet is only there for the proofs. NOTES.md has the rules, and the choices that the spec left open.
+src/simulation.stet runs the nodes over src/network.stet, and is the only one of these that knows which messages are fatal or repaired. The operator is in src/operator.stet. src/cluster.stet is only there for the proofs. NOTES.md has the rules, and the choices that the spec left open.
 
 ## What's proved, and what's only tested
 **Proved of the broker,** for any reports in any order:

@@ -1,5 +1,5 @@
 // Checks from a run's events that the operator did just what the script says, on time and in turn.
-// It shares no code with src/standing.stet.
+// It shares no code with src/operator.stet.
 import random
 import ./audit
 import ./draws

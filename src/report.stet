@@ -46,13 +46,13 @@ pub fn describe(scenario: Scenario, ending: Ending) -> Text {
     }
   }
 
-  for (id, message) in ending.retries.keys().sorted() {
-    count = ending.retries[(id, message)].with_noun("retry", "retries")
+  for (id, message) in ending.operator.retries.keys().sorted() {
+    count = ending.operator.retries[(id, message)].with_noun("retry", "retries")
     state = state_of(ending.broker.groups[id], message)
     retried.add(1, "{scenario.label(id, message)}: {count}, {state}")
   }
 
-  for refusal in ending.refusals {
+  for refusal in ending.operator.refusals {
     Command { action, group, message, at } = refusal.command
     line = "{scenario.label(group, message)} at {at}: {refusal.reason.message}"
     match action {

@@ -1,24 +1,25 @@
 // Runs the broker and the workers on a simulated clock and network. The nodes share nothing but
 // their packets, and the same scenario and seed always give the same run.
 import ./broker { Broker }
-import ./events { Event, Refusal }
+import ./events { Event }
 import ./network { Network, Node }
-import ./protocol { Batch, GroupId, Reply, Report, WorkerId }
-import ./scenario { Action, Command, Crash, Scenario }
+import ./operator { Operator, Task }
+import ./protocol { Batch, Reply, Report, WorkerId }
+import ./scenario { Crash, Scenario }
 import ./spans { year }
-import ./standing { Due, StandingOrders }
 import ./worker { Worker }
 
 // This is long after any time that a script can name. A run that gets here counts as stuck.
 pub const end_of_time = 10_000 * year
 
+// The downtime of a node that never comes back. It still has a restart, so that the agenda isn't
+// empty even if every node is dead. That has to be past the end of time, even for a crash at 0s.
+const for_good = 2 * end_of_time
+
 type Step =
   | restart(Node)
   | crash(Crash)
-  | repair(GroupId, message: Size)
-  | command(Command)
-  | retry_falls_due(Due)
-  | make_standing_retries
+  | operate(Task)
   | deliver_report(Report)
   | deliver_reply(WorkerId, Reply)
   | wake_broker
@@ -33,26 +34,19 @@ type Simulation {
   scenario: read Scenario,
   broker: Broker,
   workers: List<Worker>,
+  operator: Operator,
   network: Network,
   now: Duration = 0s,
   agenda: Heap<Planned> = Heap.of([], is_earlier),
   steps_planned: Int = 0,
   alarms: Map<Node, Duration> = Map(),      // When each node was last set to wake.
   down_until: Map<Node, Duration> = Map(),  // It only has the nodes that are down.
-  actions_left: Int,                        // The operator's, in the script.
-  standing: StandingOrders,
-  fallen_due: List<Due> = [],  // Standing retries wait here while the broker is down.
-  log: List<Event> = [],       // The events of the current step.
+  log: List<Event> = [],                    // The events of the current step.
 }
 
-// How a run ended. The broker's records say what became of each message.
-pub data Ending {
-  at: Duration,
-  is_stuck: Bool,
-  broker: Broker,
-  refusals: List<Refusal>,
-  retries: Map<(GroupId, Size), Int>,  // How many times each of these messages was retried.
-}
+// How a run ended. The broker's records say what became of each message, and the operator's say
+// what was retried or refused.
+pub data Ending { at: Duration, is_stuck: Bool, broker: Broker, operator: Operator }
 
 // Runs until every group is finished or held up by a set-aside message, and the operator has
 // nothing left to do, or else until `stop`. `observe` gets each event with its time.
@@ -68,39 +62,30 @@ pub fn run<E>(
     scenario,
     broker: Broker.new(scenario.customers.map(it => it.messages.size), scenario.policy),
     workers: List.filled_by(scenario.workers.size, id => Worker.new(id, scenario.heartbeat())),
+    operator: Operator.new(scenario),
     network: Network.new(scenario.latency, scenario.faults, seed),
-    actions_left: scenario.repairs.size + scenario.commands.size,
-    standing: StandingOrders.new(scenario.standing_retries),
   }
 
   for crash in scenario.crashes { world.plan(crash.at, :crash(crash)) }
-  for (group, message), at in scenario.repairs { world.plan(at, :repair(group, message)) }
-  for command in scenario.commands { world.plan(command.at, :command(command)) }
+  operator.each_scripted_task(scenario, (at, task) => world.plan(at, :operate(task)))
   for id in 0..scenario.workers.size { world.plan(0s, :wake_worker(id)) }
 
-  var refusals = List<Refusal>(), retries = Map<(GroupId, Size), Int>()
-  while world.actions_left > 0
-      or world.standing.has_retry_to_come()
-      or not world.broker.is_at_rest() {
+  while not (world.operator.is_done() and world.broker.is_at_rest()) {
     next = world.agenda.pop(is_earlier) else panic("each worker is due to wake or to restart")
-    if next.at > stop {
-      is_stuck = stop == end_of_time
-      return Ending { at: stop, is_stuck, broker: take world.broker, refusals, retries }
-    }
+    if next.at > stop { return world.end(stop, is_stuck: stop == end_of_time) }
 
     world.now = next.at
     world.perform(next.step)
-    world.plan_standing_retries()
-    for event in world.log {
-      if event is :refused(refusal) { refusals.push(refusal) }
-      if event is :retried(group, message) { retries.increment((group, message)) }
-      observe(world.now, event)
-    }
-
+    world.show_operator()
+    for event in world.log { observe(world.now, event) }
     world.log.clear()
   }
 
-  Ending { at: world.now, is_stuck: false, broker: take world.broker, refusals, retries }
+  world.end(world.now, is_stuck: false)
+}
+
+fn Simulation.end(take self, at: Duration, is_stuck: Bool) -> Ending {
+  Ending { at, is_stuck, broker: take @broker, operator: take @operator }
 }
 
 // Steps at the same time happen in the order they were planned, except that restarts come first, so
@@ -118,18 +103,12 @@ fn Simulation.perform(edit self, step: Step) {
     :restart(node) => if @down_until.get(node) == @now { @restart(node) }
     :crash(crash) => {
       @log.push(:crashed(crash.node))
-      @take_down(crash.node, crash.downtime else (2 * end_of_time))
+      @take_down(crash.node, crash.downtime else for_good)
     }
-    :repair(group, message) => {
-      @actions_left -= 1
-      @log.push(:repaired(group, message))
+    :operate(task) => {
+      @operator.perform(task, edit @broker, @is_up(:broker), @now, edit @log)
+      @wake_broker_by(@broker.next_call_time())
     }
-    :command(command) => @command(command)
-    :retry_falls_due(due) => {
-      @fallen_due.push(due)
-      @make_standing_retries()
-    }
-    :make_standing_retries => @make_standing_retries()
     :deliver_report(report) => if @is_up(:broker) { @deliver_report(report) }
     :deliver_reply(id, reply) => if @is_up(:worker(id)) { @deliver_reply(id, reply) }
     :wake_broker => if @is_up(:broker) and @alarms.get(:broker) == @now { @wake_broker() }
@@ -161,9 +140,6 @@ fn Simulation.restart(edit self, node: Node) {
     :broker => {
       @broker.restart(@now)
       @wake_broker()
-
-      // This is a step of its own, so that what's scripted for this moment goes first.
-      @plan(@now, :make_standing_retries)
     }
     :worker(id) => {
       @workers[id].restart(@now)
@@ -172,46 +148,12 @@ fn Simulation.restart(edit self, node: Node) {
   }
 }
 
-// The operator is at the broker's own console, so no network fault affects a command.
-fn Simulation.command(edit self, command: Command) {
-  @actions_left -= 1
-  if not @is_up(:broker) {
-    @log.push(:refused(Refusal { command, reason: :broker_down }))
-  } else if @tell_broker(command.action, command.group, command.message) {
-    @standing.cancel(command.group)
-  } else {
-    @log.push(:refused(Refusal { command, reason: :not_set_aside }))
-  }
-}
-
-// The operator sees each message that the current step has set aside.
-fn Simulation.plan_standing_retries(edit self) {
+// Shows the operator the events of the current step.
+fn Simulation.show_operator(edit self) {
   for index in 0..@log.size {
-    :set_aside(group, message) = @log[index] else continue
-    due = @standing.note_set_aside(group, message, @now) else continue
-    @plan(due.at, :retry_falls_due(due))
+    alarm = @operator.see(@log[index], @now) else continue
+    @plan(alarm.at, :operate(:make_standing_retries(alarm)))
   }
-}
-
-fn Simulation.make_standing_retries(edit self) {
-  if not @is_up(:broker) { return }
-  for due in replace(edit @fallen_due, []) {
-    if not @standing.use_up(due) { continue }  // It was canceled.
-    if not @tell_broker(:retry, due.group, due.message) {
-      panic("only a command lifts a set-aside message, and that cancels its standing retry")
-    }
-  }
-}
-
-// Returns whether the broker accepted it.
-fn Simulation.tell_broker(edit self, action: Action, group: GroupId, message: Size) -> Bool {
-  is_accepted = match action {
-    :release => @broker.release(group, message, @now, edit @log)
-    :retry => @broker.retry(group, message, @now, edit @log)
-  }
-
-  if is_accepted { @wake_broker_by(@broker.next_call_time()) }
-  is_accepted
 }
 
 fn Simulation.deliver_report(edit self, report: Report) {

@@ -1,6 +1,6 @@
 import ./network { Fault, Link }
 import ./protocol { Policy }
-import ./scenario { Customer, Message }
+import ./scenario { Action, Command, Customer, Message }
 
 // Each group is drawn with a character for each message, and an x is a fatal one.
 fn with_groups(groups: [Str]) -> Scenario {
@@ -212,7 +212,9 @@ test "a scripted release goes before a standing retry, even one that waited for 
   }
 
   ending = run(scenario, 1, 1h, (_, _) => {})
-  expect ending.at == at and ending.retries.is_empty() and ending.refusals.is_empty()
+  expect ending.at == at
+    and ending.operator.retries.is_empty()
+    and ending.operator.refusals.is_empty()
 }
 
 test "a scripted retry puts off the standing one, and doesn't use it up" {
@@ -242,5 +244,5 @@ test "standing retries go on for thousands of years, but not past the end of tim
   scenario = Scenario { ..with_standing_retry(), standing_retries: List.filled(count, 1000 * year) }
 
   ending = run(scenario, 1, end_of_time, (_, _) => {})
-  expect ending.retries[(0, 0)] == 9 and ending.is_stuck == (count == 10)
+  expect ending.operator.retries[(0, 0)] == 9 and ending.is_stuck == (count == 10)
 }
