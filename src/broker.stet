@@ -559,7 +559,7 @@ pub fn Broker.call_workers(edit self, now: Duration) -> List<(WorkerId, Reply)> 
 
   // A group whose wait has ended is new work for the witnesses that passed it over.
   ended_by = now - @pager.grace()
-  if @line.take_overdue(ended_by) { @pager.note_work(ended_by) }
+  if @line.take_ended_waits(ended_by) { @pager.note_work(ended_by) }
 
   called = @pager.round(now, @line.backlog(), has_holds: not @holds.is_empty())
   called.filter(id => not @leases.has(id)).map(id => (id, Reply.call(@last_lent_to(id))))

@@ -16,6 +16,11 @@ type Place = Size
 // Its wait starts when a witness first passes it over.
 data Turn { place: Place, since: Duration, wait_ends_at: Duration? = none }
 
+// The wait of the turn at this place. Waits are in order of when they end.
+data Wait { ends_at: Duration, place: Place }
+
+Wait is Ordered
+
 pub type Line {
   turns: List<Turn?>,  // For each group.
   next_place: Place = 0,
@@ -28,14 +33,12 @@ pub type Line {
   open: SortedMap<Place, GroupId> = SortedMap.new(),
   passed_up_to: Map<WorkerId, Place> = Map(),  // The first place that each worker has yet to see.
 
-  // A group's wait doubles each time that it goes back to a witness, so that a message that really
-  // is fatal doesn't keep crashing the workers that are left.
   first_wait: Duration,
-  longer_waits: Map<GroupId, Duration> = Map(),
+  longer_waits: Map<GroupId, Duration> = Map(),  // For the groups whose waits have doubled.
 
-  // Waits, by when they end. One that has ended stays until its group leaves or workers are called.
-  running_waits: SortedMap<(Duration, Place), GroupId> = SortedMap.new(),
-  ended_waits: SortedMap<(Duration, Place), GroupId> = SortedMap.new(),
+  // A wait that has ended stays until its group leaves, or `take_ended_waits` tells of it.
+  running_waits: SortedMap<Wait, GroupId> = SortedMap.new(),
+  ended_waits: SortedMap<Wait, GroupId> = SortedMap.new(),
 }
   claim @waiting.is_valid() and @kept.is_valid() and @open.is_valid() and @running_waits.is_valid()
   claim every method { @turns.size == (old @turns).size }
@@ -56,7 +59,7 @@ pub type Line {
   // Only a group that's waiting is open, or has a wait running.
   claim every it in @open.entries() { @waiting.get(it.key) == it.value }
   claim every it in @running_waits.entries() {
-    @waiting.get(it.key.1) == it.value and @turns[it.value]?.wait_ends_at == it.key.0
+    @waiting.get(it.key.place) == it.value and @turns[it.value]?.wait_ends_at == it.key.ends_at
   }
 
   claim every _, place in @passed_up_to { place <= @next_place }
@@ -129,7 +132,7 @@ pub fn Line.backlog(self) -> Backlog? {
 
 fn Line.turn_of(self, id: GroupId) -> Turn { @turns[id] else panic("it has a place in line") }
 
-fn Line.wait_of(self, id: GroupId) -> Duration { @longer_waits.get(id) else @first_wait }
+fn Line.wait_length(self, id: GroupId) -> Duration { @longer_waits.get(id) else @first_wait }
 
 // Puts a group at the back, unless it has kept its place. Then it has just been released or
 // retried, and has no witnesses.
@@ -182,34 +185,35 @@ fn Line.stop_waiting(edit self, id: GroupId) {
   turn = @turn_of(id)
   _ = @waiting.remove(turn.place)
   _ = @open.remove(turn.place)
-  at = turn.wait_ends_at else return
-  _ = @running_waits.remove((at, turn.place))
-  _ = @ended_waits.remove((at, turn.place))
+  ends_at = turn.wait_ends_at else return
+  wait = Wait { ends_at, place: turn.place }
+  _ = @running_waits.remove(wait)
+  _ = @ended_waits.remove(wait)
 }
 
 // Lets witnesses take the groups whose waits are over.
 fn Line.end_waits(edit self, now: Duration) {
   claim @only_opened(old self)
 
-  while @running_waits.first() is some(first) and first.key.0 <= now {
-    _ = @open.put(first.key.1, first.value)
+  while @running_waits.first() is some(first) and first.key.ends_at <= now {
+    _ = @open.put(first.key.place, first.value)
     _ = @ended_waits.put(first.key, first.value)
     _ = @running_waits.pop_first()
   }
 }
 
-// The earliest end of a wait that `take_overdue` has yet to tell of.
+// The earliest end of a wait that `take_ended_waits` has yet to tell of.
 pub fn Line.next_wait_end(self) -> Duration? {
-  (@ended_waits.first() else @running_waits.first())?.key.0
+  (@ended_waits.first() else @running_waits.first())?.key.ends_at
 }
 
 // Whether a group is still waiting whose wait ended by this time. It tells of each wait just once.
-pub fn Line.take_overdue(edit self, ended_by: Duration) -> Bool {
+pub fn Line.take_ended_waits(edit self, ended_by: Duration) -> Bool {
   claim @only_opened(old self)
 
   @end_waits(ended_by)
   var has_any = false
-  while @ended_waits.first() is some(first) and first.key.0 <= ended_by {
+  while @ended_waits.first() is some(first) and first.key.ends_at <= ended_by {
     _ = @ended_waits.pop_first()
     has_any = true
   }
@@ -238,24 +242,39 @@ pub fn Line.take_turn(edit self, worker: WorkerId, groups: [Group], now: Duratio
 
   @end_waits(now)
   found = @find_turn(worker, groups, now)
-  reached = if found is some(id) { @turn_of(id).place } else { @next_place }
-  while @kept.first() is some(first) and first.key < reached {
-    @turns[first.value] = none
-    _ = @kept.pop_first()
-  }
-
+  @drop_kept_places(before: if found is some(id) { @turn_of(id).place } else { @next_place })
   id = try found
-  @stop_waiting(id)
-  @turns[id] = none
-  if groups[id].witnesses.has(worker) {
-    @longer_waits[id] = @wait_of(id) * 2
-  } else {
-    _ = @longer_waits.swap_remove(id)
-  }
-
+  @leave(id)
+  @set_next_wait(id, goes_to_witness: groups[id].witnesses.has(worker))
   id
 }
 
+// A group that's still set aside when its turn comes loses its place.
+fn Line.drop_kept_places(edit self, before: Place) {
+  while @kept.first() is some(first) and first.key < before {
+    @turns[first.value] = none
+    _ = @kept.pop_first()
+  }
+}
+
+fn Line.leave(edit self, id: GroupId) {
+  proved require @is_waiting(id)
+
+  @stop_waiting(id)
+  @turns[id] = none
+}
+
+// A group's wait doubles each time that it goes back to a witness, so that a message that really is
+// fatal doesn't keep crashing the workers that are left.
+fn Line.set_next_wait(edit self, id: GroupId, goes_to_witness: Bool) {
+  if goes_to_witness {
+    @longer_waits[id] = @wait_length(id) * 2
+  } else {
+    _ = @longer_waits.swap_remove(id)
+  }
+}
+
+// The first waiting group that this worker may take. It passes over those ahead of that one.
 fn Line.find_turn(edit self, worker: WorkerId, groups: [Group], now: Duration) -> GroupId? {
   proved require @is_fair_to(groups)
   claim @is_fair_to(groups)
@@ -302,7 +321,7 @@ fn Line.pass_over(edit self, worker: WorkerId, id: GroupId, now: Duration) {
   turn = @turn_of(id)
   @passed_up_to[worker] = turn.place + 1
   if turn.wait_ends_at is not none { return }
-  at = now + @wait_of(id)
-  @turns[id] = Turn { ..turn, wait_ends_at: at }
-  _ = @running_waits.put((at, turn.place), id)
+  ends_at = now + @wait_length(id)
+  @turns[id] = Turn { ..turn, wait_ends_at: ends_at }
+  _ = @running_waits.put(Wait { ends_at, place: turn.place }, id)
 }
