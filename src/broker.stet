@@ -545,11 +545,7 @@ pub fn Broker.end_overdue_holds(edit self, now: Duration, edit log: List<Event>)
 }
 
 // When `call_workers` next has something to do.
-pub fn Broker.next_call_time(self) -> Duration? {
-  wait_end = @line.next_wait_end() else return @pager.next_round
-  overdue_at = wait_end + @pager.grace()
-  min(overdue_at, @pager.next_round else overdue_at)
-}
+pub fn Broker.next_call_time(self) -> Duration? { @pager.next_call_time(@line) }
 
 // Calls idle workers if a group is left waiting or held back.
 pub fn Broker.call_workers(edit self, now: Duration) -> List<(WorkerId, Reply)> {
@@ -557,11 +553,7 @@ pub fn Broker.call_workers(edit self, now: Duration) -> List<(WorkerId, Reply)> 
   claim every call in result { call.1 is :call(_) and not @leases.has(call.0) }
   claim @groups == old @groups and @leases == old @leases
 
-  // A group whose wait has ended is new work for the witnesses that passed it over.
-  ended_by = now - @pager.grace()
-  if @line.take_ended_waits(ended_by) { @pager.note_work(ended_by) }
-
-  called = @pager.round(now, @line.backlog(), has_holds: not @holds.is_empty())
+  called = @pager.workers_to_call(edit @line, has_holds: not @holds.is_empty(), now)
   called.filter(id => not @leases.has(id)).map(id => (id, Reply.call(@last_lent_to(id))))
 }
 

@@ -7,7 +7,6 @@
 // each turn just once, and next time goes on from there.
 import sorted { SortedMap }
 import ./group { Group }
-import ./pager { Backlog }
 import ./protocol { GroupId, WorkerId }
 
 // Places are numbered from the front, and a number is never used again.
@@ -20,6 +19,9 @@ data Turn { place: Place, since: Duration, wait_ends_at: Duration? = none }
 data Wait { ends_at: Duration, place: Place }
 
 Wait is Ordered
+
+// How many groups are in line, and since when the first has waited.
+pub data Backlog { size: Size, since: Duration }
 
 pub type Line {
   turns: List<Turn?>,  // For each group.

@@ -2,6 +2,10 @@
 // so if a group is left waiting, the broker calls workers to make them ask. It starts with one for
 // each group. But those may be dead or cut off, and any call may be lost, so it goes on to call
 // them all, and again until they answer.
+//
+// New work is first left for a while, the grace, to the workers that ask by themselves. A group is
+// new work when it joins the line, and again, for its witnesses, when its wait ends.
+import ./line { Backlog, Line }
 import ./protocol { WorkerId }
 
 data Idler {
@@ -25,14 +29,11 @@ fn Idler.note_call(edit self, now: Duration, shortest_pause: Duration) {
   @unanswered += max(shortest_pause, @pause())
 }
 
-// How many groups are in line, and since when the first has waited.
-pub data Backlog { size: Size, since: Duration }
-
 pub type Pager {
   lease: Duration,
   idlers: Map<WorkerId, Idler> = Map(),  // The workers whose latest report was idle.
   work_added_at: Duration = 0s,
-  pub readonly next_round: Duration? = none,  // When `round` next has something to do.
+  next_round: Duration? = none,  // When `round` next has something to do.
 }
 
 pub fn Pager.new(lease: Duration) -> Pager { Pager { lease } }
@@ -73,12 +74,34 @@ pub fn Pager.note_work(edit self, at: Duration) {
 pub fn Pager.note_hold(edit self, now: Duration) { @plan_round(now + @grace()) }
 
 // How long a group is left to the workers that ask by themselves.
-pub fn Pager.grace(self) -> Duration { @lease / 3 }
+fn Pager.grace(self) -> Duration { @lease / 3 }
 
 fn Pager.plan_round(edit self, at: Duration) { @next_round = min(@next_round else at, at) }
 
+// When `workers_to_call` next has something to do: at the next round, or once a wait has been over
+// for the grace.
+pub fn Pager.next_call_time(self, line: Line) -> Duration? {
+  wait_end = line.next_wait_end() else return @next_round
+  grace_end = wait_end + @grace()
+  min(grace_end, @next_round else grace_end)
+}
+
+pub fn Pager.workers_to_call(
+  edit self,
+  edit line: Line,
+  has_holds: Bool,
+  now: Duration,
+) -> List<WorkerId> {
+  claim line.only_opened(old line)
+
+  // A wait that ended this long ago has had its grace, so noting it makes a round due at once.
+  ended_by = now - @grace()
+  if line.take_ended_waits(ended_by) { @note_work(ended_by) }
+  @round(now, line.backlog(), has_holds)
+}
+
 // Returns the workers to call now, if a round is due.
-pub fn Pager.round(edit self, now: Duration, backlog: Backlog?, has_holds: Bool) -> List<WorkerId> {
+fn Pager.round(edit self, now: Duration, backlog: Backlog?, has_holds: Bool) -> List<WorkerId> {
   due = @next_round else return []
   if now < due { return [] }
   @next_round = none
