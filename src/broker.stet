@@ -14,12 +14,8 @@ pub type Broker {
   pub readonly groups: List<Group>,
   pub readonly leases: Map<WorkerId, Lease> = Map(),
   last_lent: Map<WorkerId, Batch> = Map(),  // Each worker's latest loan, even if it has ended.
-  line: Line,
   pub readonly last_loan: LoanId = 0,
-
-  // The groups that are held back, with the time when that ends at the latest. They aren't in line.
-  holds: Map<GroupId, Duration> = Map(),
-  pager: Pager,
+  lobby: Lobby,
 }
   claim every id, group in @groups { group.id == id and identical(group.policy, @policy) }
   claim every method {
@@ -34,7 +30,7 @@ pub type Broker {
   }
 
   // No group is forgotten: one that could move is in line, and one that's on loan has a lease.
-  claim every id, group in @groups { group.is_ready() == @line.is_waiting(id) }
+  claim every id, group in @groups { group.is_ready() == @lobby.line.is_waiting(id) }
 
   claim every id, group in @groups {
     if group.lent is not none {
@@ -44,7 +40,7 @@ pub type Broker {
 
   // Nor is one that's held back: it has a time to stop waiting, when either worker's time is up.
   claim every id, group in @groups {
-    @holds.get(id)
+    @lobby.holds.get(id)
       == if group.is_held_back() {
         some(min(group.missing[0].deadline(@policy), group.missing[1].deadline(@policy)))
       } else {
@@ -52,13 +48,13 @@ pub type Broker {
       }
   }
 
-  claim every id, _ in @holds { id < @groups.size }
+  claim every id, _ in @lobby.holds { id < @groups.size }
 
   // A worker only skips the groups that it's a witness against.
-  claim @line.is_fair_to(@groups)
+  claim @lobby.line.is_fair_to(@groups)
 
   // No group has a place in line while it's on loan, so none gets extra turns.
-  claim every id, group in @groups { group.lent is none or @line.place_of(id) is none }
+  claim every id, group in @groups { group.lent is none or @lobby.line.place_of(id) is none }
 
   // Each lease is its group's one loan, so no two workers have a lease on the same group.
   claim every _, lease in @leases {
@@ -145,7 +141,7 @@ pub fn Broker.new(sizes: [Size], policy: Policy) -> Broker {
     if group.is_ready() { line.join(id, 0s) }
   }
 
-  Broker { policy, groups, line, pager: Pager.new(policy.lease) }
+  Broker { policy, groups, lobby: Lobby { line, pager: Pager.new(policy.lease) } }
 }
 
 // Whether every group is finished or waiting for an operator.
@@ -154,7 +150,9 @@ pub fn Broker.is_at_rest(self) -> Bool {
     every group in @groups { group.is_finished() or group.is_set_aside() }
   }
 
-  @leases.is_empty() and @line.is_empty() and @holds.all((id, _) => @groups[id].is_set_aside())
+  @leases.is_empty()
+    and @lobby.line.is_empty()
+    and @lobby.holds.all((id, _) => @groups[id].is_set_aside())
 }
 
 // Acts on a worker's report. There's no reply if there's nothing for that worker to do.
@@ -277,9 +275,9 @@ pub fn Broker.receive(edit self, report: Report, now: Duration, edit log: List<E
   reply = @answer(report, now, edit log)
   if report.status is :idle(_) {
     is_turned_away = reply is none and not @is_too_old(report, now)
-    @pager.note_idle(report.worker, report.sent_at, is_turned_away, now)
+    @lobby.pager.note_idle(report.worker, report.sent_at, is_turned_away, now)
   } else {
-    @pager.note_busy(report.worker, report.sent_at)
+    @lobby.pager.note_busy(report.worker, report.sent_at)
   }
 
   reply
@@ -361,17 +359,9 @@ fn Broker.hear_from_missing(edit self, report: Report, now: Duration, edit log: 
 
 fn Broker.end_absence(edit self, absence: Absence, now: Duration, edit log: List<Event>) {
   id = absence.batch.group
+  was_held_back = @groups[id].is_held_back()
   @groups[id].end_absence(absence)
-  if @holds.swap_remove(id) is none { return }
-  log.push(:hold_ended(id))
-  offer(@groups[id], now, edit @line, edit @pager)
-}
-
-// If a group is now free to lend, puts it in line and tells the pager.
-fn offer(group: Group, now: Duration, edit line: Line, edit pager: Pager) {
-  if not group.is_ready() { return }
-  line.join(group.id, now)
-  pager.note_work(now)
+  if was_held_back { @lobby.place(@groups[id], now, edit log) }
 }
 
 // Gives a worker the time that's left on its lease. The worker's is counted from when it sent its
@@ -385,7 +375,7 @@ fn Broker.grant(self, report: Report, now: Duration) -> Reply? {
 fn Broker.lend_next(edit self, worker: WorkerId, now: Duration, edit log: List<Event>) {
   require not @leases.has(worker)
 
-  id = @line.take_turn(worker, @groups, now) else return
+  id = @lobby.line.take_turn(worker, @groups, now) else return
   @last_loan += 1
   batch = @groups[id].lend(@last_loan)
   @leases[worker] = Lease { batch, deadline: now + @policy.lease }
@@ -397,9 +387,9 @@ fn Broker.hear_witness(edit self, worker: WorkerId, batch: Batch, edit log: List
   edit accused = @groups[batch.group]
   if not accused.record_crash(batch, worker) { return }
   log.push(:witnessed(worker, batch))
-  if not accused.is_set_aside() { return }
-  log.push(:set_aside(batch.group, batch.first))
-  @line.set_aside(batch.group)
+
+  // If the group is on loan, this is left until `end_lease`.
+  if accused.is_set_aside() { @lobby.set_aside(accused, edit log) }
 }
 
 fn Broker.end_lease(
@@ -412,7 +402,7 @@ fn Broker.end_lease(
   require @leases.has(worker)
 
   // The group can only join the back of the line.
-  claim @line.extends(old @line)
+  claim @lobby.line.extends(old @lobby.line)
 
   // It changes no other group or lease, and a reclaim leaves the worker missing.
   spec ended = (old @leases)[worker].batch
@@ -441,23 +431,17 @@ fn Broker.end_lease(
     :reclaimed => group.reclaim(batch, worker, now)
   }
 
-  if group.is_held_back() {
-    earlier = group.missing[0]
-    @holds[group.id] = group.first_to_expire().deadline(@policy)
-    @pager.note_hold(now)
-    in_both = Batch { ..batch, size: min(batch.end(), earlier.batch.end()) - batch.first }
-    log.push(:held_back(in_both, earlier.worker, worker))
-  }
+  @lobby.place(group, now, edit log)
 
-  if group.is_set_aside() { log.push(:set_aside(group.id, group.next())) }
-  offer(group, now, edit @line, edit @pager)
+  // Its last witness may have reported while it was on loan.
+  if group.is_set_aside() { @lobby.set_aside(group, edit log) }
 }
 
 // When `reclaim` or `end_overdue_holds` next has something to do, unless a report comes first.
 pub fn Broker.next_deadline(self) -> Duration? {
-  claim every _, until in @holds { result is some(at) and at <= until }
+  claim every _, until in @lobby.holds { result is some(at) and at <= until }
 
-  (@leases.map((_, lease) => lease.deadline) + @holds.values()).min()
+  (@leases.map((_, lease) => lease.deadline) + @lobby.holds.values()).min()
 }
 
 // Takes back the batches of the workers that have been silent for a whole lease.
@@ -525,11 +509,15 @@ pub fn Broker.end_overdue_holds(edit self, now: Duration, edit log: List<Event>)
   claim identical(@leases, old @leases)
   claim every id in 0..@groups.size { only_absences_ended((old @groups)[id], @groups[id]) }
 
-  overdue = @holds.filter((_, until) => until <= now)
+  overdue = @lobby.holds.filter((_, until) => until <= now)
   for id, _ in overdue {
     invariant every other: GroupId {
-      @holds.get(other)
-        == if overdue.has(other) and not _rest.has(other) { none } else { (old @holds).get(other) }
+      @lobby.holds.get(other)
+        == if overdue.has(other) and not _rest.has(other) {
+          none
+        } else {
+          (old @lobby.holds).get(other)
+        }
     }
 
     invariant every other in 0..@groups.size {
@@ -545,7 +533,7 @@ pub fn Broker.end_overdue_holds(edit self, now: Duration, edit log: List<Event>)
 }
 
 // When `call_workers` next has something to do.
-pub fn Broker.next_call_time(self) -> Duration? { @pager.next_call_time(@line) }
+pub fn Broker.next_call_time(self) -> Duration? { @lobby.pager.next_call_time(@lobby.line) }
 
 // Calls idle workers if a group is left waiting or held back.
 pub fn Broker.call_workers(edit self, now: Duration) -> List<(WorkerId, Reply)> {
@@ -553,7 +541,8 @@ pub fn Broker.call_workers(edit self, now: Duration) -> List<(WorkerId, Reply)> 
   claim every call in result { call.1 is :call(_) and not @leases.has(call.0) }
   claim @groups == old @groups and @leases == old @leases
 
-  called = @pager.workers_to_call(edit @line, has_holds: not @holds.is_empty(), now)
+  called =
+    @lobby.pager.workers_to_call(edit @lobby.line, has_holds: not @lobby.holds.is_empty(), now)
   called.filter(id => not @leases.has(id)).map(id => (id, Reply.call(@last_lent_to(id))))
 }
 
@@ -579,15 +568,11 @@ pub fn Broker.release(
   claim if result { @groups[id].next() == message + 1 } else { @groups == old @groups }
   claim if result { @groups[id].witnesses.is_empty() }
   claim every other in 0..@groups.size { other == id or @groups[other] == (old @groups)[other] }
-  claim @line.extends(old @line)
+  claim @lobby.line.extends(old @lobby.line)
 
   if not @groups[id].release(message) { return false }
   log.push(:released(id, message))
-  if not @groups[id].is_held_back() and @holds.swap_remove(id) is not none {
-    log.push(:hold_ended(id))
-  }
-
-  offer(@groups[id], now, edit @line, edit @pager)
+  @lobby.place(@groups[id], now, edit log)
   true
 }
 
@@ -609,10 +594,52 @@ pub fn Broker.retry(
   }
 
   claim every other in 0..@groups.size { other == id or @groups[other] == (old @groups)[other] }
-  claim @line.extends(old @line)
+  claim @lobby.line.extends(old @lobby.line)
 
   if not @groups[id].retry(message, @last_loan) { return false }
   log.push(:retried(id, message))
-  offer(@groups[id], now, edit @line, edit @pager)
+  @lobby.place(@groups[id], now, edit log)
   true
+}
+
+// Where groups wait between loans. Its methods bring it up to date with a group that has changed.
+// They can't be the Broker's, because the prover needs the Broker's claims to hold at every call of
+// its methods, and those that tie the lobby to the groups don't hold until these have run.
+type Lobby {
+  line: Line,
+
+  // The groups that are held back, with the time when that ends at the latest. They aren't in line.
+  holds: Map<GroupId, Duration> = Map(),
+  pager: Pager,
+}
+
+// Finds the place for a group that isn't in line: starts or ends its hold, and puts it in line if
+// it's now free to lend.
+fn Lobby.place(edit self, group: Group, now: Duration, edit log: List<Event>) {
+  if group.is_held_back() {
+    if not @holds.has(group.id) { @start_hold(group, now, edit log) }
+    return
+  }
+
+  if @holds.swap_remove(group.id) is not none { log.push(:hold_ended(group.id)) }
+  if group.is_ready() {
+    @line.join(group.id, now)
+    @pager.note_work(now)
+  }
+}
+
+fn Lobby.start_hold(edit self, group: Group, now: Duration, edit log: List<Event>) {
+  @holds[group.id] = group.first_to_expire().deadline(group.policy)
+  @pager.note_hold(now)
+
+  (earlier, later) = (group.missing[0], group.missing[1])
+  size = min(earlier.batch.end(), later.batch.end()) - later.batch.first
+  in_both = Batch { ..later.batch, size }
+  log.push(:held_back(in_both, earlier.worker, later.worker))
+}
+
+// A message is set aside once it has enough witnesses and isn't on loan, whichever comes last.
+fn Lobby.set_aside(edit self, group: Group, edit log: List<Event>) {
+  log.push(:set_aside(group.id, group.next()))
+  @line.set_aside(group.id)
 }
