@@ -3,7 +3,7 @@ import ./events { Event }
 import ./group { Absence, Group }
 import ./line { Line }
 import ./pager { Pager }
-import ./protocol { Batch, GroupId, LoanId, Policy, Reply, Report, WorkerId }
+import ./protocol { Batch, GroupId, LoanId, Outcome, Policy, Reply, Report, WorkerId }
 
 pub data Lease { batch: Batch, deadline: Duration }
 
@@ -185,7 +185,7 @@ pub fn Broker.receive(edit self, report: Report, now: Duration, edit log: List<E
   }
 
   // A report leaves the other workers' leases alone. Its sender keeps its own, unless it says that
-  // this very loan has ended. Only a worker that's at work gets a new term.
+  // this very loan has ended. Only a report of working, however late, gives a new term.
   claim every other: WorkerId {
     other == report.worker or @leases.get(other) == (old @leases).get(other)
   }
@@ -272,70 +272,65 @@ pub fn Broker.receive(edit self, report: Report, now: Duration, edit log: List<E
   claim if result is some(:noted(loan)) { report.status is :ended(batch, _) and batch.loan == loan }
 
   @hear_from_missing(report, now, edit log)
-  reply = @answer(report, now, edit log)
-  if report.status is :idle(_) {
-    is_turned_away = reply is none and not @is_too_old(report, now)
-    @lobby.pager.note_idle(report.worker, report.sent_at, is_turned_away, now)
-  } else {
-    @lobby.pager.note_busy(report.worker, report.sent_at)
+  if report.status is not :idle(_) { @lobby.pager.note_busy(report.worker, report.sent_at) }
+  match report.status {
+    :idle(heard_of) => @answer_request(report, heard_of, now, edit log)
+    :working => {
+      if edit @leases.get(report.worker) is some(lease) { lease.deadline = now + @policy.lease }
+      @grant(report, now)
+    }
+    :ended(batch, outcome) => {
+      @hear_outcome(report.worker, batch, outcome, now, edit log)
+      :noted(batch.loan)
+    }
   }
-
-  reply
 }
 
-fn Broker.answer(edit self, report: Report, now: Duration, edit log: List<Event>) -> Reply? {
+// A worker may be able to ask, but not to hear. So an idle one that has a lease is told again, but
+// gets no more time, and one that missed its last loan has to hear of that before another.
+fn Broker.answer_request(
+  edit self,
+  report: Report,
+  heard_of: LoanId,
+  now: Duration,
+  edit log: List<Event>,
+) -> Reply? {
+  // The prover needs this for `receive`'s claims, or its search gets lost in the line.
   claim every id in 0..@groups.size {
-    every absence in (old @groups)[id].missing { accounts_for(@groups[id], absence) }
-  }
-
-  claim every id in 0..@groups.size {
-    @groups[id].next() > (old @groups)[id].next()
-      or (old @groups)[id].witnesses.is_prefix_of(@groups[id].witnesses)
-  }
-
-  claim if report.status is :idle(heard_of)
-      and heard_of >= (old self).last_lent_to(report.worker)
-      and now - report.sent_at < @policy.lease {
-    every group in old @groups {
-      if group.is_ready() and not group.witnesses.has(report.worker) {
-        result is some(:lease(_, _))
-      }
-    }
+    holds_still((old @groups)[id], @groups[id]) and @groups[id].missing == (old @groups)[id].missing
   }
 
   worker = report.worker
-  match report.status {
-    :ended(batch, outcome) => {
-      // A crash is evidence however late it's reported, but work counts only under a current lease.
-      if outcome is :crashed { @hear_witness(worker, batch, edit log) }
-      if @leases.get(worker)?.batch == batch {
-        is_finished = outcome is :finished
-        log.push(if is_finished { :completed(worker, batch) } else { :returned(worker, batch) })
-        @end_lease(worker, if is_finished { :finished } else { :returned }, now, edit log)
-      }
-
-      :noted(batch.loan)
-    }
-    // A worker may be able to ask, but not to hear. So an idle one that has a lease is told again,
-    // but gets no more time, and one that missed its last loan has to hear of that before another.
-    :idle(heard_of) => {
-      if not @leases.has(worker) {
-        if heard_of < @last_lent_to(worker) { return :withdrawn(@last_lent_to(worker)) }
-        if not @is_too_old(report, now) { @lend_next(worker, now, edit log) }
-      }
-
-      @grant(report, now)
-    }
-    :working => {
-      if edit @leases.get(worker) is some(lease) { lease.deadline = now + @policy.lease }
-      @grant(report, now)
-    }
+  var is_turned_away = false, reply: Reply? = none
+  if @leases.has(worker) {
+    reply = @grant(report, now)
+  } else if heard_of < @last_lent_to(worker) {
+    reply = :withdrawn(@last_lent_to(worker))
+  } else if now - report.sent_at < @policy.lease {
+    // For an older request, a lease would have run out already.
+    @lend_next(worker, now, edit log)
+    reply = @grant(report, now)
+    is_turned_away = reply is none
   }
+
+  @lobby.pager.note_idle(worker, report.sent_at, is_turned_away, now)
+  reply
 }
 
-// Whether a lease that answered this request would have run out already.
-fn Broker.is_too_old(self, report: Report, now: Duration) -> Bool {
-  now - report.sent_at >= @policy.lease
+// A crash is evidence however late it's reported, but work counts only under a current lease.
+fn Broker.hear_outcome(
+  edit self,
+  worker: WorkerId,
+  batch: Batch,
+  outcome: Outcome,
+  now: Duration,
+  edit log: List<Event>,
+) {
+  if outcome is :crashed { @hear_witness(worker, batch, edit log) }
+  if @leases.get(worker)?.batch != batch { return }
+  is_finished = outcome is :finished
+  log.push(if is_finished { :completed(worker, batch) } else { :returned(worker, batch) })
+  @end_lease(worker, if is_finished { :finished } else { :returned }, now, edit log)
 }
 
 fn Broker.last_lent_to(self, worker: WorkerId) -> LoanId { @last_lent.get(worker)?.loan else 0 }

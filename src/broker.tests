@@ -1,4 +1,4 @@
-import ./protocol { Outcome, Status }
+import ./protocol { Status }
 
 fn Broker.hear(edit self, worker: WorkerId, status: Status, now: Duration = 0s) -> Reply? {
   var log = List<Event>()
