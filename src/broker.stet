@@ -307,7 +307,7 @@ fn Broker.answer_request(
   } else if heard_of < @last_lent_to(worker) {
     reply = :withdrawn(@last_lent_to(worker))
   } else if now - report.sent_at < @policy.lease {
-    // For an older request, a lease would have run out already.
+    // An older request gets nothing, since a lease that answered it would have run out already.
     @lend_next(worker, now, edit log)
     reply = @grant(report, now)
     is_turned_away = reply is none
@@ -608,8 +608,8 @@ type Lobby {
   pager: Pager,
 }
 
-// Finds the place for a group that isn't in line: starts or ends its hold, and puts it in line if
-// it's now free to lend.
+// Places a group that was on loan, held back or set aside. That starts or ends its hold, and puts
+// it in line if it's now free to lend.
 fn Lobby.place(edit self, group: Group, now: Duration, edit log: List<Event>) {
   if group.is_held_back() {
     if not @holds.has(group.id) { @start_hold(group, now, edit log) }
