@@ -1,9 +1,34 @@
 # poison
 
-Simulates a work queue that keeps each customer's messages in order, and isolates a message that keeps crashing its workers while the other customers carry on. You supply the messages, some secretly fatal, and a script of unrelated crashes and network faults.
+This command simulates a work queue in which one bad message can crash every worker that picks it up. Use it to see how such a queue keeps each customer's messages in order, finds the bad one and sets it aside, while the other customers carry on.
+
+Each customer's messages are a *group*. A *broker* lends them to *workers*, a *batch* at a time. A message that's set aside holds up the rest of its group until an *operator* releases it, which skips it, or retries it. You write a script with the messages, some secretly fatal, and any unrelated crashes and network faults. The command reports what became of every message.
+
+## Running it
+This script is in examples/shop.txt:
+
+```text
+# Three customers' orders. A ! marks a message that crashes whoever handles it.
+workers w1 w2 w3
+batch 4
+blame 2
+
+group alice a1 a2 a3! a4 a5
+group bob   b1 b2 b3 b4 b5 b6
+group carol c1! c2 c3
+
+at 200ms cut w2 for 4s
+at 10s   crash broker for 2s
+at 15s   drop 30% broker for 10s
+at 1m    release carol c1
+```
+
+From the project's top folder, build the command and give it the script:
 
     stet build -o tmp/poison
     tmp/poison examples/shop.txt
+
+It prints this report. Both fatal messages were found, and the operator released carol's, but alice's still holds up the two behind it.
 
 ```text
 14 messages in 3 groups, after 60.37s.
@@ -23,7 +48,7 @@ Released by the operator: 1
   carol c1: failed alone on w1, w3
 ```
 
-With no file, it reads standard input. `--trace` prints each event first, `--until 30s` stops at that simulated time, and `--seed N` changes which packets the random faults hit.
+With no file, it reads standard input. `--trace` prints each event before the report, `--until 30s` stops at that simulated time, and `--seed N` changes which packets the random faults hit.
 
     echo 'group ann a b! c' | tmp/poison --trace
 
@@ -44,7 +69,7 @@ Lines may come in any order. A line that starts with `#` is a comment, and so is
 | `at 5m repair alice a2` | The operator fixes a fatal message, which is harmless in every batch that starts from then on. The broker isn't told. |
 | `at 6m retry alice a2` | The operator has a2 tried again, alone and with a clean record, if it's set aside by then. |
 
-For a network fault in one direction, write `from w1` or `to w1`. Naming the `broker` covers the whole network.
+The nodes are the broker and the workers. For a network fault in one direction, write `from w1` or `to w1`. Naming the `broker` covers the whole network.
 
 | Setting, with its default | Meaning |
 |-|-|
@@ -67,60 +92,36 @@ The report counts each message's retries, and says how it ended up. A set-aside 
 Unrelated crashes can frame an innocent message, since no broker could tell it from a fatal one. It's set aside until the operator decides, and the report says that it isn't fatal.
 
 ## How it works
-The **broker** (src/broker.stet and src/group.stet) lends the front of a group to one worker at a time, and the groups take turns in a **line** (src/line.stet). If the worker goes silent or doesn't finish, it takes the batch back and lends half of it. A **worker** (src/worker.stet) keeps reporting to renew its lease, and stops if that runs out. It saves which batch it holds, so after a crash it can say what it had, though not which message was to blame. Only those reports count against a message.
+The broker (src/broker.stet and src/group.stet) lends the front of a group to one worker at a time, and the groups take turns in a line (src/line.stet). A worker (src/worker.stet) may work on its batch only for a limited time, its *lease*, which it renews by reporting to the broker. If it goes silent or doesn't finish, the broker takes the batch back and lends half of it, until a fatal message is alone. So workers may handle a message more than once before it's completed.
 
-A worker whose batch was reclaimed is *missing with* those messages until the broker hears that it's up, or for its restart time plus one lease. While two workers are missing with a message, it's held back and the other groups go past it, as `--trace` shows. So one fatal message has at most two workers down at once. Several fatal messages, or fewer than three workers, can still leave none up.
+A worker saves which batch it holds, so after a crash it can say what it had, though not which message was to blame. Only those reports count against a message. Until they come, a message that two workers went silent with is *held back*, and the other groups go past it. So one fatal message has at most two workers down at once. Several fatal messages, or fewer than three workers, can still leave none up.
 
-Idle workers ask for work less and less often, so that quiet years are quick to simulate. If a group is left waiting, the broker's **pager** (src/pager.stet) sends them a call, and it's lent within one lease. That takes one idle worker that's up and has a healthy link, whatever old packets are still arriving. If it has crashed on that message alone since the last retry, the message first waits four leases for another worker, and twice as long each time after that. It's then lent within that wait plus two leases. Faults hit calls like any other packet, and both sides slow down while they get no answer. So after a long network fault or broker crash, a worker can take about a hundredth of that time to get back in touch: a quarter of an hour after a day.
+Idle workers ask for work less and less often, so that quiet years are quick to simulate. If a group is left waiting, the broker calls them (src/pager.stet).
 
-src/simulation.stet runs the nodes over src/network.stet, and is the only one of these that knows which messages are fatal or repaired. The operator is in src/operator.stet. src/cluster.stet is only there for the proofs. NOTES.md has the rules, and the choices that the spec left open.
+src/simulation.stet runs the nodes and the operator (src/operator.stet) over a simulated network (src/network.stet). The nodes never know which messages are fatal. NOTES.md has the exact rules.
 
 ## What's proved, and what's only tested
-**Proved of the broker,** for any reports in any order:
-- It loses no message. A group moves on one message after another, with no gaps, and never goes back. Each message that it moves past was either completed by the worker that had its lease, or released.
-- A set-aside message stays set aside until that very message is released or retried. A retry doesn't move the group on. It wipes the message's record of crashes, but missing workers stay missing.
-- A message is set aside only after `blame` different workers have each reported a crash with it alone, in a batch lent since its last retry. Silence never counts, and nor does a crash in a larger batch.
-- Such a crash counts however late it's reported, unless the message is already completed, released or set aside.
-- A batch is completed if its worker's report of finishing arrives while that worker still has the lease.
-- No two workers have a lease on the same group. A lease lasts until its deadline, unless its worker says that the loan has ended. Asking for work doesn't renew it.
-- Whenever it says that there's nothing left to do, every group is finished or has a message set aside.
-- A worker is missing from when its batch is reclaimed, and a message that two are missing with is lent to nobody.
-- A worker stops being missing only if the broker gets a report that it sent at or after the reclaim, or its restart time plus one lease is up, or the group gets past that batch. A broker crash doesn't cut that short.
-- Once either missing worker's time is up, the broker stops holding the message back at its next check.
-- A worker gets no new loan until it says that it has heard of its last. After that, it gets work whenever its request arrives in less than a lease, if any group is waiting that it could take. That's one whose next message isn't held back, and has no crash of that worker on its record. An older request gets no new loan.
-- No group has two places in line.
+`stet prove` checks the proofs, and `stet test --scripts` runs the tests.
 
-**Proved of a worker,** for any replies in any order:
-- It starts only a batch that the broker granted, takes no more time on its lease than was granted, and never starts the same loan twice.
-- Each outcome that it reports is for the batch that it was running. It says `finished` only after it's told that the work is done, and `crashed` only if it went down during that batch.
-- If it's idle when a call arrives, its next request for work is due at once. If it's idle when a new loan arrives, its next report is due at once, even if that lease has run out on the way.
+**These rules are proved** of the broker and the workers, however packets are lost, repeated or delayed, and whenever nodes restart. src/cluster.stet exists only to prove those that involve several nodes.
+- No message is lost. A group goes past its messages in order and once each, and only if a worker really finished them or the operator released them.
+- A set-aside message stops its group until that very message is released or retried.
+- A message is set aside only after `blame` different workers really crashed while running it alone, in batches lent since its last retry. It needn't have been the cause.
+- Two workers never have permission to work on the same group at once.
+- One fatal message never has three workers down at once, counting each as down only for its restart time.
+- A batch is completed if the broker hears that it's finished while its worker still has the lease.
+- A worker that asks for work gets some, if a group is free to lend and the worker hasn't crashed on its next message. The worker has to have acknowledged its previous batch, and a request that's a lease old gets no new batch.
 
-**Proved of the broker and the workers together** (src/cluster.stet), however packets are lost, repeated, delayed or reordered, and whenever nodes restart:
-- Two workers never have permission to work on the same group at once. A permission is always for the front of a group that has nothing set aside.
-- Each completed message was in a batch that a worker really finished. It's completed only once, but workers may have handled it more than once before that.
-- Each worker that's counted against a message really crashed while it was running that message alone, in a batch lent since its last retry. The message needn't be the cause, so unrelated crashes can get an innocent one set aside.
-- One fatal message never has three workers down at once, however often it's retried. A worker counts as down for that message only until its restart time is up. Other messages and scripted crashes can take more down.
+**The proofs stop here.**
+- They assume that the nodes' clocks agree, that no packet is forged or altered, and that a crash loses nothing that a node has saved.
+- They don't say that the work ever gets done, that a fatal message is ever set aside, or how long anything takes. Nor do they cover which idle workers are called, or when a message goes back to a worker that crashed on it.
+- They don't cover reading the script, the operator's repairs and standing orders, the network or the printed report. Of the simulator, they only show that a fatal message marks its worker as down for exactly its restart time, and that another crash never shortens that. So it's only tested that the simulator stops a worker whose lease has run out, tells it that a batch is done only when it is, and restarts it on time.
+- Indexes, arithmetic and each `require` that the compiler couldn't prove safe are checked as the program runs. A failed check would stop it, and nothing proves that none can fail.
 
-**Proved of the simulator:** when a fatal message crashes a worker, it's marked as down for exactly its own restart time, or the plain one if it has none. Another crash can lengthen that, but never shortens it. Reading those times from the script, and restarting the worker when it's due, are only tested.
-
-**Where the proofs stop.**
-- The proofs of the broker and the workers together assume that the nodes' clocks agree, that no packet is forged or altered, and that a crash loses nothing that a node has saved.
-- They cover the real broker and workers, but not the simulator that the command runs them in. So it's only tested that the simulator stops a worker when its permission runs out, and tells it that a batch is done only when it is.
-- No proof says that the work ever gets done, that a fatal message is ever set aside, or how long anything takes.
-- None covers which workers the pager calls, when a message goes back to a worker that crashed on it, reading the script, repairs, standing orders, the simulated network or the printed report.
-
-**Only tested,** by examples and on random scenarios, with any latency, with mixed restart times and with nodes that never come back:
-- The rules hold in the simulator's runs. Once the faults are over, the work gets done and fatal messages are set aside, unless they're repaired in time. With fewer than `blame` workers left, each group still gets as far as its first fatal message (src/audit.tests).
-- A worker that a fatal message crashes is back after exactly its restart time, and a scripted crash lasts for exactly its `for`. If they overlap, it's back when the last one ends (src/audit.tests).
-- A repair spares just the batches that start at or after it. A retried message is lent alone, and a full batch follows once it's completed (src/audit.tests).
-- Scripted releases and retries happen in order, each standing retry is made at just the right time unless it's canceled, those that waited for the broker go in the order that they fell due, and a run waits for them all and no longer (src/operator_audit.tests).
-- The report lists each message once, in the right section, with the right totals and only workers that it really crashed alone since its last retry. It counts every retry and refusal too. That holds for a run that's stopped early too (src/audit.tests and src/main.tests).
-- While a healthy group waits, no other goes ahead of it twice, and once the faults are over it waits no longer than those turns take, plus a lease. A turn can include the fleet's longest restart time, and a group that's held back isn't counted as waiting (src/isolation.tests).
-- One fatal message has at most two workers down in the simulator's runs too. A message is only held back for two workers that it was reclaimed from, and only until one is heard from or its time is up (src/outages.tests).
-- After quiet spells of up to 900 years, no group waits more than a lease while a worker that could take it is up, idle and in touch. Nor is one held back longer than that for a worker that's up and in touch. A worker that has crashed on the next message alone gets it within its current wait plus two leases, and never before that wait is over. After a fault, getting back in touch may take a lease, plus a hundredth of the faults' length. Packets that arrive up to a year late add nothing to that (src/waiting.tests).
-- Once the faults are over, a fatal message costs at most one crash for each halving of `batch`, and then one for each worker, apart from repeats whose waits double. That can be more than `blame` workers, though only two at a time, and an operator's retry starts the count again (src/isolation.tests).
-- While some workers' links stay bad, `blame` healthy workers get everything done. A worker that's cut off, in either direction, is lent at most one more batch (src/isolation.tests).
-- The line gives out turns just as a plain search from its front would (src/line.tests). With three or four workers and thousands of fatal groups, a run's time keeps in step with its events (test/scaling.sh).
-- A drawn scenario reads back from its script (src/script.tests), and test/large.sh runs a million messages through the built program.
-
-**Checked at run time:** indexes and arithmetic that the compiler couldn't prove safe, and each `require`, such as that only a waiting group is lent. A failed check would stop the program. Nothing proves that none can fail.
+**These are only tested,** by the examples in src/cases/ and on random scenarios. src/draws.tests draws those, and src/picture.tests follows each run from its events.
+- The rules above hold in the simulator's runs, and the report agrees with what happened. Once the faults are over, the work gets done and unrepaired fatal messages are set aside, if `blame` workers are left (src/audit.tests).
+- The operator acts on time and in order (src/operator_audit.tests).
+- Groups take fair turns, and a worker with a bad link doesn't keep work from the others. Once the faults are over, a fatal message causes at most one crash for each halving of its batch and one for each worker, apart from the operator's retries and repeats whose waits double (src/isolation.tests).
+- A message is held back only while the broker is waiting to hear from two workers (src/outages.tests).
+- No group waits for an idle worker longer than NOTES.md allows, even after centuries of quiet (src/waiting.tests).
+- A million messages run through the built command (test/large.sh), and with a few workers, a run's time keeps in step with its events (test/scaling.sh).

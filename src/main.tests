@@ -6,6 +6,7 @@ import ./audit
 import ./draws
 
 const shop: [u8] = embed "../examples/shop.txt"
+const readme: [u8] = embed "../README.md"
 
 fn with_tool(scene: fn()) {
   scenarios.run(main, autostart: false, () => {
@@ -58,6 +59,10 @@ test "the example is reported, from a file or from standard input" with scenario
     expect run_command("shop.txt") == CommandResult { stdout: shop_report }
     expect run_command("", input: shop) == CommandResult { stdout: shop_report }
   })
+}
+
+test "README.md shows the example and its report as they are" {
+  expect readme.contains(shop) and readme.contains(shop_report)
 }
 
 test "a script may have comments, and its lines in any order" with scenarios {
